@@ -18,3 +18,28 @@ pub fn Keystroke.code(self) -> u8 {
     :department(department) => u8(first_department_code + Int(department))
   }
 }
+
+// Reads words such as "17 TAG 450 BOOKS", in either case. A number is a key for each digit.
+pub fn parse(words: Str) -> List<Keystroke> {
+  var keys = List<Keystroke>()
+  for word in words.words() {
+    name = word.lower_ascii()
+    if Action.from_name(name) is some(action) {
+      keys.push(:action(action))
+    } else if Department.from_name(name) is some(department) {
+      keys.push(:department(department))
+    } else {
+      for byte in word.bytes {
+        if not byte.is_digit() { fail UnknownKey { word } }
+        keys.push(:digit(byte - '0'))
+      }
+    }
+  }
+
+  keys
+}
+
+pub data UnknownKey { word: Text }
+
+expect parse(" 17 TAG\tbooks") == [:digit(1), :digit(7), :action(:tag), :department(:books)]
+expect parse("4.50 BOOKS") fails UnknownKey { word: "4.50" }

@@ -13,3 +13,17 @@ static Bytes old_till_pack(TillDay day, Bytes codes) {
   till_record(header, codes.data, codes.size, record);
   return (Bytes){record, size};
 }
+
+static StetOutcome old_till_daily_totals(Bytes bytes, StetOutcome ok(DailyTotalList result)) {
+  DailyTotalList totals = {0};
+  size_t offset = 0;
+  do {
+    struct till_day day;
+    int64_t takings;
+    if (!till_read_total(bytes.data, bytes.size, &offset, &day, &takings)) {
+      return fail_with_Unreadable((Unreadable){offset});
+    }
+    stet_push(&totals, (DailyTotal){{{day.year, day.month, day.day}, day.shop, day.till}, {takings}});
+  } while (offset < bytes.size);
+  return ok(totals);
+}

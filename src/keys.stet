@@ -19,6 +19,17 @@ pub fn Keystroke.code(self) -> u8 {
   }
 }
 
+pub fn Keystroke.from_code(code: Size) -> Keystroke? {
+  claim if result is some(key) { key.code() == code }
+  claim every key: Keystroke {
+    if key.code() == code { result == key }
+  }
+
+  if code < first_action_code { return :digit(u8(code)) }
+  if code < first_department_code { return :action(Action.all[code - first_action_code]) }
+  :department(try Department.all.get(code - first_department_code))
+}
+
 // Reads words such as "17 TAG 450 BOOKS", in either case. A number is a key for each digit.
 pub fn parse(words: Str) -> List<Keystroke> {
   var keys = List<Keystroke>()

@@ -1,0 +1,117 @@
+// Rebuilds a day's baskets from its entries, and decides what each correction canceled.
+import ./keypad { Entry, Goods }
+import ./money { Amount, Money }
+
+pub data Item { goods: Goods, is_voided: Bool = false }
+
+pub fn Item.due(self) -> Money {
+  if @is_voided { 0 } else { @goods.price }
+}
+
+// What the till took off the items from `first` up to `end`, for the sake of a bundle price.
+pub data Bundle { first: Size, end: Size, saving: Money } where first <= end and saving > 0
+
+pub data Basket {
+  items: List<Item> = [],
+  bundles: List<Bundle> = [],
+  discounts: List<Amount> = [],
+  stray_voids: List<Goods> = [],  // The till took these off, though they canceled no item.
+  refunds: List<Goods> = [],
+}
+
+// What the customer paid, which is below zero if they got money back.
+pub fn Basket.takings(self) -> Money {
+  @items.sum(item => item.due())
+    - @bundles.sum(bundle => bundle.saving)
+    - @discounts.sum(amount => amount)
+    - @stray_voids.sum(goods => goods.price)
+    - @refunds.sum(goods => goods.price)
+}
+
+// How well an item of the right price fits what was keyed for a void. A wrong department or tag
+// may be the very mistake that's being corrected, so neither rules an item out.
+fn fit(item: Item, void: Goods) -> Int {
+  (if item.goods.department == void.department { 2 } else { 0 })
+    + (if item.goods.donor == void.donor { 1 } else { 0 })
+}
+
+// Returns the position of the item that a void cancels: the latest of those that fit it best.
+fn find_voided(items: [Item], void: Goods) -> Size? {
+  claim (result is none) == items.all(item => item.is_voided or item.goods.price != void.price)
+  claim if result is some(at) {
+    at < items.size and not items[at].is_voided and items[at].goods.price == void.price
+  }
+
+  // An item that was keyed just as the void was is never passed over for one that wasn't.
+  claim if result is some(at) and items.has(Item { goods: void }) { items[at].goods == void }
+
+  var best: Size? = none
+  for at, item in items {
+    if item.is_voided or item.goods.price != void.price { continue }
+    if best is some(earlier) and fit(items[earlier], void) > fit(item, void) { continue }
+    best = at
+  }
+
+  best
+}
+
+// `sum` is the till's own: the sales since the bundle started, less the voids.
+data OpenBundle { first: Size, sum: Money = 0 }
+
+// A basket that's being rung up. `last` is the entry that CORRECT would undo, if it can.
+type Checkout { basket: Basket = Basket {}, bundle: OpenBundle? = none, last: Entry? = none }
+
+fn Checkout.add_to_bundle(edit self, amount: Money) {
+  if edit @bundle is some(bundle) { bundle.sum += amount }
+}
+
+fn Checkout.void(edit self, goods: Goods) {
+  match find_voided(@basket.items, goods) {
+    some(at) => @basket.items[at].is_voided = true
+    none => @basket.stray_voids.push(goods)
+  }
+
+  @add_to_bundle(-goods.price)
+}
+
+fn Checkout.correct(edit self) {
+  match @last {
+    // The item that was just rung up is the latest perfect fit.
+    some(:sale(goods)) => @void(goods)
+    some(:refund(_)) => _ = @basket.refunds.pop()
+    some(:discount(_)) => _ = @basket.discounts.pop()
+    else => {}
+  }
+}
+
+fn Checkout.end_bundle(edit self, price: Amount) {
+  if @bundle.take() is some(bundle) and bundle.sum > price {
+    end = @basket.items.size
+    @basket.bundles.push(Bundle { first: bundle.first, end, saving: bundle.sum - price })
+  }
+}
+
+// Returns the baskets that were paid for, in order.
+pub fn rebuild(entries: [Entry]) -> List<Basket> {
+  var paid = List<Basket>(), checkout = Checkout {}
+  for entry in entries {
+    match entry {
+      :sale(goods) => {
+        checkout.basket.items.push(Item { goods })
+        checkout.add_to_bundle(goods.price)
+      }
+      :void(goods) => checkout.void(goods)
+      :refund(goods) => checkout.basket.refunds.push(goods)
+      :discount(amount) => checkout.basket.discounts.push(amount)
+      :correct => checkout.correct()
+      :start_bundle => checkout.bundle = OpenBundle { first: checkout.basket.items.size }
+      :end_bundle(price) => checkout.end_bundle(price)
+      :cancel => checkout = Checkout {}
+      :total => paid.push(replace(edit checkout, Checkout {}).basket)
+    }
+
+    checkout.last = entry
+  }
+
+  paid
+}

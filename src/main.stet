@@ -2,13 +2,17 @@
 import cli
 import io
 import system
+import ./audit { Trading }
 import ./old_till
+import ./report
 import ./script
 
 // Works out what each donor's goods raised, from the tills' keystroke journals.
 type Command =
+  | takings(journals: Journals)            // print each day's takings beside the old reader's
   | record(script: cli.File, Destination)  // record written keystrokes as a new journal
 
+type Journals = List<cli.File> where it.size > 0
 data Destination { out: cli.File }
 
 Command is cli.Cli
@@ -34,8 +38,38 @@ fn record(script_file: cli.File, journal_file: cli.File) {
   }
 }
 
+fn read_days(journals: Journals) -> List<Trading> {
+  claim if succeeds { audit.is_in_order(result) }
+
+  var days = List<Trading>()
+  for file in journals {
+    bytes = io.read(file.path()) catch e { fail failure(:unreadable, e.unquoted()) }
+    days += audit.read(bytes) catch e { fail failure(:bad_input, "{file.text()}: {e}") }
+  }
+
+  audit.in_order(days) catch e { fail failure(:bad_input, "{e}") }
+}
+
+fn check(take days: List<Trading>) -> audit.Checked {
+  proved require audit.is_in_order(days)
+
+  audit.check(days) catch e { fail failure(:bad_input, "{e}") }
+}
+
+fn print(text: Str) {
+  io.with_stdout(add => add(text)) catch e {
+    fail failure(:lost_output, "the output is incomplete: {e.unquoted()}")
+  }
+}
+
 fn run(command: Command) {
   match command {
+    :takings(journals) => {
+      // The table comes first, since it shows every day that differs.
+      days = read_days(journals)
+      print(report.takings(days))
+      _ = check(days)
+    }
     :record(script_file, destination) => record(script_file, destination.out)
   }
 }

@@ -2,6 +2,7 @@
 import server/scenarios {
   CommandResult, check_all_or_nothing, check_concurrent, read_file_bytes, run_command, write_file,
 }
+import ./old_till { OldTill }
 
 const march: [u8] = embed "../examples/march.keys"
 
@@ -17,7 +18,7 @@ test "record saves a journal, and never replaces one" with scenarios {
   with_tool(() => {
     expect run_command("record march.keys --out march.tj") == CommandResult {}
     saved = read_file_bytes("march.tj") else panic("it was just saved")
-    expect old_till.OldTill.daily_totals(saved).map(total => total.takings) == [26.50, 23, -17]
+    expect OldTill.daily_totals(saved).map(total => total.takings) == [26.50, 23, -17]
 
     write_file("other.keys", "DAY 2026-04-01 SHOP 1 TILL 1")
     expect run_command("record other.keys --out march.tj")
@@ -44,5 +45,62 @@ test "of two runs that record to one name, one is refused" with scenarios {
   with_tool(() => {
     write_file("other.keys", "DAY 2026-04-01 SHOP 1 TILL 1")
     check_concurrent("record march.keys --out j", "record other.keys --out j")
+  })
+}
+
+fn with_march(scene: fn()) {
+  with_tool(() => {
+    expect run_command("record march.keys --out march.tj") == CommandResult {}
+    scene()
+  })
+}
+
+fn save_journal(name: Str, words: Str) { write_file(name, old_till.record(script.parse(words))) }
+
+test "takings lists the days in order, whatever order the files are in" with scenarios {
+  with_march(() => {
+    save_journal("b.tj", "DAY 2026-03-02 SHOP 1 TILL 2\n5 TOYS TOTAL")
+    expected = """
+      Day                       Baskets  Takings  Old reader
+      2026-03-02 shop 1 till 1        3    26.50       26.50
+      2026-03-02 shop 1 till 2        1     0.05        0.05
+      2026-03-02 shop 2 till 1        1    23.00       23.00
+      2026-03-05 shop 1 till 1        3   -17.00      -17.00
+      Total                           8    32.55       32.55
+
+      """
+    expect run_command(each("takings march.tj b.tj", "takings b.tj march.tj"))
+      == CommandResult { stdout: expected }
+  })
+}
+
+test "journals that can't be trusted are refused, and nothing is printed" with scenarios {
+  command = "takings"
+  with_march(() => {
+    expect run_command("{command} march.tj march.tj")
+      == refusal(1, "2026-03-02 shop 1 till 1 is in the journals twice")
+    expect run_command("{command} march.tj march.keys")
+      == refusal(1, "march.keys: the data at byte 0 isn't a till's record")
+    expect run_command("{command} march.tj gone") == refusal(2, "gone: no such file or folder")
+    expect run_command(command).exit_code == 2
+  })
+}
+
+// Has the old reader's next answer be a penny short on the last day.
+fn spoil_old_reader() {
+  var totals = OldTill.daily_totals(read_file_bytes("march.tj") else panic("it was recorded"))
+  totals[2].takings -= 0.01
+  OldTill.daily_totals.answer_next(totals)
+}
+
+const disagreement = "2026-03-05 shop 1 till 1 took -17.00, but the old reader says -17.01"
+
+test "takings marks a day on which the readers differ, and fails" with scenarios {
+  with_march(() => {
+    spoil_old_reader()
+    outcome = run_command("takings march.tj")
+    expect outcome == CommandResult { ..refusal(1, disagreement), stdout: outcome.stdout }
+    expect outcome.stdout.lines().map(line => line.ends_with("DIFFERENT"))
+      == [false, false, false, true, false]
   })
 }

@@ -9,6 +9,7 @@ import ./script
 
 // Works out what each donor's goods raised, from the tills' keystroke journals.
 type Command =
+  | baskets(journals: Journals)            // print each basket, with what its items earned
   | takings(journals: Journals)            // print each day's takings beside the old reader's
   | record(script: cli.File, Destination)  // record written keystrokes as a new journal
 
@@ -64,6 +65,9 @@ fn print(text: Str) {
 
 fn run(command: Command) {
   match command {
+    :baskets(journals) => for trading in check(read_days(journals)).days {
+      print(report.day_of_baskets(trading))
+    }
     :takings(journals) => {
       // The table comes first, since it shows every day that differs.
       days = read_days(journals)

@@ -75,7 +75,7 @@ test "takings lists the days in order, whatever order the files are in" with sce
 }
 
 test "journals that can't be trusted are refused, and nothing is printed" with scenarios {
-  command = "takings"
+  command = each("takings", "baskets")
   with_march(() => {
     expect run_command("{command} march.tj march.tj")
       == refusal(1, "2026-03-02 shop 1 till 1 is in the journals twice")
@@ -102,5 +102,41 @@ test "takings marks a day on which the readers differ, and fails" with scenarios
     expect outcome == CommandResult { ..refusal(1, disagreement), stdout: outcome.stdout }
     expect outcome.stdout.lines().map(line => line.ends_with("DIFFERENT"))
       == [false, false, false, true, false]
+  })
+}
+
+test "baskets shows what became of each entry" with scenarios {
+  with_tool(() => {
+    save_journal(
+      "j",
+      """
+        DAY 2026-03-02 SHOP 1 TILL 1
+        17 TAG 1200 CLOTHES 23 TAG 500 TOYS 300 TOYS 150 DISCOUNT VOID 500 TOYS TOTAL
+        REFUND 800 SHOES VOID 5 TOYS 100 DISCOUNT TOTAL
+        """,
+    )
+    expected = """
+      2026-03-02 shop 1 till 1 basket 1
+        Sold     donor 17  clothes  12.00  10.80
+        Voided   donor 23  toys      5.00   0.00
+        Sold     no tag    toys      3.00   2.70
+        Takings                            13.50
+
+      2026-03-02 shop 1 till 1 basket 2
+        Refund           no tag  shoes  8.00  -8.00
+        Stray void       no tag  toys   0.05  -0.05
+        Excess discount                       -1.00
+        Takings                               -9.05
+
+
+      """
+    expect run_command("baskets j") == CommandResult { stdout: expected }
+  })
+}
+
+test "no other report is printed if the readers differ" with scenarios {
+  with_march(() => {
+    spoil_old_reader()
+    expect run_command("baskets march.tj") == refusal(1, disagreement)
   })
 }

@@ -1,0 +1,78 @@
+fn place(day: Int, till: u8 = 1, basket: Size = 1) -> Place {
+  date = time.Date.of(2026, 3, day) else panic("March has that day")
+  Place { day: TillDay { date, shop: 1, till }, basket }
+}
+
+fn book(donor: Donor?, price: Amount) -> Goods { Goods { donor, department: :books, price } }
+
+fn sold(donor: Donor?, price: Amount, discount: Money = 0) -> Sale {
+  Sale { place: place(1), goods: book(donor, price), earned: price - discount }
+}
+
+fn sales_of(list: [Sale]) -> Sales {
+  var sales = Sales.new()
+  for sale in list { sales.add(sale) }
+  sales
+}
+
+fn Sales.pay_back(edit self, donor: Donor?, amount: Amount) -> Outcome {
+  @refund(Refund { place: place(9), goods: book(donor, amount) })
+}
+
+fn Sales.raised(self) -> List<Money> { @all.map(sale => sale.raised()) }
+
+test "a refund that fits one donor is charged once for each of their items" {
+  var sales = sales_of([
+    sold(1, 5),
+    sold(1, 5),
+    sold(2, 6),
+    Sale { ..sold(3, 5), goods: Goods { donor: 3, department: :toys, price: 5 } },
+  ])
+  expect sales.pay_back(none, 5) == :charged(5) and sales.raised() == [0, 5, 6, 5]
+  expect sales.pay_back(none, 5) == :charged(5)
+  expect sales.pay_back(none, 5) == :unmatched(:no_sale) and sales.raised() == [0, 0, 6, 5]
+}
+
+test "a refund that fits two owners is charged to neither, unless it has a tag" {
+  other: Donor? = each(some(2), none)
+  var sales = sales_of([sold(1, 5), sold(other, 5)])
+  expect sales.pay_back(none, 5) == :unmatched(:two_owners(1, other))
+  expect sales.pay_back(3, 5) == :unmatched(:no_sale) and sales.raised() == [5, 5]
+  expect sales.pay_back(1, 5) == :charged(5) and sales.raised() == [0, 5]
+}
+
+test "an item that has come back is out of the running" {
+  var sales = sales_of([sold(1, 5), sold(1, 5), sold(2, 5)])
+  expect sales.pay_back(1, 5) == :charged(5) and sales.pay_back(1, 5) == :charged(5)
+  expect sales.pay_back(none, 5) == :charged(5) and sales.raised() == [0, 0, 0]
+}
+
+test "an item that may not have been the one that came back is still in the running" {
+  // The first refund may have been for the 5.00 book, and then the second could be for either.
+  var sales = sales_of([sold(1, 6, discount: 1), sold(1, 5), sold(2, 6)])
+  expect sales.pay_back(1, 5) == :charged(5) and sales.raised() == [0, 5, 6]
+  expect sales.pay_back(none, 6) == :unmatched(:two_owners(1, 2))
+}
+
+test "a discounted item may come back for any part of its price" {
+  var sales = sales_of([sold(1, 5, discount: 1), sold(2, 5, discount: 1), sold(3, 3)])
+  expect sales.pay_back(none, 3) == :unmatched(:two_owners(1, 2))
+  expect sales.pay_back(3, 2) == :unmatched(:no_sale)
+  expect sales.pay_back(1, 5.01) == :unmatched(:no_sale)
+  expect sales.pay_back(1, 5) == :charged(4)
+  expect sales.pay_back(2, 3) == :charged(3) and sales.raised() == [0, 1, 3]
+}
+
+test "a refund is for an earlier basket, or one on another till that day" {
+  for (sold_at, could_be) in [
+    (place(4, basket: 9), true),
+    (place(5, basket: 1), true),
+    (place(5, basket: 2), false),
+    (place(5, basket: 3), false),
+    (place(5, till: 2, basket: 3), true),
+    (place(6, till: 2), false),
+  ] {
+    refund = Refund { place: place(5, basket: 2), goods: book(none, 5) }
+    expect could_be_for(refund, Sale { ..sold(1, 5), place: sold_at }) == could_be
+  }
+}

@@ -8,7 +8,13 @@ import ./old_till { OldTill }
 // A till's day as we rebuilt it, beside the old reader's total for it.
 pub data Trading { day: TillDay, baskets: List<Basket>, old_takings: Money }
 
-pub fn Trading.takings(self) -> Money { @baskets.sum(basket => basket.takings()) }
+pub spec fn Trading.exact_takings(self) -> Int { @baskets.sum(basket => basket.exact_takings()) }
+
+pub fn Trading.takings(self) -> Money {
+  claim result.units == @exact_takings()
+
+  @baskets.sum(basket => basket.takings())
+}
 
 pub type Objection =
   | old_reader_refuses(offset: Size)
@@ -60,11 +66,11 @@ pub fn in_order(take days: List<Trading>) -> List<Trading> {
 // Days that can be reported to donors. Only `check` makes one.
 pub type Checked { pub readonly days: List<Trading> }
   claim is_in_order(@days)
-  claim every trading in @days { trading.takings() == trading.old_takings }
+  claim every trading in @days { trading.exact_takings() == trading.old_takings.units }
 
 pub fn check(take days: List<Trading>) -> Checked {
   proved require is_in_order(days)
-  claim succeeds == (old days).all(trading => trading.takings() == trading.old_takings)
+  claim succeeds == (old days).all(trading => trading.exact_takings() == trading.old_takings.units)
   claim if succeeds { result.days == old days }
 
   for trading in days {

@@ -19,8 +19,19 @@ pub data Basket {
   refunds: List<Goods> = [],
 }
 
+// The takings in pence, for proofs, whose sums can't overflow.
+pub spec fn Basket.exact_takings(self) -> Int {
+  @items.sum(item => item.due().units)
+    - @bundles.sum(bundle => bundle.saving.units)
+    - @discounts.sum(amount => amount.units)
+    - @stray_voids.sum(goods => goods.price.units)
+    - @refunds.sum(goods => goods.price.units)
+}
+
 // What the customer paid, which is below zero if they got money back.
 pub fn Basket.takings(self) -> Money {
+  claim result.units == @exact_takings()
+
   @items.sum(item => item.due())
     - @bundles.sum(bundle => bundle.saving)
     - @discounts.sum(amount => amount)

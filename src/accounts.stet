@@ -1,0 +1,175 @@
+// Divides the net takings among the donors, and says where the rest went.
+import ./audit { Checked, Trading }
+import ./baskets { Basket, Item }
+import ./discounts
+import ./keypad { Donor }
+import ./money { Money }
+import ./returns { Mismatch, Place, Refund, Sale, Sales }
+
+pub data Statement { donor: Donor, sales: List<Sale>, raised: Money }
+
+pub data Unmatched { refund: Refund, mismatch: Mismatch }
+
+// Each of these is added up from its own entries, and none is a balancing figure. All but the
+// first are money going out, so they're below zero.
+pub data Unattributed {
+  untagged_goods: Money = 0,
+  unmatched_refunds: Money = 0,
+  excess_refunds: Money = 0,  // What matched refunds paid back beyond what their items earned.
+  stray_voids: Money = 0,
+  excess_discounts: Money = 0,
+}
+
+pub fn Unattributed.total(self) -> Money {
+  @untagged_goods + @unmatched_refunds + @excess_refunds + @stray_voids + @excess_discounts
+}
+
+pub data Accounts {
+  statements: List<Statement>,
+  unmatched: List<Unmatched>,
+  unattributed: Unattributed,
+  net_takings: Money,
+}
+
+pub fn Accounts.donors_total(self) -> Money { @statements.sum(statement => statement.raised) }
+
+// The accounts before any refund is matched.
+type Ledger {
+  sales: Sales = Sales.new(),
+  refunds: List<Refund> = [],
+  unattributed: Unattributed = Unattributed {},
+}
+
+// All the money in the ledger, in pence.
+spec fn Ledger.balance(self) -> Int {
+  @sales.all.sum(sale => sale.raised().units)
+    - @refunds.sum(refund => refund.goods.price.units)
+    + @unattributed.untagged_goods.units
+    + @unattributed.unmatched_refunds.units
+    + @unattributed.excess_refunds.units
+    + @unattributed.stray_voids.units
+    + @unattributed.excess_discounts.units
+}
+
+// Voided items are left out, so they can't be on a statement or be charged a refund.
+fn Ledger.add_items(edit self, place: Place, items: [Item], earned: [Money]) {
+  proved require earned.size == items.size
+  proved require every at, item in items { 0 <= earned[at] <= item.due() }
+  claim @balance() == old @balance() + earned.sum().units
+  claim @sales.all.map(sale => sale.goods)
+    == (old @sales.all).map(sale => sale.goods)
+      + items.filter(item => not item.is_voided).map(item => item.goods)
+
+  for at, item in items {
+    invariant @balance() == old @balance() + earned[..at].sum().units
+    invariant @sales.all.map(sale => sale.goods)
+      == (old @sales.all).map(sale => sale.goods)
+        + items[..at].filter(each => not each.is_voided).map(each => each.goods)
+
+    if not item.is_voided {
+      @sales.add(Sale { place, goods: item.goods, earned: earned[at] })
+    }
+  }
+}
+
+fn Ledger.add_basket(edit self, place: Place, basket: Basket) {
+  claim @balance() == old @balance() + basket.exact_takings()
+
+  earnings = discounts.earnings(basket)
+  @add_items(place, basket.items, earnings.by_item)
+  @refunds += basket.refunds.map(goods => Refund { place, goods })
+  @unattributed.stray_voids -= basket.stray_voids.sum(goods => goods.price)
+  @unattributed.excess_discounts -= earnings.unspread
+}
+
+fn Ledger.add_day(edit self, trading: Trading) {
+  claim @balance() == old @balance() + trading.exact_takings()
+
+  for at, basket in trading.baskets {
+    invariant @balance() == old @balance() + trading.baskets[..at].sum(each => each.exact_takings())
+
+    @add_basket(Place { day: trading.day, basket: at + 1 }, basket)
+  }
+}
+
+// Settles every refund, and returns those that no sale was charged for.
+fn Ledger.match_refunds(edit self) -> List<Unmatched> {
+  claim @balance() == old @balance() and @refunds == []
+  claim @unattributed.unmatched_refunds
+    == old @unattributed.unmatched_refunds - result.sum(each => each.refund.goods.price)
+
+  var unmatched = List<Unmatched>()
+  refunds = replace(edit @refunds, [])
+  for refund in refunds {
+    match @sales.refund(refund) {
+      :charged(amount) => @unattributed.excess_refunds -= refund.goods.price - amount
+      :unmatched(mismatch) => {
+        @unattributed.unmatched_refunds -= refund.goods.price
+        unmatched.push(Unmatched { refund, mismatch })
+      }
+    }
+  }
+
+  unmatched
+}
+
+// Returns a statement for each donor, in order of their numbers, and what untagged goods raised.
+fn by_donor(sales: [Sale]) -> (List<Statement>, Money) {
+  claim result.0.sum(statement => statement.raised) + result.1 == sales.sum(sale => sale.raised())
+
+  // A statement has all of its donor's sales, and nobody else's.
+  claim every statement in result.0 {
+    statement.sales == sales.filter(sale => sale.goods.donor == statement.donor)
+      and statement.raised == statement.sales.sum(sale => sale.raised())
+  }
+
+  // No donor is left without one.
+  claim every sale in sales {
+    sale.goods.donor is none or any statement in result.0 { sale.goods.donor == statement.donor }
+  }
+
+  var statements = List<Statement>(), untagged: Money = 0
+  groups = sales.group_by(sale => sale.goods.donor)
+  proof sum_by_groups(sales, sale => sale.goods.donor, groups, sale => sale.raised().units)
+  entries = groups.entry_list()
+  for at, entry in entries {
+    invariant (statements.sum(statement => statement.raised) + untagged).units
+      == entries[..at].sum(each => each.value.sum(sale => sale.raised().units))
+    invariant every each in entries[..at] {
+      each.key is none or any statement in statements { each.key == statement.donor }
+    }
+
+    raised = entry.value.sum(sale => sale.raised())
+    match entry.key {
+      some(donor) => statements.push(Statement { donor, sales: entry.value, raised })
+      none => untagged += raised
+    }
+  }
+
+  statements.sort_by(statement => statement.donor)
+  (statements, untagged)
+}
+
+pub fn settle(checked: Checked) -> Accounts {
+  claim result.donors_total() + result.unattributed.total() == result.net_takings
+  claim result.net_takings == checked.days.sum(trading => trading.old_takings)
+
+  // Every sale goes in first, since a refund could be for one on a till that's listed later.
+  var ledger = Ledger {}
+  for at, trading in checked.days {
+    invariant ledger.balance() == checked.days[..at].sum(each => each.exact_takings())
+
+    ledger.add_day(trading)
+  }
+
+  unmatched = ledger.match_refunds()
+
+  (statements, untagged) = by_donor(ledger.sales.all)
+  ledger.unattributed.untagged_goods += untagged
+  Accounts {
+    statements,
+    unmatched,
+    unattributed: ledger.unattributed,
+    net_takings: checked.days.sum(trading => trading.takings()),
+  }
+}

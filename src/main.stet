@@ -2,6 +2,7 @@
 import cli
 import io
 import system
+import ./accounts { Accounts }
 import ./audit { Trading }
 import ./old_till
 import ./report
@@ -9,8 +10,9 @@ import ./script
 
 // Works out what each donor's goods raised, from the tills' keystroke journals.
 type Command =
-  | baskets(journals: Journals)            // print each basket, with what its items earned
-  | takings(journals: Journals)            // print each day's takings beside the old reader's
+  | statements(journals: Journals)  // print donor statements, and the refunds that weren't matched
+  | baskets(journals: Journals)  // print each basket, with what its items earned
+  | takings(journals: Journals)  // print each day's takings beside the old reader's
   | record(script: cli.File, Destination)  // record written keystrokes as a new journal
 
 type Journals = List<cli.File> where it.size > 0
@@ -63,8 +65,15 @@ fn print(text: Str) {
   }
 }
 
+fn print_accounts(settled: Accounts) {
+  for statement in settled.statements { print("{report.statement(statement)}\n") }
+  print("{report.unmatched_refunds(settled.unmatched)}\n")
+  print(report.summary(settled))
+}
+
 fn run(command: Command) {
   match command {
+    :statements(journals) => print_accounts(accounts.settle(check(read_days(journals))))
     :baskets(journals) => for trading in check(read_days(journals)).days {
       print(report.day_of_baskets(trading))
     }

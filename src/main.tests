@@ -75,7 +75,7 @@ test "takings lists the days in order, whatever order the files are in" with sce
 }
 
 test "journals that can't be trusted are refused, and nothing is printed" with scenarios {
-  command = each("takings", "baskets")
+  command = each("takings", "baskets", "statements")
   with_march(() => {
     expect run_command("{command} march.tj march.tj")
       == refusal(1, "2026-03-02 shop 1 till 1 is in the journals twice")
@@ -137,6 +137,38 @@ test "baskets shows what became of each entry" with scenarios {
 test "no other report is printed if the readers differ" with scenarios {
   with_march(() => {
     spoil_old_reader()
-    expect run_command("baskets march.tj") == refusal(1, disagreement)
+    expect run_command(each("baskets march.tj", "statements march.tj")) == refusal(1, disagreement)
+  })
+}
+
+// Its figures were checked by hand.
+const march_statements: [u8] = embed "../examples/march.txt"
+
+test "statements prints each donor's, the unmatched refunds and a summary" with scenarios {
+  with_march(() => {
+    expect run_command("statements march.tj")
+      == CommandResult { stdout: march_statements.utf8_lossy() }
+  })
+}
+
+test "the summary has a line for each kind of unattributed money" with scenarios {
+  with_tool(() => {
+    save_journal("j", "DAY 2026-03-02 SHOP 1 TILL 1\nVOID 5 TOYS 100 DISCOUNT TOTAL")
+    expected = """
+      Unmatched refunds
+        None
+
+      Summary
+        Donors                                         0.00
+        Unattributed                                  -1.05
+          Untagged goods                        0.00
+          Unmatched refunds                     0.00
+          Refunds beyond what an item earned    0.00
+          Voids that canceled no item          -0.05
+          Discounts beyond their goods' price  -1.00
+        Net takings, as the old reader agrees         -1.05
+
+      """
+    expect run_command("statements j") == CommandResult { stdout: expected }
   })
 }

@@ -1,9 +1,11 @@
 // The text that the commands print.
 import unicode
+import ./accounts { Accounts, Statement, Unmatched }
 import ./audit { Trading }
 import ./baskets { Basket }
 import ./discounts
-import ./keypad { Goods }
+import ./keypad { Donor, Goods }
+import ./returns { Mismatch }
 
 pub fn takings(days: [Trading]) -> Text {
   var rows: List<List<Text>> = [["Day", "Baskets", "Takings", "Old reader"]]
@@ -61,4 +63,70 @@ pub fn day_of_baskets(trading: Trading) -> Text {
   }
 
   text
+}
+
+pub fn statement(account: Statement) -> Text {
+  var rows: List<List<Text>> = [
+    ["  Sold", "Shop", "Department", "Price", "Discount", "Refund", "Raised"],
+  ]
+  for sale in account.sales {
+    rows.push([
+      "  {sale.place.day.date}",
+      "{sale.place.day.shop}",
+      sale.goods.department.name,
+      "{sale.goods.price}",
+      "{sale.earned - sale.goods.price}",
+      "{sale.raised() - sale.earned}",
+      "{sale.raised()}",
+    ])
+    if sale.returned is some(back) { rows[rows.size - 1].push("returned {back.date}") }
+  }
+
+  rows.push(["  Total", "", "", "", "", "", "{account.raised}"])
+  "Statement for donor {account.donor}\n"
+    + unicode.format_table(rows, [:left, :right, :left, :right, :right, :right, :right])
+}
+
+fn owner(donor: Donor?) -> Text {
+  if donor is some(number) { "donor {number}'s" } else { "untagged" }
+}
+
+fn reason(mismatch: Mismatch) -> Text {
+  match mismatch {
+    :no_sale => "no sale is left that fits"
+    :two_owners(one, other) => "could be {owner(one)} or {owner(other)}"
+  }
+}
+
+pub fn unmatched_refunds(unmatched: [Unmatched]) -> Text {
+  if unmatched.is_empty() { return "Unmatched refunds\n  None\n" }
+
+  var rows: List<List<Text>> = [["  Refunded", "Tag", "Department", "Amount", "Reason"]]
+  for entry in unmatched {
+    (place, goods) = (entry.refund.place, entry.refund.goods)
+    rows.push([
+      "  {place.day} basket {place.basket}",
+      tag(goods),
+      goods.department.name,
+      "{goods.price}",
+      reason(entry.mismatch),
+    ])
+  }
+
+  "Unmatched refunds\n" + unicode.format_table(rows, [:left, :left, :left, :right])
+}
+
+pub fn summary(settled: Accounts) -> Text {
+  rest = settled.unattributed
+  rows: List<List<Text>> = [
+    ["  Donors", "", "{settled.donors_total()}"],
+    ["  Unattributed", "", "{rest.total()}"],
+    ["    Untagged goods", "{rest.untagged_goods}"],
+    ["    Unmatched refunds", "{rest.unmatched_refunds}"],
+    ["    Refunds beyond what an item earned", "{rest.excess_refunds}"],
+    ["    Voids that canceled no item", "{rest.stray_voids}"],
+    ["    Discounts beyond their goods' price", "{rest.excess_discounts}"],
+    ["  Net takings, as the old reader agrees", "", "{settled.net_takings}"],
+  ]
+  "Summary\n" + unicode.format_table(rows, [:left, :right, :right])
 }

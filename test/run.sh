@@ -4,4 +4,21 @@ set -eu
 examples=$(dirname "$0")/../examples
 
 "$PROGRAM" record "$examples/march.keys" --out march.tj
-test "$(head -c 4 march.tj)" = TJ01
+"$PROGRAM" statements march.tj > out
+diff "$examples/march.txt" out
+
+expect_failure() {
+  expected=$1
+  shift
+  code=0
+  "$PROGRAM" "$@" 2> err || code=$?
+  test "$code" = "$expected" || { echo "$*: exit code $code: $(cat err)" >&2; exit 1; }
+}
+
+head -c 100 march.tj > short.tj
+expect_failure 1 statements short.tj > out
+test ! -s out
+grep -q 'is cut short' err
+
+expect_failure 2 statements missing.tj
+if [ -w /dev/full ]; then expect_failure 3 statements march.tj > /dev/full; fi

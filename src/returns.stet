@@ -47,17 +47,20 @@ pub type Mismatch = no_sale | two_owners(Donor?, Donor?)
 
 pub type Outcome = charged(Money) | unmatched(Mismatch)
 
-// What a refund has keyed. Each sale is filed with its tag and also without.
-data Label { department: Department, donor: Donor? }
+// The positions of one department's sales, by owner.
+type Shelf = Map<Donor?, List<Size>>
 
-spec fn is_filed(index: Map<Label, List<Size>>, label: Label, at: Int) -> Bool {
-  index.has(label) and index[label].has(at)
-}
-
-pub type Sales { pub readonly all: List<Sale> = [], index: Map<Label, List<Size>> = Map() }
+pub type Sales { pub readonly all: List<Sale> = [], shelves: Map<Department, Shelf> = Map() }
+  // Every sale is filed where it belongs, and nowhere else.
   claim every at, sale in @all {
-    is_filed(@index, Label { department: sale.goods.department, donor: none }, at)
-      and is_filed(@index, Label { department: sale.goods.department, donor: sale.goods.donor }, at)
+    @shelves.get(sale.goods.department) is some(shelf)
+      and shelf.get(sale.goods.donor) is some(filed)
+      and filed.has(at)
+  }
+  claim every _, shelf in @shelves {
+    every owner, filed in shelf {
+      every at in filed { at < @all.size and @all[at].goods.donor == owner }
+    }
   }
 
 pub fn Sales.new() -> Sales { Sales {} }
@@ -65,12 +68,8 @@ pub fn Sales.new() -> Sales { Sales {} }
 pub fn Sales.add(edit self, sale: Sale) {
   claim @all == old @all + [sale]
 
-  label = Label { department: sale.goods.department, donor: sale.goods.donor }
-  @index.get_or_insert(label, []).push(@all.size)
-  if label.donor is not none {
-    @index.get_or_insert(Label { ..label, donor: none }, []).push(@all.size)
-  }
-
+  edit shelf = @shelves.get_or_insert(sale.goods.department, Map())
+  shelf.get_or_insert(sale.goods.donor, []).push(@all.size)
   @all.push(sale)
 }
 
@@ -84,43 +83,66 @@ pub spec fn has_two_owners(refund: Refund, sales: [Sale]) -> Bool {
   }
 }
 
-// Returns the positions of all the sales that the refund could be for, if they have one owner.
-fn Sales.candidates(self, refund: Refund) -> List<Size> {
-  claim fails == has_two_owners(refund, @all)
+// Returns the only owner whose goods could fit the refund. It stops at each owner's first fit,
+// since one owner may have a large part of all the sales.
+fn Sales.sole_owner(self, refund: Refund) -> Donor? {
   claim if succeeds {
-    (every at in result { at < @all.size and could_be_for(refund, @all[at]) })
-      and every at, sale in @all {
-        if could_be_for(refund, sale) { result.has(at) }
+    every sale in @all {
+      if could_be_for(refund, sale) { sale.goods.donor == result }
+    }
+  }
+
+  claim if fails {
+    has_two_owners(refund, @all) or not @all.any(sale => could_be_for(refund, sale))
+  }
+
+  if refund.goods.donor is not none { return refund.goods.donor }
+
+  shelf = @shelves.get(refund.goods.department) else fail Mismatch.no_sale
+  var found: Size? = none
+  for owner, filed in shelf {
+    invariant if found is some(first) {
+      first < @all.size
+        and could_be_for(refund, @all[first])
+        and not _rest.has(@all[first].goods.donor)
+    }
+
+    invariant every sale in @all {
+      if could_be_for(refund, sale) and not _rest.has(sale.goods.donor) {
+        found is some(first) and @all[first].goods.donor == sale.goods.donor
       }
-  }
-
-  var found = List<Size>()
-  label = Label { department: refund.goods.department, donor: refund.goods.donor }
-  filed = @index.get(label) else return found
-  prove every at, sale in @all {
-    if could_be_for(refund, sale) { filed.has(at) }
-  }
-
-  for done, at in filed {
-    invariant every each in found {
-      each < @all.size
-        and could_be_for(refund, @all[each])
-        and @all[each].goods.donor == @all[found[0]].goods.donor
     }
 
-    invariant every each in filed[..done] {
-      each < @all.size and if could_be_for(refund, @all[each]) { found.has(each) }
-    }
-
-    if not could_be_for(refund, @all[at]) { continue }
-    if found.first() is some(first) and @all[first].goods.donor != @all[at].goods.donor {
-      fail Mismatch.two_owners(@all[first].goods.donor, @all[at].goods.donor)
-    }
-
-    found.push(at)
+    fit = filed.first_where(at => could_be_for(refund, @all[at])) else continue
+    if found is some(first) { fail Mismatch.two_owners(@all[first].goods.donor, owner) }
+    found = fit
   }
 
-  found
+  @all[found else fail Mismatch.no_sale].goods.donor
+}
+
+pub spec fn can_be_charged(refund: Refund, sale: Sale) -> Bool {
+  could_be_for(refund, sale) and sale.returned is none
+}
+
+// Of the filed sales that can be charged, returns the one that earned closest to the refund, and
+// then the earliest.
+fn closest(refund: Refund, sales: [Sale], filed: [Size]) -> Size? {
+  proved require every at in filed { at < sales.size }
+  claim if result is some(at) { filed.has(at) and can_be_charged(refund, sales[at]) }
+  claim if result is none {
+    every at in filed { not can_be_charged(refund, sales[at]) }
+  }
+
+  var best: (Size, Money)? = none
+  for at in filed {
+    if not could_be_for(refund, sales[at]) or sales[at].returned is not none { continue }
+    gap = (sales[at].earned - refund.goods.price).abs()
+    if gap == 0 { return at }
+    if not (best is some((_, least)) and least <= gap) { best = (at, gap) }
+  }
+
+  (try best).0
 }
 
 // Whether every later refund that could be for `chosen` could just as well be for `other`.
@@ -130,22 +152,20 @@ fn can_stand_in(other: Sale, chosen: Sale, refund: Refund) -> Bool {
     and other.place.is_surely_before(refund.place)
 }
 
-// Charges a refund to a sale, if only one owner's goods fit it. Of theirs, it takes the one that
-// earned closest to the refund, and then the earliest. Refunds have to come in the journals' order.
+// Charges a refund to a sale, if only one owner's goods fit it. Refunds have to come in the
+// journals' order.
 pub fn Sales.refund(edit self, refund: Refund) -> Outcome {
   // A refund is charged just when it has a single possible owner, with an item left to charge.
   claim (result is :charged(_))
     == (not has_two_owners(refund, old @all)
-      and any sale in old @all { could_be_for(refund, sale) and sale.returned is none })
+      and any sale in old @all { can_be_charged(refund, sale) })
   claim if result is :unmatched(_) { @all == old @all }
 
   // It changes nothing but the return of a sale that it could be for, and that had none.
   claim @all.size == old @all.size
   claim every at, sale in old @all {
     @all[at] == sale
-      or (could_be_for(refund, sale)
-        and sale.returned is none
-        and @all[at] == Sale { ..sale, returned: @all[at].returned })
+      or (can_be_charged(refund, sale) and @all[at] == Sale { ..sale, returned: @all[at].returned })
   }
 
   claim if result is :charged(amount) {
@@ -153,14 +173,18 @@ pub fn Sales.refund(edit self, refund: Refund) -> Outcome {
       and @all.sum(sale => sale.raised()) == (old @all).sum(sale => sale.raised()) - amount
   }
 
-  found = @candidates(refund) catch mismatch { return :unmatched(mismatch) }
-  at = found
-      .filter(at => @all[at].returned is none)
-      .min_by(at => (@all[at].earned - refund.goods.price).abs())
-    else return :unmatched(:no_sale)
+  owner = @sole_owner(refund) catch mismatch { return :unmatched(mismatch) }
+  shelf = @shelves.get(refund.goods.department) else return :unmatched(:no_sale)
+  filed = shelf.get(owner) else return :unmatched(:no_sale)
+  at = closest(refund, @all, filed) else return :unmatched(:no_sale)
 
   chosen = @all[at]
-  is_certain = found.all(other => other == at or can_stand_in(@all[other], chosen, refund))
+  is_certain = filed.all(other => {
+    other == at
+      or not could_be_for(refund, @all[other])
+      or can_stand_in(@all[other], chosen, refund)
+  })
+
   @all[at].returned = Return { date: refund.place.day.date, amount: refund.goods.price, is_certain }
   :charged(min(refund.goods.price, chosen.earned))
 }

@@ -76,3 +76,8 @@ test "a refund is for an earlier basket, or one on another till that day" {
     expect could_be_for(refund, Sale { ..sold(1, 5), place: sold_at }) == could_be
   }
 }
+
+test "of one donor's items, a refund takes the one that earned closest to it" {
+  var sales = sales_of([sold(1, 9, discount: 1), sold(1, 9, discount: 5), sold(1, 9, discount: 3)])
+  expect sales.pay_back(1, 5) == :charged(4) and sales.raised() == [8, 0, 6]
+}

@@ -13,3 +13,21 @@
 4. No donor is told that an item raised more than its price, or less than nothing.
 5. No statement is printed unless every day's takings agree with the old reader's.
 6. A damaged journal is refused, and no till's day is counted twice.
+
+## Other rules
+- A void cancels an earlier item of the same price in its basket. The right department counts most, then the right tag (or lack of one), and then being latest.
+- A void that fits no item is unattributed, and costs no donor anything.
+- A bundle's saving falls on the bundle's items, in proportion to their prices. Discounts then fall on the whole basket, wherever they were keyed, in proportion to what's left.
+- Untagged goods take their share of a discount, so donors don't pay for it.
+- A discount's odd pennies fall on the largest remainders, and then on the earliest items.
+- If an item is voided after its bundle was priced, the rest of the bundle carries the whole saving, since the till didn't take that back.
+- Whatever part of a saving or a discount its goods can't cover is unattributed.
+- A refund could be for an item in its department, with its tag if one was keyed, whose price it equals. If the item was discounted, it may be for less.
+- That item has to be from an earlier basket. Journals have no times, so any basket on another till that day may be earlier.
+- Untagged goods count as one more owner. So a refund that could be a donor's or untagged is charged to nobody, and one that could only be untagged isn't listed as unmatched.
+- If more than two owners fit a refund, the list names just two.
+- Of one owner's items, a refund is charged to the one that earned closest to it, and then the earliest. An item is charged at most once.
+- An item that has come back no longer makes other refunds doubtful, unless its refund could have been for a different item of that owner's.
+- Refunds are decided in order of date, shop and till. One that's unmatched stays so, whatever later refunds suggest.
+- A donor whose items were all voided or canceled gets no statement.
+- One damaged record, repeated day or disagreement stops the whole run. An empty file counts as damaged. A day that's missing altogether isn't noticed.

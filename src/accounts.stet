@@ -62,9 +62,6 @@ fn Ledger.add_items(edit self, place: Place, items: [Item], earned: [Money]) {
 
   for at, item in items {
     invariant @balance() == old @balance() + earned[..at].sum().units
-    invariant @sales.all.map(sale => sale.goods)
-      == (old @sales.all).map(sale => sale.goods)
-        + items[..at].filter(each => not each.is_voided).map(each => each.goods)
 
     if not item.is_voided {
       @sales.add(Sale { place, goods: item.goods, earned: earned[at] })

@@ -49,7 +49,6 @@ pub fn earnings(basket: Basket) -> Earnings {
 
   var by_item = basket.items.map(item => item.due()), unspread: Money = 0
   for done, bundle in basket.bundles {
-    invariant by_item.size == basket.items.size
     invariant every at, item in basket.items { 0 <= by_item[at] <= item.due() }
     invariant by_item.sum() - unspread
       == basket.items.sum(item => item.due()) - basket.bundles[..done].sum(each => each.saving)

@@ -24,7 +24,7 @@ Everything is held in memory. Statements for a year in 20 shops, with a million 
 
 ## What's proved
 - The donors' totals and the unattributed amounts add up exactly to net takings, and those equal the sum of the old reader's totals.
-- Accounts can only be made from days that each agree with the old reader, with no till's day there twice.
+- Accounts are only settled for days that each agree with the old reader, with no till's day there twice.
 - Once an item is marked as voided, it earns nothing, takes no share of a discount and isn't recorded as a sale. The item that's picked for a void has the void's price and isn't voided yet, and one is picked whenever there is one.
 - When a discount is spread, each share is less than a penny from its exact proportion, and nothing is left over unless it's more than the goods can cover. Which items it's spread over is only tested.
 - A refund that could be for two owners' goods changes no sale. One that could only be for one owner's is charged, if they have such an item that hasn't been charged already. The test of whether a refund could be for a sale is itself only tested.

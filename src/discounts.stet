@@ -1,5 +1,5 @@
 // Spreads a basket's bundle savings and discounts over its items.
-import ./baskets { Basket }
+import ./baskets { Basket, Bundle }
 import ./money { Money }
 
 // Takes a discount off the amounts in proportion to them, and returns what they couldn't cover.
@@ -33,8 +33,28 @@ fn spread(edit amounts: [Money], discount: Money) -> Money {
 // `unspread` is what the till took off beyond the whole price of the goods that it was for.
 pub data Earnings { by_item: List<Money>, unspread: Money }
 
-// Each bundle's saving falls on its own items. The discounts then fall on the whole basket, in
-// proportion to what's left. Untagged goods take their share, like any others.
+// Each bundle's saving falls on its own items. The discount then falls on the whole basket, in
+// proportion to what's left.
+fn reduce(dues: [Money], bundles: [Bundle], discount: Money) -> Earnings {
+  proved require discount >= 0, every due in dues { due >= 0 }
+  claim result.by_item.size == dues.size
+  claim every at, due in dues { 0 <= result.by_item[at] <= due }
+  claim result.by_item.sum() - result.unspread
+    == dues.sum() - bundles.sum(bundle => bundle.saving) - discount
+
+  var by_item = copy dues, unspread: Money = 0
+  for done, bundle in bundles {
+    invariant every at, due in dues { 0 <= by_item[at] <= due }
+    invariant by_item.sum() - unspread == dues.sum() - bundles[..done].sum(each => each.saving)
+
+    unspread += spread(edit by_item[bundle.first..bundle.end], bundle.saving)
+  }
+
+  unspread += spread(edit by_item, discount)
+  Earnings { by_item, unspread }
+}
+
+// Untagged goods take their share, like any others.
 pub fn earnings(basket: Basket) -> Earnings {
   claim result.by_item.size == basket.items.size
   claim every at, item in basket.items {
@@ -47,15 +67,10 @@ pub fn earnings(basket: Basket) -> Earnings {
       - basket.bundles.sum(bundle => bundle.saving)
       - basket.discounts.sum(amount => amount)
 
-  var by_item = basket.items.map(item => item.due()), unspread: Money = 0
-  for done, bundle in basket.bundles {
-    invariant every at, item in basket.items { 0 <= by_item[at] <= item.due() }
-    invariant by_item.sum() - unspread
-      == basket.items.sum(item => item.due()) - basket.bundles[..done].sum(each => each.saving)
+  // A voided item takes no share: the others earn just what they would if it had cost nothing.
+  spec prices = basket.items.map(item => if item.is_voided { Money(0) } else { item.goods.price })
+  claim result == reduce(prices, basket.bundles, basket.discounts.sum(amount => amount))
 
-    unspread += spread(edit by_item[bundle.first..bundle.end], bundle.saving)
-  }
-
-  unspread += spread(edit by_item, basket.discounts.sum(amount => amount))
-  Earnings { by_item, unspread }
+  dues = basket.items.map(item => item.due())
+  reduce(dues, basket.bundles, basket.discounts.sum(amount => amount))
 }

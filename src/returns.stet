@@ -173,6 +173,15 @@ pub fn Sales.refund(edit self, refund: Refund) -> Outcome {
       and @all.sum(sale => sale.raised()) == (old @all).sum(sale => sale.raised()) - amount
   }
 
+  // The charge is the whole refund, or else all that the item earned.
+  claim if result is :charged(amount) {
+    any at, sale in old @all {
+      sale.returned is none
+        and @all[at].returned is not none
+        and amount == min(refund.goods.price, sale.earned)
+    }
+  }
+
   owner = @sole_owner(refund) catch mismatch { return :unmatched(mismatch) }
   shelf = @shelves.get(refund.goods.department) else return :unmatched(:no_sale)
   filed = shelf.get(owner) else return :unmatched(:no_sale)

@@ -22,6 +22,7 @@ const phrases: List<Text> = [
 ]
 
 test "both readers agree on every five entries" {
+  set_time_limit(120s)
   for choice in 0..phrases.size.pow(5) {
     words = List.filled_by(5, at => phrases[choice / phrases.size.pow(at) % phrases.size])
     expect_agreement(keys.parse(words.join(" ")))

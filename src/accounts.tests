@@ -48,6 +48,19 @@ test "a sale in another shop that day makes a refund doubtful" {
   expect accounts.unmatched.map(each => each.mismatch) == [:two_owners(1, 2)]
 }
 
+test "a refund isn't settled by an item that may have been sold after the next refund" {
+  // The tagged refund may have been for donor 1's second toy, which leaves the first at home.
+  accounts = settled("""
+    1 TAG 500 TOYS 2 TAG 500 TOYS TOTAL
+    DAY 2026-03-03 SHOP 1 TILL 1
+    REFUND 1 TAG 500 TOYS TOTAL
+    DAY 2026-03-03 SHOP 1 TILL 2
+    REFUND 500 TOYS TOTAL 1 TAG 500 TOYS TOTAL
+    """)
+  expect accounts.raised() == [(1, 5), (2, 5)]
+  expect accounts.unmatched.map(each => each.mismatch) == [:two_owners(1, 2)]
+}
+
 test "an item can come back and be sold again" {
   accounts = settled("1 TAG 500 TOYS TOTAL REFUND 500 TOYS TOTAL 1 TAG 300 TOYS TOTAL")
   expect accounts.raised() == [(1, 3)]

@@ -54,6 +54,14 @@ test "an item that may not have been the one that came back is still in the runn
   expect sales.pay_back(none, 6) == :unmatched(:two_owners(1, 2))
 }
 
+test "so is one whose twin wasn't discounted" {
+  // If the first refund was for the book at full price, the second could be for the other.
+  var sales = sales_of([sold(1, 5, discount: 1), sold(1, 5), sold(2, 4)])
+  expect sales.pay_back(1, 5) == :charged(5) and sales.raised() == [4, 0, 4]
+  expect sales.pay_back(1, 5) == :charged(4) and sales.raised() == [0, 0, 4]
+  expect sales.pay_back(none, 4) == :unmatched(:two_owners(1, 2))
+}
+
 test "a discounted item may come back for any part of its price" {
   var sales = sales_of([sold(1, 5, discount: 1), sold(2, 5, discount: 1), sold(3, 3)])
   expect sales.pay_back(none, 3) == :unmatched(:two_owners(1, 2))

@@ -4,6 +4,7 @@ import ./journal { TillDay }
 import ./keypad { Donor, Goods }
 import ./keys { Department }
 import ./money { Amount, Money }
+import ./refund_rules { fits, is_surely_back, is_twin }
 
 // A till's baskets are numbered from 1 each day.
 pub data Place { day: TillDay, basket: Size }
@@ -26,6 +27,7 @@ pub data Sale { place: Place, goods: Goods, earned: Money, returned: Return? = n
 // A refund can't take back more than the item earned.
 pub fn Sale.raised(self) -> Money {
   claim 0 <= result <= @earned <= @goods.price
+  claim @earned - result == if @returned is some(back) { min(back.amount, @earned) } else { 0 }
 
   if @returned is some(back) { max(@earned - back.amount, 0) } else { @earned }
 }
@@ -33,6 +35,8 @@ pub fn Sale.raised(self) -> Money {
 // Whether the refund could be for this sale. The till never showed an item's share of a discount,
 // so a cashier might pay back any part of a discounted item's price.
 pub fn could_be_for(refund: Refund, sale: Sale) -> Bool {
+  claim result == (fits(refund, sale) and not is_surely_back(sale))
+
   (wanted, sold) = (refund.goods, sale.goods)
   sold.department == wanted.department
     and (wanted.donor is none or wanted.donor == sold.donor)
@@ -73,6 +77,10 @@ pub fn Sales.add(edit self, sale: Sale) {
   @all.push(sale)
 }
 
+pub spec fn could_be_owners(refund: Refund, sales: [Sale], owner: Donor?) -> Bool {
+  any sale in sales { could_be_for(refund, sale) and sale.goods.donor == owner }
+}
+
 pub spec fn has_two_owners(refund: Refund, sales: [Sale]) -> Bool {
   any one in sales {
     any other in sales {
@@ -92,8 +100,9 @@ fn Sales.sole_owner(self, refund: Refund) -> Donor? {
     }
   }
 
-  claim if fails {
-    has_two_owners(refund, @all) or not @all.any(sale => could_be_for(refund, sale))
+  claim if fails Mismatch.no_sale { not @all.any(sale => could_be_for(refund, sale)) }
+  claim if fails Mismatch.two_owners(one, other) {
+    one != other and could_be_owners(refund, @all, one) and could_be_owners(refund, @all, other)
   }
 
   if refund.goods.donor is not none { return refund.goods.donor }
@@ -147,6 +156,15 @@ fn closest(refund: Refund, sales: [Sale], filed: [Size]) -> Size? {
 
 // Whether every later refund that could be for `chosen` could just as well be for `other`.
 fn can_stand_in(other: Sale, chosen: Sale, refund: Refund) -> Bool {
+  claim result == is_twin(other, chosen, refund.place)
+  claim if result {
+    every later: Refund {
+      if fits(later, chosen) and not later.place.is_surely_before(refund.place) {
+        fits(later, other)
+      }
+    }
+  }
+
   other.goods == chosen.goods
     and other.earned == chosen.earned
     and other.place.is_surely_before(refund.place)
@@ -181,6 +199,13 @@ pub fn Sales.refund(edit self, refund: Refund) -> Outcome {
         and amount == min(refund.goods.price, sale.earned)
     }
   }
+
+  // The reason that's given for an unmatched refund is true.
+  claim if result is :unmatched(:two_owners(one, other)) {
+    one != other and could_be_owners(refund, @all, one) and could_be_owners(refund, @all, other)
+  }
+
+  claim if result is :unmatched(:no_sale) { not @all.any(sale => can_be_charged(refund, sale)) }
 
   owner = @sole_owner(refund) catch mismatch { return :unmatched(mismatch) }
   shelf = @shelves.get(refund.goods.department) else return :unmatched(:no_sale)

@@ -53,8 +53,10 @@ spec fn Ledger.balance(self) -> Int {
 
 // Voided items are left out, so they can't be on a statement or be charged a refund.
 fn Ledger.add_items(edit self, place: Place, items: [Item], earned: [Money]) {
+  proved require @sales.decisions == []
   proved require earned.size == items.size
   proved require every at, item in items { 0 <= earned[at] <= item.due() }
+  claim @sales.decisions == []
   claim @balance() == old @balance() + earned.sum().units
   claim @sales.all.map(sale => sale.goods)
     == (old @sales.all).map(sale => sale.goods)
@@ -70,6 +72,8 @@ fn Ledger.add_items(edit self, place: Place, items: [Item], earned: [Money]) {
 }
 
 fn Ledger.add_basket(edit self, place: Place, basket: Basket) {
+  proved require @sales.decisions == []
+  claim @sales.decisions == []
   claim @balance() == old @balance() + basket.exact_takings()
 
   earnings = discounts.earnings(basket)
@@ -80,6 +84,8 @@ fn Ledger.add_basket(edit self, place: Place, basket: Basket) {
 }
 
 fn Ledger.add_day(edit self, trading: Trading) {
+  proved require @sales.decisions == []
+  claim @sales.decisions == []
   claim @balance() == old @balance() + trading.exact_takings()
 
   for at, basket in trading.baskets {

@@ -26,3 +26,52 @@ pub spec fn is_surely_back(sale: Sale) -> Bool { sale.returned is some(back) and
 pub spec fn is_twin(twin: Sale, sale: Sale, place: Place) -> Bool {
   twin.goods == sale.goods and twin.earned == sale.earned and is_earlier(twin.place, place)
 }
+
+// `charged` is the position of the sale that the refund was charged to, or none if it's unmatched.
+pub data Decision { refund: Refund, charged: Size? }
+
+pub spec fn is_charged(decisions: [Decision], at: Int) -> Bool {
+  any decision in decisions { decision.charged is some(sale) and sale == at }
+}
+
+pub spec fn shows(sale: Sale, refund: Refund) -> Bool {
+  sale.returned is some(back)
+    and back.amount == refund.goods.price
+    and back.date == refund.place.day.date
+}
+
+// Each refund that was charged shows on a sale of its own, which it fits. No other sale shows one.
+pub spec fn are_on_sales(decisions: [Decision], sales: [Sale]) -> Bool {
+  opaque
+
+  (every turn, decision in decisions {
+    if decision.charged is some(at) {
+      at < sales.size
+        and fits(decision.refund, sales[at])
+        and shows(sales[at], decision.refund)
+        and every earlier in 0..turn { decisions[earlier].charged != at }
+    }
+  }) and every at, sale in sales { sale.returned is none or is_charged(decisions, at) }
+}
+
+pub spec fn fits_two_owners(refund: Refund, sales: [Sale]) -> Bool {
+  any one in sales {
+    any other in sales {
+      fits(refund, one) and fits(refund, other) and one.goods.donor != other.goods.donor
+    }
+  }
+}
+
+// A refund is only left unmatched if it fits two owners' goods, or if every item that it fits was
+// charged an earlier refund.
+pub spec fn match_all_they_can(decisions: [Decision], sales: [Sale]) -> Bool {
+  opaque
+
+  every turn, decision in decisions {
+    if decision.charged is none and not fits_two_owners(decision.refund, sales) {
+      every at, sale in sales {
+        if fits(decision.refund, sale) { is_charged(decisions[..turn], at) }
+      }
+    }
+  }
+}

@@ -4,7 +4,7 @@ import ./journal { TillDay }
 import ./keypad { Donor, Goods }
 import ./keys { Department }
 import ./money { Amount, Money }
-import ./refund_rules { fits, is_surely_back, is_twin }
+import ./refund_rules { Decision, are_on_sales, fits, is_surely_back, is_twin, match_all_they_can }
 
 // A till's baskets are numbered from 1 each day.
 pub data Place { day: TillDay, basket: Size }
@@ -54,7 +54,14 @@ pub type Outcome = charged(Money) | unmatched(Mismatch)
 // The positions of one department's sales, by owner.
 type Shelf = Map<Donor?, List<Size>>
 
-pub type Sales { pub readonly all: List<Sale> = [], shelves: Map<Department, Shelf> = Map() }
+pub type Sales {
+  pub readonly all: List<Sale> = [],
+  pub readonly decisions: ProofOnly<List<Decision>> = proof_only([]),  // One for each refund.
+  shelves: Map<Department, Shelf> = Map(),
+}
+  claim are_on_sales(@decisions, @all)
+  claim match_all_they_can(@decisions, @all)
+
   // Every sale is filed where it belongs, and nowhere else.
   claim every at, sale in @all {
     @shelves.get(sale.goods.department) is some(shelf)
@@ -69,8 +76,10 @@ pub type Sales { pub readonly all: List<Sale> = [], shelves: Map<Department, She
 
 pub fn Sales.new() -> Sales { Sales {} }
 
+// Every sale has to be in before the first refund, since a late one could have made that doubtful.
 pub fn Sales.add(edit self, sale: Sale) {
-  claim @all == old @all + [sale]
+  proved require @decisions == [] and sale.returned is none
+  claim @all == old @all + [sale] and @decisions == []
 
   edit shelf = @shelves.get_or_insert(sale.goods.department, Map())
   shelf.get_or_insert(sale.goods.donor, []).push(@all.size)
@@ -170,6 +179,38 @@ fn can_stand_in(other: Sale, chosen: Sale, refund: Refund) -> Bool {
     and other.place.is_surely_before(refund.place)
 }
 
+// Returns the position of the sale to charge, and whether its return is certain.
+fn Sales.choose(self, refund: Refund) -> (Size, Bool) {
+  claim if succeeds {
+    (at, is_certain) = result
+    at < @all.size
+      and can_be_charged(refund, @all[at])
+      and (every sale in @all {
+        if could_be_for(refund, sale) { sale.goods.donor == @all[at].goods.donor }
+      })
+      and is_certain == every other, sale in @all {
+        if other != at and could_be_for(refund, sale) { is_twin(sale, @all[at], refund.place) }
+      }
+  }
+
+  claim if fails Mismatch.no_sale { not @all.any(sale => can_be_charged(refund, sale)) }
+  claim if fails Mismatch.two_owners(one, other) {
+    one != other and could_be_owners(refund, @all, one) and could_be_owners(refund, @all, other)
+  }
+
+  owner = @sole_owner(refund)
+  shelf = @shelves.get(refund.goods.department) else fail Mismatch.no_sale
+  filed = shelf.get(owner) else fail Mismatch.no_sale
+  at = closest(refund, @all, filed) else fail Mismatch.no_sale
+  is_certain = filed.all(other => {
+    other == at
+      or not could_be_for(refund, @all[other])
+      or can_stand_in(@all[other], @all[at], refund)
+  })
+
+  (at, is_certain)
+}
+
 // Charges a refund to a sale, if only one owner's goods fit it. Refunds have to come in the
 // journals' order.
 pub fn Sales.refund(edit self, refund: Refund) -> Outcome {
@@ -207,18 +248,19 @@ pub fn Sales.refund(edit self, refund: Refund) -> Outcome {
 
   claim if result is :unmatched(:no_sale) { not @all.any(sale => can_be_charged(refund, sale)) }
 
-  owner = @sole_owner(refund) catch mismatch { return :unmatched(mismatch) }
-  shelf = @shelves.get(refund.goods.department) else return :unmatched(:no_sale)
-  filed = shelf.get(owner) else return :unmatched(:no_sale)
-  at = closest(refund, @all, filed) else return :unmatched(:no_sale)
+  // The refund is logged once, with its outcome.
+  claim @decisions.size == old @decisions.size + 1
+  claim @decisions.last() is some(last)
+    and @decisions == old @decisions + [last]
+    and last.refund == refund
+    and (last.charged is none) == (result is :unmatched(_))
 
-  chosen = @all[at]
-  is_certain = filed.all(other => {
-    other == at
-      or not could_be_for(refund, @all[other])
-      or can_stand_in(@all[other], chosen, refund)
-  })
+  (at, is_certain) = @choose(refund) catch mismatch {
+    @decisions = proof_only(@decisions + [Decision { refund, charged: none }])
+    return :unmatched(mismatch)
+  }
 
   @all[at].returned = Return { date: refund.place.day.date, amount: refund.goods.price, is_certain }
-  :charged(min(refund.goods.price, chosen.earned))
+  @decisions = proof_only(@decisions + [Decision { refund, charged: at }])
+  :charged(min(refund.goods.price, @all[at].earned))
 }

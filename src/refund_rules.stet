@@ -75,3 +75,39 @@ pub spec fn match_all_they_can(decisions: [Decision], sales: [Sale]) -> Bool {
     }
   }
 }
+
+// No refund comes after one that it's surely earlier than.
+pub spec fn are_in_order(refunds: [Refund]) -> Bool {
+  every later, refund in refunds {
+    every earlier in 0..later { not is_earlier(refund.place, refunds[earlier].place) }
+  }
+}
+
+// Whether the first refunds could really have been for the sales at these positions: each fits its
+// sale, and no item came back twice. An unmatched refund's position is ignored, since its item may
+// not be in the journals at all.
+pub spec fn could_be_true(truth: [Size], decisions: [Decision], sales: [Sale]) -> Bool {
+  truth.size <= decisions.size and every turn, at in truth {
+    if decisions[turn].charged is not none {
+      at < sales.size
+        and fits(decisions[turn].refund, sales[at])
+        and every earlier in 0..turn { decisions[earlier].charged is none or truth[earlier] != at }
+    }
+  }
+}
+
+// Whichever items really came back, nobody is charged for another owner's. This says nothing of
+// how refunds are matched, so it doesn't share a mistake in `is_certain`.
+pub spec fn wrong_no_owner(decisions: [Decision], sales: [Sale]) -> Bool {
+  opaque
+
+  every truth: List<Size> {
+    if could_be_true(truth, decisions, sales) {
+      every turn, at in truth {
+        if decisions[turn].charged is some(charged) {
+          charged < sales.size and sales[charged].goods.donor == sales[at].goods.donor
+        }
+      }
+    }
+  }
+}

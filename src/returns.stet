@@ -4,6 +4,7 @@ import ./journal { TillDay }
 import ./keypad { Donor, Goods }
 import ./keys { Department }
 import ./money { Amount, Money }
+import ./refund_proof { are_cautious }
 import ./refund_rules { Decision, are_on_sales, fits, is_surely_back, is_twin, match_all_they_can }
 
 // A till's baskets are numbered from 1 each day.
@@ -61,6 +62,7 @@ pub type Sales {
 }
   claim are_on_sales(@decisions, @all)
   claim match_all_they_can(@decisions, @all)
+  claim are_cautious(@decisions, @all)
 
   // Every sale is filed where it belongs, and nowhere else.
   claim every at, sale in @all {

@@ -1,9 +1,14 @@
 // Divides the net takings among the donors, and says where the rest went.
+import ./account_rules { all_refunds, refunds_in }
 import ./audit { Checked, Trading }
 import ./baskets { Basket, Item }
 import ./discounts
 import ./keypad { Donor }
 import ./money { Money }
+import ./refund_proof
+import ./refund_rules {
+  Decision, are_in_order, are_on_sales, match_all_they_can, unmatched_in, wrong_no_owner,
+}
 import ./returns { Mismatch, Place, Refund, Sale, Sales }
 
 pub data Statement { donor: Donor, sales: List<Sale>, raised: Money }
@@ -29,6 +34,8 @@ pub data Accounts {
   unmatched: List<Unmatched>,
   unattributed: Unattributed,
   net_takings: Money,
+  sales: ProofOnly<List<Sale>>,          // All of them, tagged or not.
+  decisions: ProofOnly<List<Decision>>,  // Which of those each refund was charged to.
 }
 
 pub fn Accounts.donors_total(self) -> Money { @statements.sum(statement => statement.raised) }
@@ -75,6 +82,7 @@ fn Ledger.add_basket(edit self, place: Place, basket: Basket) {
   proved require @sales.decisions == []
   claim @sales.decisions == []
   claim @balance() == old @balance() + basket.exact_takings()
+  claim @refunds == old @refunds + basket.refunds.map(goods => Refund { place, goods })
 
   earnings = discounts.earnings(basket)
   @add_items(place, basket.items, earnings.by_item)
@@ -87,9 +95,11 @@ fn Ledger.add_day(edit self, trading: Trading) {
   proved require @sales.decisions == []
   claim @sales.decisions == []
   claim @balance() == old @balance() + trading.exact_takings()
+  claim @refunds == old @refunds + refunds_in(trading, trading.baskets.size)
 
   for at, basket in trading.baskets {
     invariant @balance() == old @balance() + trading.baskets[..at].sum(each => each.exact_takings())
+    invariant @refunds == old @refunds + refunds_in(trading, at)
 
     @add_basket(Place { day: trading.day, basket: at + 1 }, basket)
   }
@@ -97,13 +107,19 @@ fn Ledger.add_day(edit self, trading: Trading) {
 
 // Settles every refund, and returns those that no sale was charged for.
 fn Ledger.match_refunds(edit self) -> List<Unmatched> {
+  proved require @sales.decisions == []
+  claim @sales.decisions.map(each => each.refund) == old @refunds
+  claim result.map(each => each.refund) == unmatched_in(@sales.decisions)
   claim @balance() == old @balance() and @refunds == []
   claim @unattributed.unmatched_refunds
     == old @unattributed.unmatched_refunds - result.sum(each => each.refund.goods.price)
 
   var unmatched = List<Unmatched>()
   refunds = replace(edit @refunds, [])
-  for refund in refunds {
+  for at, refund in refunds {
+    invariant @sales.decisions.map(each => each.refund) == refunds[..at]
+    invariant unmatched.map(each => each.refund) == unmatched_in(@sales.decisions)
+
     match @sales.refund(refund) {
       :charged(amount) => @unattributed.excess_refunds -= refund.goods.price - amount
       :unmatched(mismatch) => {
@@ -157,15 +173,29 @@ pub fn settle(checked: Checked) -> Accounts {
   claim result.donors_total() + result.unattributed.total() == result.net_takings
   claim result.net_takings == checked.days.sum(trading => trading.old_takings)
 
+  // Each refund is either charged to one sale that it fits, or listed once as unmatched.
+  claim result.decisions.map(each => each.refund) == all_refunds(checked.days)
+  claim are_on_sales(result.decisions, result.sales)
+  claim result.unmatched.map(each => each.refund) == unmatched_in(result.decisions)
+  claim result.unattributed.unmatched_refunds
+    == -result.unmatched.sum(each => each.refund.goods.price)
+
+  // One that could be either of two owners' is charged to neither, and the rest are matched.
+  claim wrong_no_owner(result.decisions, result.sales)
+  claim match_all_they_can(result.decisions, result.sales)
+
   // Every sale goes in first, since a refund could be for one on a till that's listed later.
   var ledger = Ledger {}
   for at, trading in checked.days {
     invariant ledger.balance() == checked.days[..at].sum(each => each.exact_takings())
+    invariant ledger.refunds == all_refunds(checked.days[..at])
 
     ledger.add_day(trading)
   }
 
   unmatched = ledger.match_refunds()
+  proof account_rules.refunds_are_in_order(checked.days)
+  proof refund_proof.caution_is_enough(ledger.sales.decisions, ledger.sales.all)
 
   (statements, untagged) = by_donor(ledger.sales.all)
   ledger.unattributed.untagged_goods += untagged
@@ -174,5 +204,7 @@ pub fn settle(checked: Checked) -> Accounts {
     unmatched,
     unattributed: ledger.unattributed,
     net_takings: checked.days.sum(trading => trading.takings()),
+    sales: proof_only(ledger.sales.all),
+    decisions: ledger.sales.decisions,
   }
 }

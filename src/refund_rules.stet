@@ -34,6 +34,10 @@ pub spec fn is_charged(decisions: [Decision], at: Int) -> Bool {
   any decision in decisions { decision.charged is some(sale) and sale == at }
 }
 
+pub spec fn unmatched_in(decisions: [Decision]) -> [Refund] {
+  decisions.filter(each => each.charged is none).map(each => each.refund)
+}
+
 pub spec fn shows(sale: Sale, refund: Refund) -> Bool {
   sale.returned is some(back)
     and back.amount == refund.goods.price

@@ -1,7 +1,56 @@
 // What the accounts have to say about the days, as the claims state it. Nothing here runs.
+import ./accounts { Statement }
 import ./audit { Trading }
+import ./baskets { Basket, Item }
+import ./discounts
+import ./keypad { Goods }
+import ./money { Money }
 import ./refund_rules { are_in_order }
-import ./returns { Place, Refund }
+import ./returns { Place, Refund, Sale }
+
+// A sale, apart from any refund.
+pub data Sold { place: Place, goods: Goods, earned: Money }
+
+pub spec fn as_sold(sales: [Sale]) -> [Sold] {
+  sales.map(sale => Sold { place: sale.place, goods: sale.goods, earned: sale.earned })
+}
+
+// The items that weren't voided, with what each earned.
+pub spec fn kept(place: Place, items: [Item], earned: [Money]) -> [Sold] {
+  last = items.last() else return []
+  before = kept(place, items[..items.size - 1], earned)
+  if last.is_voided { return before }
+  before + [Sold { place, goods: last.goods, earned: earned.get(items.size - 1) else 0 }]
+}
+
+pub spec fn sold_from(place: Place, basket: Basket) -> [Sold] {
+  kept(place, basket.items, discounts.earnings(basket).by_item)
+}
+
+// What was sold in a day's first baskets.
+pub spec fn sold_in(trading: Trading, count: Size) -> [Sold] {
+  if count == 0 or count > trading.baskets.size { return [] }
+  sold_in(trading, count - 1)
+    + sold_from(Place { day: trading.day, basket: count }, trading.baskets[count - 1])
+}
+
+pub spec fn all_sold(days: [Trading]) -> [Sold] {
+  days.flat_map(trading => sold_in(trading, trading.baskets.size))
+}
+
+// Each donor who sold anything has one statement, with all of their sales and nobody else's.
+pub spec fn are_statements_of(statements: [Statement], sales: [Sale]) -> Bool {
+  (every statement in statements {
+    statement.sales == sales.filter(sale => sale.goods.donor == statement.donor)
+      and statement.sales.size > 0
+      and statement.raised == statement.sales.sum(sale => sale.raised())
+  })
+    and (every at in 1..statements.size { statements[at - 1].donor < statements[at].donor })
+    and every sale in sales {
+      sale.goods.donor is none
+        or any statement in statements { sale.goods.donor == statement.donor }
+    }
+}
 
 // The refunds in a day's first baskets.
 pub spec fn refunds_in(trading: Trading, count: Size) -> [Refund] {

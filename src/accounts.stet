@@ -1,5 +1,7 @@
 // Divides the net takings among the donors, and says where the rest went.
-import ./account_rules { all_refunds, refunds_in }
+import ./account_rules {
+  all_refunds, all_sold, are_statements_of, as_sold, kept, refunds_in, sold_from, sold_in,
+}
 import ./audit { Checked, Trading }
 import ./baskets { Basket, Item }
 import ./discounts
@@ -68,8 +70,10 @@ fn Ledger.add_items(edit self, place: Place, items: [Item], earned: [Money]) {
   claim @sales.all.map(sale => sale.goods)
     == (old @sales.all).map(sale => sale.goods)
       + items.filter(item => not item.is_voided).map(item => item.goods)
+  claim as_sold(@sales.all) == as_sold(old @sales.all) + kept(place, items, earned)
 
   for at, item in items {
+    invariant as_sold(@sales.all) == as_sold(old @sales.all) + kept(place, items[..at], earned)
     invariant @balance() == old @balance() + earned[..at].sum().units
 
     if not item.is_voided {
@@ -82,6 +86,7 @@ fn Ledger.add_basket(edit self, place: Place, basket: Basket) {
   proved require @sales.decisions == []
   claim @sales.decisions == []
   claim @balance() == old @balance() + basket.exact_takings()
+  claim as_sold(@sales.all) == as_sold(old @sales.all) + sold_from(place, basket)
   claim @refunds == old @refunds + basket.refunds.map(goods => Refund { place, goods })
 
   earnings = discounts.earnings(basket)
@@ -95,10 +100,12 @@ fn Ledger.add_day(edit self, trading: Trading) {
   proved require @sales.decisions == []
   claim @sales.decisions == []
   claim @balance() == old @balance() + trading.exact_takings()
+  claim as_sold(@sales.all) == as_sold(old @sales.all) + sold_in(trading, trading.baskets.size)
   claim @refunds == old @refunds + refunds_in(trading, trading.baskets.size)
 
   for at, basket in trading.baskets {
     invariant @balance() == old @balance() + trading.baskets[..at].sum(each => each.exact_takings())
+    invariant as_sold(@sales.all) == as_sold(old @sales.all) + sold_in(trading, at)
     invariant @refunds == old @refunds + refunds_in(trading, at)
 
     @add_basket(Place { day: trading.day, basket: at + 1 }, basket)
@@ -108,6 +115,7 @@ fn Ledger.add_day(edit self, trading: Trading) {
 // Settles every refund, and returns those that no sale was charged for.
 fn Ledger.match_refunds(edit self) -> List<Unmatched> {
   proved require @sales.decisions == []
+  claim as_sold(@sales.all) == as_sold(old @sales.all)
   claim @sales.decisions.map(each => each.refund) == old @refunds
   claim result.map(each => each.refund) == unmatched_in(@sales.decisions)
   claim @balance() == old @balance() and @refunds == []
@@ -117,6 +125,7 @@ fn Ledger.match_refunds(edit self) -> List<Unmatched> {
   var unmatched = List<Unmatched>()
   refunds = replace(edit @refunds, [])
   for at, refund in refunds {
+    invariant as_sold(@sales.all) == as_sold(old @sales.all)
     invariant @sales.decisions.map(each => each.refund) == refunds[..at]
     invariant unmatched.map(each => each.refund) == unmatched_in(@sales.decisions)
 
@@ -135,17 +144,7 @@ fn Ledger.match_refunds(edit self) -> List<Unmatched> {
 // Returns a statement for each donor, in order of their numbers, and what untagged goods raised.
 fn by_donor(sales: [Sale]) -> (List<Statement>, Money) {
   claim result.0.sum(statement => statement.raised) + result.1 == sales.sum(sale => sale.raised())
-
-  // A statement has all of its donor's sales, and nobody else's.
-  claim every statement in result.0 {
-    statement.sales == sales.filter(sale => sale.goods.donor == statement.donor)
-      and statement.raised == statement.sales.sum(sale => sale.raised())
-  }
-
-  // No donor is left without one.
-  claim every sale in sales {
-    sale.goods.donor is none or any statement in result.0 { sale.goods.donor == statement.donor }
-  }
+  claim are_statements_of(result.0, sales)
 
   var statements = List<Statement>(), untagged: Money = 0
   groups = sales.group_by(sale => sale.goods.donor)
@@ -156,6 +155,14 @@ fn by_donor(sales: [Sale]) -> (List<Statement>, Money) {
       == entries[..at].sum(each => each.value.sum(sale => sale.raised().units))
     invariant every each in entries[..at] {
       each.key is none or any statement in statements { each.key == statement.donor }
+    }
+
+    invariant every statement in statements {
+      any each in entries[..at] { each.key == statement.donor }
+    }
+
+    invariant every one in 0..statements.size {
+      every other in 0..one { statements[one].donor != statements[other].donor }
     }
 
     raised = entry.value.sum(sale => sale.raised())
@@ -173,6 +180,10 @@ pub fn settle(checked: Checked) -> Accounts {
   claim result.donors_total() + result.unattributed.total() == result.net_takings
   claim result.net_takings == checked.days.sum(trading => trading.old_takings)
 
+  // The statements list just the items that weren't voided, each with what it earned in its basket.
+  claim as_sold(result.sales) == all_sold(checked.days)
+  claim are_statements_of(result.statements, result.sales)
+
   // Each refund is either charged to one sale that it fits, or listed once as unmatched.
   claim result.decisions.map(each => each.refund) == all_refunds(checked.days)
   claim are_on_sales(result.decisions, result.sales)
@@ -188,6 +199,7 @@ pub fn settle(checked: Checked) -> Accounts {
   var ledger = Ledger {}
   for at, trading in checked.days {
     invariant ledger.balance() == checked.days[..at].sum(each => each.exact_takings())
+    invariant as_sold(ledger.sales.all) == all_sold(checked.days[..at])
     invariant ledger.refunds == all_refunds(checked.days[..at])
 
     ledger.add_day(trading)

@@ -1,4 +1,5 @@
 // Rebuilds a day's baskets from its entries, and decides what each correction canceled.
+import ./basket_rules { after_void, is_basket_of, is_canceled_by, open_run, paid_runs }
 import ./keypad { Entry, Goods }
 import ./money { Amount, Money }
 
@@ -53,6 +54,8 @@ fn find_voided(items: [Item], void: Goods) -> Size? {
     at < items.size and not items[at].is_voided and items[at].goods.price == void.price
   }
 
+  claim if result is some(at) { is_canceled_by(items, void, at) }
+
   // An item that was keyed just as the void was is never passed over for one that wasn't.
   claim if result is some(at) and items.has(Item { goods: void }) { items[at].goods == void }
 
@@ -77,6 +80,8 @@ fn Checkout.add_to_bundle(edit self, amount: Money) {
 }
 
 fn Checkout.void(edit self, goods: Goods) {
+  claim @basket.items == after_void(old @basket.items, goods)
+
   match find_voided(@basket.items, goods) {
     some(at) => @basket.items[at].is_voided = true
     none => @basket.stray_voids.push(goods)
@@ -102,10 +107,23 @@ fn Checkout.end_bundle(edit self, price: Amount) {
   }
 }
 
+// Whether this is what the run has rung up.
+spec fn Checkout.follows(self, run: [Entry]) -> Bool {
+  is_basket_of(@basket, run)
+    and if run.is_empty() { @last is none | some(:total | :cancel) } else { @last == run.last() }
+}
+
 // Returns the baskets that were paid for, in order.
 pub fn rebuild(entries: [Entry]) -> List<Basket> {
+  claim result.size == paid_runs(entries).size
+  claim every at, basket in result { is_basket_of(basket, paid_runs(entries)[at]) }
+
   var paid = List<Basket>(), checkout = Checkout {}
-  for entry in entries {
+  for done, entry in entries {
+    invariant checkout.follows(open_run(entries[..done]))
+    invariant paid.size == paid_runs(entries[..done]).size
+    invariant every at, basket in paid { is_basket_of(basket, paid_runs(entries[..done])[at]) }
+
     match entry {
       :sale(goods) => {
         checkout.basket.items.push(Item { goods })

@@ -2,7 +2,7 @@
 // and legacy/README.md, and calls none of the code that it checks.
 //
 // A "run" is the entries of one basket, without the TOTAL or CANCEL that ends it.
-import ./baskets { Basket, Item }
+import ./baskets { Basket, Bundle, Item }
 import ./keypad { Entry, Goods }
 import ./money { Amount }
 
@@ -91,13 +91,6 @@ pub spec fn discounts_of(run: [Entry]) -> [Amount] {
   }
 }
 
-pub spec fn is_basket_of(basket: Basket, run: [Entry]) -> Bool {
-  basket.items == items_of(run)
-    and basket.stray_voids == stray_voids_of(run)
-    and basket.refunds == refunds_of(run)
-    and basket.discounts == discounts_of(run)
-}
-
 // The pence that a run's VOIDs took off, and its CORRECTs that followed a sale.
 pub spec fn taken_back(run: [Entry]) -> Int {
   last = run.last() else return 0
@@ -107,6 +100,55 @@ pub spec fn taken_back(run: [Entry]) -> Int {
     :correct if before.last() is some(:sale(goods)) => goods.price.units
     else => 0
   }
+}
+
+// The run's sales less its voids, in pence.
+pub spec fn goods_pence(run: [Entry]) -> Int {
+  run.sum(entry => if entry is :sale(goods) { goods.price.units } else { 0 }) - taken_back(run)
+}
+
+// The entries before the BUNDLE that started a bundle, if it has no price yet.
+pub spec fn before_bundle(run: [Entry]) -> [Entry]? {
+  last = try run.last()
+  before = run[..run.size - 1]
+  match last {
+    :start_bundle => before
+    :end_bundle(_) => none
+    else => before_bundle(before)
+  }
+}
+
+// A Bundle whose numbers have no limit.
+pub spec data Saving { first: Int, end: Int, pence: Int }
+
+pub spec fn as_saving(bundle: Bundle) -> Saving {
+  Saving { first: bundle.first, end: bundle.end, pence: bundle.saving.units }
+}
+
+// A bundle has just the items that were rung up between its two keys.
+pub spec fn savings_of(run: [Entry]) -> [Saving] {
+  last = run.last() else return []
+  before = run[..run.size - 1]
+  :end_bundle(price) = last else return savings_of(before)
+  outside = before_bundle(before) else return savings_of(before)
+  pence = goods_pence(before) - goods_pence(outside) - price.units
+  if pence <= 0 { return savings_of(before) }
+  savings_of(before) + [Saving { first: items_of(outside).size, end: items_of(before).size, pence }]
+}
+
+// Each bundle is among this many items, and no item is in two.
+pub spec fn are_apart(bundles: [Bundle], item_count: Int) -> Bool {
+  every at, bundle in bundles {
+    bundle.end <= item_count and every earlier in 0..at { bundles[earlier].end <= bundle.first }
+  }
+}
+
+pub spec fn is_basket_of(basket: Basket, run: [Entry]) -> Bool {
+  basket.items == items_of(run)
+    and basket.stray_voids == stray_voids_of(run)
+    and basket.refunds == refunds_of(run)
+    and basket.discounts == discounts_of(run)
+    and basket.bundles.map(bundle => as_saving(bundle)) == savings_of(run)
 }
 
 pub spec fn voided_pence(items: [Item]) -> Int {

@@ -1,5 +1,8 @@
 // Rebuilds a day's baskets from its entries, and decides what each correction canceled.
-import ./basket_rules { after_void, is_basket_of, is_canceled_by, open_run, paid_runs }
+import ./basket_rules {
+  after_void, are_apart, before_bundle, goods_pence, is_basket_of, is_canceled_by, items_of,
+  open_run, paid_runs,
+}
 import ./keypad { Entry, Goods }
 import ./money { Amount, Money }
 
@@ -12,13 +15,14 @@ pub fn Item.due(self) -> Money {
 // What the till took off the items from `first` up to `end`, for the sake of a bundle price.
 pub data Bundle { first: Size, end: Size, saving: Money } where first <= end and saving > 0
 
-pub data Basket {
-  items: List<Item> = [],
-  bundles: List<Bundle> = [],
-  discounts: List<Amount> = [],
-  stray_voids: List<Goods> = [],  // The till took these off, though they canceled no item.
-  refunds: List<Goods> = [],
+pub type Basket {
+  pub readonly items: List<Item> = [],
+  pub readonly bundles: List<Bundle> = [],
+  pub readonly discounts: List<Amount> = [],
+  pub readonly stray_voids: List<Goods> = [],  // The till took these off, but they fit no item.
+  pub readonly refunds: List<Goods> = [],
 }
+  claim are_apart(@bundles, @items.size)
 
 // The takings in pence, for proofs, whose sums can't overflow.
 pub spec fn Basket.exact_takings(self) -> Int {
@@ -74,6 +78,9 @@ data OpenBundle { first: Size, sum: Money = 0 }
 
 // A basket that's being rung up. `last` is the entry that CORRECT would undo, if it can.
 type Checkout { basket: Basket = Basket {}, bundle: OpenBundle? = none, last: Entry? = none }
+  claim if @bundle is some(open) {
+    open.first <= @basket.items.size and are_apart(@basket.bundles, open.first)
+  }
 
 fn Checkout.add_to_bundle(edit self, amount: Money) {
   if edit @bundle is some(bundle) { bundle.sum += amount }
@@ -111,6 +118,13 @@ fn Checkout.end_bundle(edit self, price: Amount) {
 spec fn Checkout.follows(self, run: [Entry]) -> Bool {
   is_basket_of(@basket, run)
     and if run.is_empty() { @last is none | some(:total | :cancel) } else { @last == run.last() }
+    and if before_bundle(run) is some(outside) {
+      @bundle is some(open)
+        and open.first == items_of(outside).size
+        and open.sum.units == goods_pence(run) - goods_pence(outside)
+    } else {
+      @bundle is none
+    }
 }
 
 // Returns the baskets that were paid for, in order.

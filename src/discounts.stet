@@ -1,6 +1,32 @@
 // Spreads a basket's bundle savings and discounts over its items.
+import ./basket_rules { are_apart }
 import ./baskets { Basket, Bundle }
 import ./money { Money }
+
+// Whether a discount came off these amounts as far as they cover it, with each share less than a
+// penny from its exact proportion.
+pub spec fn is_spread(before: [Money], after: [Money], discount: Int) -> Bool {
+  whole = before.sum().units
+  after.size == before.size
+    and after.sum().units == max(whole - discount, 0)
+    and every at, amount in before {
+      share = amount.units - after[at].units
+      0 <= share <= amount.units
+        and (discount >= whole or (share * whole - discount * amount.units).abs() < whole)
+    }
+}
+
+// Each bundle's saving is spread over its own items, and the others keep their prices.
+pub spec fn is_bundled(prices: [Money], bundles: [Bundle], after: [Money]) -> Bool {
+  after.size == prices.size
+    and (every bundle in bundles {
+      (first, end) = (bundle.first, bundle.end)
+      end <= prices.size and is_spread(prices[first..end], after[first..end], bundle.saving.units)
+    })
+    and every at, price in prices {
+      after[at] == price or any bundle in bundles { bundle.first <= at < bundle.end }
+    }
+}
 
 // Takes a discount off the amounts in proportion to them, and returns what they couldn't cover.
 fn spread(edit amounts: [Money], discount: Money) -> Money {
@@ -8,15 +34,7 @@ fn spread(edit amounts: [Money], discount: Money) -> Money {
   claim result == max(discount - (old amounts).sum(), 0)
   claim amounts.sum() - result == (old amounts).sum() - discount
   claim every at in 0..amounts.size { 0 <= amounts[at] <= (old amounts)[at] }
-
-  // Each share is less than a penny from its exact proportion.
-  spec before = (old amounts).sum()
-  claim if discount < before {
-    every at in 0..amounts.size {
-      share = (old amounts)[at] - amounts[at]
-      (share.units * before.units - discount.units * (old amounts)[at].units).abs() < before.units
-    }
-  }
+  claim is_spread(old amounts, amounts, discount.units)
 
   whole = amounts.sum()
   if discount >= whole {
@@ -37,6 +55,11 @@ pub data Earnings { by_item: List<Money>, unspread: Money }
 // proportion to what's left.
 fn reduce(dues: [Money], bundles: [Bundle], discount: Money) -> Earnings {
   proved require discount >= 0, every due in dues { due >= 0 }
+  proved require are_apart(bundles, dues.size)
+  claim any bundled: List<Money> {
+    is_bundled(dues, bundles, bundled) and is_spread(bundled, result.by_item, discount.units)
+  }
+
   claim result.by_item.size == dues.size
   claim every at, due in dues { 0 <= result.by_item[at] <= due }
   claim result.by_item.sum() - result.unspread
@@ -46,6 +69,7 @@ fn reduce(dues: [Money], bundles: [Bundle], discount: Money) -> Earnings {
   for done, bundle in bundles {
     invariant every at, due in dues { 0 <= by_item[at] <= due }
     invariant by_item.sum() - unspread == dues.sum() - bundles[..done].sum(each => each.saving)
+    invariant is_bundled(dues, bundles[..done], by_item)
 
     unspread += spread(edit by_item[bundle.first..bundle.end], bundle.saving)
   }
@@ -70,6 +94,12 @@ pub fn earnings(basket: Basket) -> Earnings {
   // A voided item takes no share: the others earn just what they would if it had cost nothing.
   spec prices = basket.items.map(item => if item.is_voided { Money(0) } else { item.goods.price })
   claim result == reduce(prices, basket.bundles, basket.discounts.sum(amount => amount))
+
+  // The bundles' savings come off first, and the discounts are spread over all that's left.
+  claim any bundled: List<Money> {
+    is_bundled(prices, basket.bundles, bundled)
+      and is_spread(bundled, result.by_item, basket.discounts.sum(amount => amount.units))
+  }
 
   dues = basket.items.map(item => item.due())
   reduce(dues, basket.bundles, basket.discounts.sum(amount => amount))

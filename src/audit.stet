@@ -34,6 +34,23 @@ pub Objection is Shown {
 }
 
 pub fn read(bytes: [u8]) -> List<Trading> {
+  // Each record is one day, whose baskets come from its own keys.
+  claim if succeeds {
+    journal.read(bytes) returns found and result.size == found.size and every at, record in found {
+      result[at].day == record.day
+        and result[at].baskets == baskets.rebuild(keypad.entries(record.keys))
+    }
+  }
+
+  // What it's checked against is the old reader's total for that day, from the same bytes.
+  claim if succeeds {
+    any OldTill.daily_totals(given) returned theirs {
+      given == bytes and theirs.size == result.size and every at, total in theirs {
+        result[at].day == total.day and result[at].old_takings == total.takings
+      }
+    }
+  }
+
   records = journal.read(bytes)
   totals = OldTill.daily_totals(bytes) catch e { fail Objection.old_reader_refuses(e.offset) }
   if totals.map(total => total.day) != records.map(record => record.day) {
@@ -54,6 +71,7 @@ pub spec fn is_in_order(days: [Trading]) -> Bool {
 // Sorts the days, and refuses any that's there twice.
 pub fn in_order(take days: List<Trading>) -> List<Trading> {
   claim if succeeds { is_in_order(result) and is_permutation(result, old days) }
+  claim succeeds == (old days).all_distinct(trading => trading.day)
 
   days.sort_by(trading => trading.day)
   for at in 1..days.size {

@@ -8,6 +8,15 @@ import ./old_till
 import ./report
 import ./script
 
+// What's reported to donors was settled from all the days that were read, once they were checked.
+claim before accounts.settle(checked) {
+  any read_days(_) returned days { checked.days == days }
+}
+
+claim before report.statement(statement) {
+  any accounts.settle(_) returned settled { settled.statements.has(statement) }
+}
+
 // Works out what each donor's goods raised, from the tills' keystroke journals.
 type Command =
   | statements(journals: Journals)  // print donor statements, and the refunds that weren't matched
@@ -43,6 +52,15 @@ fn record(script_file: cli.File, journal_file: cli.File) {
 
 fn read_days(journals: Journals) -> List<Trading> {
   claim if succeeds { audit.is_in_order(result) }
+
+  // No journal is skipped, damaged or not, and none of its days is left out.
+  claim if succeeds {
+    audit.read never failed and audit.read.calls.size == journals.size
+  }
+
+  claim if succeeds {
+    every audit.read(_) returned found { found.all(trading => result.has(trading)) }
+  }
 
   var days = List<Trading>()
   for file in journals {

@@ -70,23 +70,28 @@ test "an item can come back and be sold again" {
 // about, and whose goods came back. It writes out what the cashiers key, and works out the money
 // without calling the program.
 
-data Piece { owner: Int, department: Str, price: Int, paid: Int }  // Owner 0 is the shop.
+// Owner 0 is the shop.
+data Piece { owner: Int, department: Str, price: Int, paid: Int, is_voided: Bool = false }
 
 fn Piece.keys(self, has_tag: Bool, amount: Int) -> Text {
   "{if has_tag { @owner } else { 0 }} TAG {amount} {@department} "
 }
 
 // Rounds each share down, and then takes a penny at a time from whichever lost the most by that.
-fn take_off(edit pieces: [Piece], discount: Int) {
+// Returns the part of the discount that the pieces can't cover.
+fn take_off(edit pieces: [Piece], discount: Int) -> Int {
   whole = pieces.sum(piece => piece.paid)
-  if discount == 0 { return }
-  var lost = pieces.map(piece => piece.paid * discount % whole)
-  for edit piece in pieces { piece.paid -= piece.paid * discount / whole }
-  while pieces.sum(piece => piece.paid) > whole - discount {
+  covered = min(discount, whole)
+  if covered == 0 { return discount }
+  var lost = pieces.map(piece => piece.paid * covered % whole)
+  for edit piece in pieces { piece.paid -= piece.paid * covered / whole }
+  while pieces.sum(piece => piece.paid) > whole - covered {
     at = lost.find(lost.max() else panic("there are pieces")) else panic("it's in the list")
     pieces[at].paid -= 1
     lost[at] = -1
   }
+
+  discount - covered
 }
 
 // There are few kinds of piece, so that many look alike.
@@ -96,50 +101,133 @@ fn any_piece(edit rng: random.Rng) -> Piece {
   Piece { owner: rng.below(3), department, price, paid: price }
 }
 
-// Rings up a few pieces and some mistakes. Returns the pieces that are kept.
-fn ring_up(edit rng: random.Rng, edit keyed: Text) -> List<Piece> {
-  var kept = List<Piece>()
-  for _ in 0..rng.below(4) {
-    piece = any_piece(edit rng)
-    keyed.add(piece.keys(true, piece.price))
-    if rng.below(6) == 0 { keyed.add("CORRECT ") } else { kept.push(piece) }
-  }
+// What the chains have to include, or the model would be checking less than it seems to.
+type Event =
+  | void_without_tag
+  | void_with_wrong_tag
+  | void_in_wrong_department
+  | void_after_bundle
+  | stray_void
+  | saving_beyond_goods
+  | discount_beyond_goods
 
-  if not kept.is_empty() and rng.below(3) == 0 {
-    // Of pieces that are just alike, the customer leaves the last.
-    unwanted = kept[rng.below(kept.size)]
-    _ = kept.remove(kept.find_last_where(piece => piece == unwanted) else panic("it's there"))
-    keyed.add("VOID {unwanted.keys(true, unwanted.price)}")
-  }
+data Offer { first: Int, end: Int, saving: Int }
 
-  kept
+// One customer's basket.
+data Counter {
+  keyed: Text = "",
+  pieces: List<Piece> = [],
+  offers: List<Offer> = [],
+  shown: Int = 0,  // The till's sum of sales less voids.
+  stray: Int = 0,
+  uncovered: Int = 0,
+  events: List<Event> = [],
 }
 
-fn sell(edit rng: random.Rng, edit keyed: Text) -> List<Piece> {
-  var pieces = ring_up(edit rng, edit keyed)
-  if rng.below(4) == 0 {
-    // A void could be taken for a piece's twin outside the bundle, but the later one wins.
-    keyed.add("BUNDLE ")
-    var bundle = ring_up(edit rng, edit keyed)
-    keyed.add("500 BUNDLE ")
-    take_off(edit bundle, max(bundle.sum(piece => piece.price) - 500, 0))
-    pieces += bundle
+fn Counter.cross_out(edit self, at: Int) {
+  @pieces[at].is_voided = true
+  @pieces[at].paid = 0
+}
+
+// Keeps those that pass, unless none does.
+fn prefer(positions: [Int], passes: fn(Int) -> Bool) -> List<Int> {
+  if positions.any(passes) { positions.filter(passes) } else { copy positions }
+}
+
+// The cashier may get the tag or the department wrong, or void something that was never rung up.
+fn Counter.void(edit self, edit rng: random.Rng) {
+  left = List.filled_by(@pieces.size, at => at).filter(at => not @pieces[at].is_voided)
+  var asked = any_piece(edit rng)
+  if not left.is_empty() and rng.below(6) > 0 {
+    unwanted = @pieces[left[rng.below(left.size)]]
+    asked.price = unwanted.price
+    if rng.below(3) > 0 { asked.owner = unwanted.owner }
+    if rng.below(3) > 0 { asked.department = unwanted.department }
   }
 
-  if not pieces.is_empty() and rng.below(4) == 0 {
-    discount = 1 + rng.below(100)
-    keyed.add("{discount} DISCOUNT ")
-    take_off(edit pieces, discount)
+  @keyed.add("VOID {asked.keys(true, asked.price)}")
+  @shown -= asked.price
+
+  same_price = left.filter(at => @pieces[at].price == asked.price)
+  same_department = prefer(same_price, at => @pieces[at].department == asked.department)
+  chosen = prefer(same_department, at => @pieces[at].owner == asked.owner).last() else {
+    @stray += asked.price
+    @events.push(:stray_void)
+    return
   }
 
-  pieces
+  @cross_out(chosen)
+  if @pieces[chosen].owner != asked.owner {
+    @events.push(if asked.owner == 0 { :void_without_tag } else { :void_with_wrong_tag })
+  }
+
+  if @pieces[chosen].department != asked.department { @events.push(:void_in_wrong_department) }
+  if @offers.any(offer => offer.first <= chosen < offer.end) { @events.push(:void_after_bundle) }
+}
+
+// Rings up a few pieces and some mistakes.
+fn Counter.ring_up(edit self, edit rng: random.Rng) {
+  for _ in 0..rng.below(4) {
+    piece = any_piece(edit rng)
+    @keyed.add(piece.keys(true, piece.price))
+    @pieces.push(piece)
+    if rng.below(6) == 0 {
+      @keyed.add("CORRECT ")
+      @cross_out(@pieces.size - 1)
+    } else {
+      @shown += piece.price
+    }
+  }
+
+  while rng.below(4) == 0 { @void(edit rng) }
+}
+
+fn Counter.ring_up_bundle(edit self, edit rng: random.Rng) {
+  (first, shown_before) = (@pieces.size, @shown)
+  @keyed.add("BUNDLE ")
+  @ring_up(edit rng)
+  price = if rng.below(2) == 0 { 500 } else { 150 }
+  @keyed.add("{price} BUNDLE ")
+  @offers.push(Offer { first, end: @pieces.size, saving: max(@shown - shown_before - price, 0) })
+}
+
+// Sometimes keys a discount, and returns how much of it stands.
+fn Counter.discount(edit self, edit rng: random.Rng) -> Int {
+  if rng.below(8) > 0 { return 0 }
+  amount = 1 + rng.below(if rng.below(4) == 0 { 1000 } else { 100 })
+  @keyed.add("{amount} DISCOUNT ")
+  if rng.below(6) > 0 { return amount }
+  @keyed.add("CORRECT ")
+  0
+}
+
+fn sell(edit rng: random.Rng) -> Counter {
+  var counter = Counter {}
+  counter.ring_up(edit rng)
+  var discount = counter.discount(edit rng)
+  while rng.below(4) == 0 { counter.ring_up_bundle(edit rng) }
+  discount += counter.discount(edit rng)
+  if rng.below(3) == 0 { counter.ring_up(edit rng) }
+
+  for offer in counter.offers {
+    counter.uncovered += take_off(edit counter.pieces[offer.first..offer.end], offer.saving)
+  }
+
+  if counter.uncovered > 0 { counter.events.push(:saving_beyond_goods) }
+  beyond = take_off(edit counter.pieces, discount)
+  if beyond > 0 { counter.events.push(:discount_beyond_goods) }
+  counter.uncovered += beyond
+  counter
 }
 
 data Truth {
   script: Text = "",
   earned: [Int; 3] = [0; 3],  // For each owner, before refunds.
   takings: Int = 0,
+  stray: Int = 0,
+  uncovered: Int = 0,
   refunds: Map<Text, Int> = Map(),  // The real owner, by the refund's place.
+  events: List<Event> = [],
 }
 
 fn trade(seed: u64) -> Truth {
@@ -150,7 +238,13 @@ fn trade(seed: u64) -> Truth {
       shop = rng.below(2)
       var keyed = ""
       if at_home.is_empty() or rng.below(2) == 0 {
-        for piece in sell(edit rng, edit keyed) {
+        counter = sell(edit rng)
+        keyed.add(counter.keyed)
+        truth.stray += counter.stray
+        truth.uncovered += counter.uncovered
+        truth.takings -= counter.stray + counter.uncovered
+        truth.events += counter.events
+        for piece in counter.pieces.filter(each => not each.is_voided) {
           truth.earned[piece.owner] += piece.paid
           truth.takings += piece.paid
           at_home.push(piece)
@@ -181,6 +275,8 @@ fn expect_truth(seed: u64) -> Int {
   days = audit.read(old_till.record(script.parse(truth.script)))
   accounts = settle(audit.check(audit.in_order(days)))
   expect accounts.net_takings.units == truth.takings
+  expect accounts.unattributed.stray_voids.units == -truth.stray
+  expect accounts.unattributed.excess_discounts.units == -truth.uncovered
 
   var matched = copy truth.refunds
   for entry in accounts.unmatched {
@@ -206,4 +302,9 @@ test "that holds for many chains, in which plenty of refunds are charged" {
   var charged = 0
   for seed in 0..5000 { charged += expect_truth(u64(seed)) }
   expect charged > 5000
+}
+
+test "the chains have every kind of event" {
+  events = List.filled_by(1000, seed => trade(u64(seed))).flat_map(truth => truth.events)
+  expect Event.all.filter(kind => events.count(event => event == kind) < 20) == []
 }

@@ -71,7 +71,7 @@ test "an item can come back and be sold again" {
 // without calling the program.
 
 // Owner 0 is the shop.
-data Piece { owner: Int, department: Str, price: Int, paid: Int, is_voided: Bool = false }
+data Piece { owner: Int, department: Text, price: Int, paid: Int, is_voided: Bool = false }
 
 fn Piece.keys(self, has_tag: Bool, amount: Int) -> Text {
   "{if has_tag { @owner } else { 0 }} TAG {amount} {@department} "
@@ -220,24 +220,63 @@ fn sell(edit rng: random.Rng) -> Counter {
   counter
 }
 
+// The chain's tills, in the order that their refunds are decided.
+const tills: List<Text> = ["shop 1 till 1", "shop 1 till 2", "shop 2 till 1"]
+
+data Spot { date: Text, till: Int, basket: Int }
+
+Spot is Ordered
+
+fn Spot.text(self) -> Text { "{@date} {tills[@till]} {@basket}" }
+
+fn Spot.precedes(self, other: Spot) -> Bool {
+  @date < other.date or (@date == other.date and @till == other.till and @basket < other.basket)
+}
+
+// `piece` is what really came back. `tag` is 0 if none was keyed.
+data Payback { spot: Spot, piece: Piece, tag: Int, amount: Int }
+
+data Line { spot: Spot, piece: Piece, charged: Payback? = none, is_ruled_out: Bool = false }
+
 data Truth {
   script: Text = "",
-  earned: [Int; 3] = [0; 3],  // For each owner, before refunds.
+  lines: List<Line> = [],
+  paybacks: List<Payback> = [],
   takings: Int = 0,
   stray: Int = 0,
   uncovered: Int = 0,
-  refunds: Map<Text, Int> = Map(),  // The real owner, by the refund's place.
   events: List<Event> = [],
+}
+
+// Now and then the piece is one that was sold before the journals began.
+fn bring_back(edit rng: random.Rng, edit at_home: List<Piece>, spot: Spot) -> Payback {
+  piece = if rng.below(20) == 0 {
+    Piece { ..any_piece(edit rng), department: "MUSIC" }
+  } else {
+    at_home.remove(rng.below(at_home.size))
+  }
+
+  guess = if piece.paid < piece.price { 1 + rng.below(piece.price) } else { piece.price }
+  amount = [piece.price, max(piece.paid, 1), guess][rng.below(3)]
+  Payback { spot, piece, tag: if rng.below(2) == 0 { piece.owner } else { 0 }, amount }
 }
 
 fn trade(seed: u64) -> Truth {
   var rng = random.new(seed), truth = Truth {}, at_home = List<Piece>()
   for date in ["2026-03-02", "2026-03-03", "2026-03-04"] {
-    var baskets: [List<Text>; 2] = [[], []]
+    var baskets = List.filled(tills.size, List<Text>())
     for _ in 0..rng.below(8) {
-      shop = rng.below(2)
+      till = rng.below(tills.size)
+      spot = Spot { date, till, basket: baskets[till].size + 1 }
       var keyed = ""
-      if at_home.is_empty() or rng.below(2) == 0 {
+      while not at_home.is_empty() and rng.below(5) < 2 {
+        payback = bring_back(edit rng, edit at_home, spot)
+        keyed.add("REFUND {payback.piece.keys(payback.tag != 0, payback.amount)}")
+        truth.takings -= payback.amount
+        truth.paybacks.push(payback)
+      }
+
+      if keyed.is_empty() or rng.below(3) == 0 {
         counter = sell(edit rng)
         keyed.add(counter.keyed)
         truth.stray += counter.stray
@@ -245,28 +284,63 @@ fn trade(seed: u64) -> Truth {
         truth.takings -= counter.stray + counter.uncovered
         truth.events += counter.events
         for piece in counter.pieces.filter(each => not each.is_voided) {
-          truth.earned[piece.owner] += piece.paid
           truth.takings += piece.paid
+          truth.lines.push(Line { spot, piece })
           at_home.push(piece)
         }
-      } else {
-        piece = at_home.remove(rng.below(at_home.size))
-        guess = if piece.paid < piece.price { 1 + rng.below(piece.price) } else { piece.price }
-        amount = [piece.price, max(piece.paid, 1), guess][rng.below(3)]
-        keyed.add("REFUND {piece.keys(rng.below(2) == 0, amount)}")
-        truth.takings -= amount
-        truth.refunds["{date} shop {shop} till 1 {baskets[shop].size + 1}"] = piece.owner
       }
 
-      baskets[shop].push("{keyed}TOTAL\n")
+      baskets[till].push("{keyed}TOTAL\n")
     }
 
-    for shop, rung in baskets {
-      truth.script.add("DAY {date} SHOP {shop} TILL 1\n{rung.join("")}")
+    for till, rung in baskets {
+      truth.script.add("DAY {date} {tills[till]}\n{rung.join("")}")
     }
   }
 
+  truth.lines.sort_by(line => line.spot)
+  truth.paybacks.sort_by(payback => payback.spot)
   truth
+}
+
+fn Payback.suits(self, line: Line) -> Bool {
+  lowest = if line.piece.paid < line.piece.price { 1 } else { line.piece.price }
+  line.piece.department == @piece.department
+    and (@tag == 0 or @tag == line.piece.owner)
+    and lowest <= @amount <= line.piece.price
+    and line.spot != @spot
+    and not @spot.precedes(line.spot)
+    and not line.is_ruled_out
+}
+
+// Charges a refund as NOTES.md says, by looking at every line. Returns false if it can't.
+fn charge(edit lines: [Line], payback: Payback) -> Bool {
+  rivals = List.filled_by(lines.size, at => at).filter(at => payback.suits(lines[at]))
+  if Set.of(rivals.map(at => lines[at].piece.owner)).size != 1 { return false }
+
+  free = rivals.filter(at => lines[at].charged is none)
+  chosen = free.min_by(at => ((lines[at].piece.paid - payback.amount).abs(), at)) else return false
+  lines[chosen].charged = payback
+  lines[chosen].is_ruled_out = rivals.all(at => {
+    at == chosen
+      or (lines[at].piece == lines[chosen].piece and lines[at].spot.precedes(payback.spot))
+  })
+
+  true
+}
+
+fn Line.raised(self) -> Int { max(@piece.paid - (@charged?.amount else 0), 0) }
+
+fn Line.text(self) -> Text {
+  back = if @charged is some(payback) { "{payback.spot.date} {payback.amount}" } else { "kept" }
+  "{@spot.text()} {@piece.department} {@piece.price} {@piece.paid} {@raised()} {back}"
+}
+
+fn sale_text(sale: Sale) -> Text {
+  (place, goods) = (sale.place, sale.goods)
+  back = if sale.returned is some(made) { "{made.date} {made.amount.units}" } else { "kept" }
+  amounts = "{goods.price.units} {sale.earned.units} {sale.raised().units}"
+  "{place.day} {place.basket} {goods.department.name.upper_ascii()} {amounts} {back}"
 }
 
 // Returns how many refunds were charged to donors.
@@ -275,23 +349,41 @@ fn expect_truth(seed: u64) -> Int {
   days = audit.read(old_till.record(script.parse(truth.script)))
   accounts = settle(audit.check(audit.in_order(days)))
   expect accounts.net_takings.units == truth.takings
-  expect accounts.unattributed.stray_voids.units == -truth.stray
-  expect accounts.unattributed.excess_discounts.units == -truth.uncovered
 
-  var matched = copy truth.refunds
-  for entry in accounts.unmatched {
-    place = entry.refund.place
-    expect matched.swap_remove("{place.day} {place.basket}") is not none
+  var lines = copy truth.lines, matched = List<Payback>(), unmatched = List<Payback>()
+  for payback in truth.paybacks {
+    if charge(edit lines, payback) { matched.push(payback) } else { unmatched.push(payback) }
   }
+
+  expect accounts.unmatched.map(each => {
+    (place, goods) = (each.refund.place, each.refund.goods)
+    ("{place.day} {place.basket}", goods.price.units)
+  }) == unmatched.map(payback => (payback.spot.text(), payback.amount))
 
   for donor in 1..=2 {
-    sales = accounts.statements.filter(each => each.donor == donor).flat_map(each => each.sales)
-    expect sales.sum(sale => sale.earned).units == truth.earned[donor]
-    expect sales.count(sale => sale.returned is not none)
-      == matched.count((_, owner) => owner == donor)
+    statements = accounts.statements.filter(each => each.donor == donor)
+    sales = statements.flat_map(each => each.sales)
+    theirs = lines.filter(line => line.piece.owner == donor)
+    expect sales.map(sale_text) == theirs.map(line => line.text())
+    expect statements.sum(each => each.raised).units == theirs.sum(line => line.raised())
+
+    // Whatever the rules say, the refunds on a statement are ones that were really that donor's.
+    real = matched.filter(payback => payback.piece.owner == donor)
+    expect sales.filter_map(sale => sale.returned).map(back => back.amount.units).sorted()
+      == real.map(payback => payback.amount).sorted()
   }
 
-  matched.count((_, owner) => owner != 0)
+  excess = lines.sum(line => max((line.charged?.amount else 0) - line.piece.paid, 0))
+  untagged = lines.filter(line => line.piece.owner == 0).sum(line => line.raised())
+  expect accounts.unattributed == Unattributed {
+    untagged_goods: Money.units(untagged),
+    unmatched_refunds: Money.units(-unmatched.sum(payback => payback.amount)),
+    excess_refunds: Money.units(-excess),
+    stray_voids: Money.units(-truth.stray),
+    excess_discounts: Money.units(-truth.uncovered),
+  }
+
+  matched.count(payback => payback.piece.owner != 0)
 }
 
 test "donors earn what the model says, and are only charged for their own goods" (seed: u64) {

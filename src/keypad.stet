@@ -26,6 +26,18 @@ type Keypad { number: Int where 0 <= it <= 9_999_999 = 0, donor: Donor? = none, 
 
 // Returns the entry that this key finishes, if any.
 fn Keypad.press(edit self, key: Keystroke) -> Entry? {
+  // The old reader ignores tags, so it wouldn't notice one that went to the wrong item. Goods get
+  // the last tag that was keyed for them, and no tag outlasts its entry.
+  claim if result is some(:sale(goods) | :void(goods) | :refund(goods)) {
+    goods.donor == old @donor and key == :department(goods.department)
+  }
+
+  claim match key {
+    :action(:tag) => (@donor else 0) == old @number
+    :digit(_) | :action(:void | :refund) => @donor == old @donor
+    else => @donor is none
+  }
+
   match key {
     :digit(digit) => if @number < 1_000_000 { @number = @number * 10 + digit }
     :action(:tag) => @donor = Donor.of(replace(edit @number, 0))

@@ -13,6 +13,13 @@ test "a tag is for one entry" {
   expect keyed("71 TAG 17 TAG 450 BOOKS") == [:sale(tagged_book)]
 }
 
+test "every key that ends an entry forgets its tag" {
+  ending = each("CORRECT", "BUNDLE", "5 BUNDLE", "DISCOUNT", "5 DISCOUNT", "CANCEL", "CLEAR")
+  expect keyed("17 TAG {ending} 450 BOOKS").last() == :sale(book)
+}
+
+expect keyed("17 TAG VOID 450 BOOKS") == [:void(tagged_book)]
+
 test "VOID and REFUND may come anywhere before the department" {
   expect keyed("VOID 17 TAG 450 BOOKS 17 TAG 450 REFUND BOOKS 450 BOOKS")
     == [:void(tagged_book), :refund(tagged_book), :sale(book)]

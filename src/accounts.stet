@@ -9,7 +9,8 @@ import ./keypad { Donor }
 import ./money { Money }
 import ./refund_proof
 import ./refund_rules {
-  Decision, are_in_order, are_on_sales, match_all_they_can, unmatched_in, wrong_no_owner,
+  Decision, are_in_order, are_on_sales, is_true_reason, match_all_they_can, unmatched_in,
+  wrong_no_owner,
 }
 import ./returns { Mismatch, Place, Refund, Sale, Sales }
 
@@ -118,6 +119,7 @@ fn Ledger.match_refunds(edit self) -> List<Unmatched> {
   claim as_sold(@sales.all) == as_sold(old @sales.all)
   claim @sales.decisions.map(each => each.refund) == old @refunds
   claim result.map(each => each.refund) == unmatched_in(@sales.decisions)
+  claim every each in result { is_true_reason(each.mismatch, each.refund, @sales.all) }
   claim @balance() == old @balance() and @refunds == []
   claim @unattributed.unmatched_refunds
     == old @unattributed.unmatched_refunds - result.sum(each => each.refund.goods.price)
@@ -128,6 +130,7 @@ fn Ledger.match_refunds(edit self) -> List<Unmatched> {
     invariant as_sold(@sales.all) == as_sold(old @sales.all)
     invariant @sales.decisions.map(each => each.refund) == refunds[..at]
     invariant unmatched.map(each => each.refund) == unmatched_in(@sales.decisions)
+    invariant every each in unmatched { is_true_reason(each.mismatch, each.refund, @sales.all) }
 
     match @sales.refund(refund) {
       :charged(amount) => @unattributed.excess_refunds -= refund.goods.price - amount
@@ -188,6 +191,7 @@ pub fn settle(checked: Checked) -> Accounts {
   claim result.decisions.map(each => each.refund) == all_refunds(checked.days)
   claim are_on_sales(result.decisions, result.sales)
   claim result.unmatched.map(each => each.refund) == unmatched_in(result.decisions)
+  claim every each in result.unmatched { is_true_reason(each.mismatch, each.refund, result.sales) }
   claim result.unattributed.unmatched_refunds
     == -result.unmatched.sum(each => each.refund.goods.price)
 

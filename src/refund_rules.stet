@@ -1,6 +1,6 @@
 // The rules for refunds, as the claims state them. Nothing here runs. It's written from NOTES.md,
 // and calls none of the code that it checks.
-import ./returns { Place, Refund, Sale }
+import ./returns { Mismatch, Place, Refund, Sale }
 
 pub spec fn is_earlier(one: Place, other: Place) -> Bool {
   if one.day == other.day { one.basket < other.basket } else { one.day.date < other.day.date }
@@ -77,6 +77,15 @@ pub spec fn match_all_they_can(decisions: [Decision], sales: [Sale]) -> Bool {
         if fits(decision.refund, sale) { is_charged(decisions[..turn], at) }
       }
     }
+  }
+}
+
+pub spec fn is_true_reason(mismatch: Mismatch, refund: Refund, sales: [Sale]) -> Bool {
+  match mismatch {
+    :no_sale => every sale in sales { not fits(refund, sale) or sale.returned is not none }
+    :two_owners(one, other) => one != other
+      and (any sale in sales { fits(refund, sale) and sale.goods.donor == one })
+      and any sale in sales { fits(refund, sale) and sale.goods.donor == other }
   }
 }
 

@@ -1,0 +1,276 @@
+// A model of a chain that knows what really happened: which item each customer changed their mind
+// about, and whose goods came back. It writes out what the cashiers key, and works out the money
+// without calling the program.
+import random
+
+// Owner 0 is the shop.
+pub data Piece { owner: Int, department: Text, price: Int, paid: Int, is_voided: Bool = false }
+
+fn Piece.keys(self, has_tag: Bool, amount: Int) -> Text {
+  "{if has_tag { @owner } else { 0 }} TAG {amount} {@department} "
+}
+
+// Rounds each share down, and then takes a penny at a time from whichever lost the most by that.
+// Returns the part of the discount that the pieces can't cover.
+fn take_off(edit pieces: [Piece], discount: Int) -> Int {
+  whole = pieces.sum(piece => piece.paid)
+  covered = min(discount, whole)
+  if covered == 0 { return discount }
+  var lost = pieces.map(piece => piece.paid * covered % whole)
+  for edit piece in pieces { piece.paid -= piece.paid * covered / whole }
+  while pieces.sum(piece => piece.paid) > whole - covered {
+    at = lost.find(lost.max() else panic("there are pieces")) else panic("it's in the list")
+    pieces[at].paid -= 1
+    lost[at] = -1
+  }
+
+  discount - covered
+}
+
+// There are few kinds of piece, so that many look alike.
+fn any_piece(edit rng: random.Rng) -> Piece {
+  price = 100 * (1 + rng.below(4))
+  department = if rng.below(2) == 0 { "BOOKS" } else { "TOYS" }
+  Piece { owner: rng.below(3), department, price, paid: price }
+}
+
+// What the chains have to include, or the model would be checking less than it seems to.
+pub type Event =
+  | void_without_tag
+  | void_with_wrong_tag
+  | void_in_wrong_department
+  | void_after_bundle
+  | stray_void
+  | saving_beyond_goods
+  | discount_beyond_goods
+
+data Offer { first: Int, end: Int, saving: Int }
+
+// One customer's basket.
+data Counter {
+  keyed: Text = "",
+  pieces: List<Piece> = [],
+  offers: List<Offer> = [],
+  shown: Int = 0,  // The till's sum of sales less voids.
+  stray: Int = 0,
+  uncovered: Int = 0,
+  events: List<Event> = [],
+}
+
+fn Counter.cross_out(edit self, at: Int) {
+  @pieces[at].is_voided = true
+  @pieces[at].paid = 0
+}
+
+// Keeps those that pass, unless none does.
+fn prefer(positions: [Int], passes: fn(Int) -> Bool) -> List<Int> {
+  if positions.any(passes) { positions.filter(passes) } else { copy positions }
+}
+
+// The cashier may get the tag or the department wrong, or void something that was never rung up.
+fn Counter.void(edit self, edit rng: random.Rng) {
+  left = List.filled_by(@pieces.size, at => at).filter(at => not @pieces[at].is_voided)
+  var asked = any_piece(edit rng)
+  if not left.is_empty() and rng.below(6) > 0 {
+    unwanted = @pieces[left[rng.below(left.size)]]
+    asked.price = unwanted.price
+    if rng.below(3) > 0 { asked.owner = unwanted.owner }
+    if rng.below(3) > 0 { asked.department = unwanted.department }
+  }
+
+  @keyed.add("VOID {asked.keys(true, asked.price)}")
+  @shown -= asked.price
+
+  same_price = left.filter(at => @pieces[at].price == asked.price)
+  same_department = prefer(same_price, at => @pieces[at].department == asked.department)
+  chosen = prefer(same_department, at => @pieces[at].owner == asked.owner).last() else {
+    @stray += asked.price
+    @events.push(:stray_void)
+    return
+  }
+
+  @cross_out(chosen)
+  if @pieces[chosen].owner != asked.owner {
+    @events.push(if asked.owner == 0 { :void_without_tag } else { :void_with_wrong_tag })
+  }
+
+  if @pieces[chosen].department != asked.department { @events.push(:void_in_wrong_department) }
+  if @offers.any(offer => offer.first <= chosen < offer.end) { @events.push(:void_after_bundle) }
+}
+
+// Rings up a few pieces and some mistakes.
+fn Counter.ring_up(edit self, edit rng: random.Rng) {
+  for _ in 0..rng.below(4) {
+    piece = any_piece(edit rng)
+    @keyed.add(piece.keys(true, piece.price))
+    @pieces.push(piece)
+    if rng.below(6) == 0 {
+      @keyed.add("CORRECT ")
+      @cross_out(@pieces.size - 1)
+    } else {
+      @shown += piece.price
+    }
+  }
+
+  while rng.below(4) == 0 { @void(edit rng) }
+}
+
+fn Counter.ring_up_bundle(edit self, edit rng: random.Rng) {
+  (first, shown_before) = (@pieces.size, @shown)
+  @keyed.add("BUNDLE ")
+  @ring_up(edit rng)
+  price = if rng.below(2) == 0 { 500 } else { 150 }
+  @keyed.add("{price} BUNDLE ")
+  @offers.push(Offer { first, end: @pieces.size, saving: max(@shown - shown_before - price, 0) })
+}
+
+// Sometimes keys a discount, and returns how much of it stands.
+fn Counter.discount(edit self, edit rng: random.Rng) -> Int {
+  if rng.below(8) > 0 { return 0 }
+  amount = 1 + rng.below(if rng.below(4) == 0 { 1000 } else { 100 })
+  @keyed.add("{amount} DISCOUNT ")
+  if rng.below(6) > 0 { return amount }
+  @keyed.add("CORRECT ")
+  0
+}
+
+fn sell(edit rng: random.Rng) -> Counter {
+  var counter = Counter {}
+  counter.ring_up(edit rng)
+  var discount = counter.discount(edit rng)
+  while rng.below(4) == 0 { counter.ring_up_bundle(edit rng) }
+  discount += counter.discount(edit rng)
+  if rng.below(3) == 0 { counter.ring_up(edit rng) }
+
+  for offer in counter.offers {
+    counter.uncovered += take_off(edit counter.pieces[offer.first..offer.end], offer.saving)
+  }
+
+  if counter.uncovered > 0 { counter.events.push(:saving_beyond_goods) }
+  beyond = take_off(edit counter.pieces, discount)
+  if beyond > 0 { counter.events.push(:discount_beyond_goods) }
+  counter.uncovered += beyond
+  counter
+}
+
+// The chain's tills, in the order that their refunds are decided.
+const tills: List<Text> = ["shop 1 till 1", "shop 1 till 2", "shop 2 till 1"]
+
+pub data Spot { date: Text, till: Int, basket: Int }
+
+pub Spot is Ordered
+
+pub fn Spot.text(self) -> Text { "{@date} {tills[@till]} {@basket}" }
+
+fn Spot.precedes(self, other: Spot) -> Bool {
+  @date < other.date or (@date == other.date and @till == other.till and @basket < other.basket)
+}
+
+// `piece` is what really came back. `tag` is 0 if none was keyed.
+pub data Payback { spot: Spot, piece: Piece, tag: Int, amount: Int }
+
+pub data Line { spot: Spot, piece: Piece, charged: Payback? = none, is_ruled_out: Bool = false }
+
+pub data Truth {
+  script: Text = "",
+  lines: List<Line> = [],
+  matched: List<Payback> = [],
+  unmatched: List<Payback> = [],
+  takings: Int = 0,
+  stray: Int = 0,
+  uncovered: Int = 0,
+  events: List<Event> = [],
+}
+
+// Now and then the piece is one that was sold before the journals began.
+fn bring_back(edit rng: random.Rng, edit at_home: List<Piece>, spot: Spot) -> Payback {
+  piece = if rng.below(20) == 0 {
+    Piece { ..any_piece(edit rng), department: "MUSIC" }
+  } else {
+    at_home.remove(rng.below(at_home.size))
+  }
+
+  guess = if piece.paid < piece.price { 1 + rng.below(piece.price) } else { piece.price }
+  amount = [piece.price, max(piece.paid, 1), guess][rng.below(3)]
+  Payback { spot, piece, tag: if rng.below(2) == 0 { piece.owner } else { 0 }, amount }
+}
+
+pub fn trade(seed: u64) -> Truth {
+  var rng = random.new(seed), truth = Truth {}, at_home = List<Piece>()
+  var paybacks = List<Payback>()
+  for date in ["2026-03-02", "2026-03-03", "2026-03-04"] {
+    var baskets = List.filled(tills.size, List<Text>())
+    for _ in 0..rng.below(8) {
+      till = rng.below(tills.size)
+      spot = Spot { date, till, basket: baskets[till].size + 1 }
+      var keyed = ""
+      while not at_home.is_empty() and rng.below(5) < 2 {
+        payback = bring_back(edit rng, edit at_home, spot)
+        keyed.add("REFUND {payback.piece.keys(payback.tag != 0, payback.amount)}")
+        truth.takings -= payback.amount
+        paybacks.push(payback)
+      }
+
+      if keyed.is_empty() or rng.below(3) == 0 {
+        counter = sell(edit rng)
+        keyed.add(counter.keyed)
+        truth.stray += counter.stray
+        truth.uncovered += counter.uncovered
+        truth.takings -= counter.stray + counter.uncovered
+        truth.events += counter.events
+        for piece in counter.pieces.filter(each => not each.is_voided) {
+          truth.takings += piece.paid
+          truth.lines.push(Line { spot, piece })
+          at_home.push(piece)
+        }
+      }
+
+      baskets[till].push("{keyed}TOTAL\n")
+    }
+
+    for till, rung in baskets {
+      truth.script.add("DAY {date} {tills[till]}\n{rung.join("")}")
+    }
+  }
+
+  truth.lines.sort_by(line => line.spot)
+  for payback in paybacks.sorted_by(each => each.spot) {
+    is_charged = charge(edit truth.lines, payback)
+    if is_charged { truth.matched.push(payback) } else { truth.unmatched.push(payback) }
+  }
+
+  truth
+}
+
+fn Payback.suits(self, line: Line) -> Bool {
+  lowest = if line.piece.paid < line.piece.price { 1 } else { line.piece.price }
+  line.piece.department == @piece.department
+    and (@tag == 0 or @tag == line.piece.owner)
+    and lowest <= @amount <= line.piece.price
+    and line.spot != @spot
+    and not @spot.precedes(line.spot)
+    and not line.is_ruled_out
+}
+
+// Charges a refund as NOTES.md says, by looking at every line. Returns false if it can't.
+fn charge(edit lines: [Line], payback: Payback) -> Bool {
+  rivals = List.filled_by(lines.size, at => at).filter(at => payback.suits(lines[at]))
+  if Set.of(rivals.map(at => lines[at].piece.owner)).size != 1 { return false }
+
+  free = rivals.filter(at => lines[at].charged is none)
+  chosen = free.min_by(at => ((lines[at].piece.paid - payback.amount).abs(), at)) else return false
+  lines[chosen].charged = payback
+  lines[chosen].is_ruled_out = rivals.all(at => {
+    at == chosen
+      or (lines[at].piece == lines[chosen].piece and lines[at].spot.precedes(payback.spot))
+  })
+
+  true
+}
+
+pub fn Line.raised(self) -> Int { max(@piece.paid - (@charged?.amount else 0), 0) }
+
+pub fn Line.text(self) -> Text {
+  back = if @charged is some(payback) { "{payback.spot.date} {payback.amount}" } else { "kept" }
+  "{@spot.text()} {@piece.department} {@piece.price} {@piece.paid} {@raised()} {back}"
+}

@@ -70,7 +70,7 @@ fn sale_text(sale: Sale) -> Text {
   (place, goods) = (sale.place, sale.goods)
   back = if sale.returned is some(made) { "{made.date} {made.amount.units}" } else { "kept" }
   amounts = "{goods.price.units} {sale.earned.units} {sale.raised().units}"
-  "{place.day} {place.basket} {goods.department.name.upper_ascii()} {amounts} {back}"
+  "{place.day} basket {place.basket} {goods.department.name.upper_ascii()} {amounts} {back}"
 }
 
 // Returns how many refunds were charged to donors.
@@ -83,7 +83,7 @@ fn expect_truth(seed: u64) -> Int {
   (lines, matched, unmatched) = (truth.lines, truth.matched, truth.unmatched)
   expect accounts.unmatched.map(each => {
     (place, goods) = (each.refund.place, each.refund.goods)
-    ("{place.day} {place.basket}", goods.price.units)
+    ("{place.day} basket {place.basket}", goods.price.units)
   }) == unmatched.map(payback => (payback.spot.text(), payback.amount))
 
   for donor in 1..=2 {
@@ -91,7 +91,7 @@ fn expect_truth(seed: u64) -> Int {
     sales = statements.flat_map(each => each.sales)
     theirs = lines.filter(line => line.piece.owner == donor)
     expect sales.map(sale_text) == theirs.map(line => line.text())
-    expect statements.sum(each => each.raised).units == theirs.sum(line => line.raised())
+    expect statements.sum(each => each.raised).units == truth.raised(donor)
 
     // Whatever the rules say, the refunds on a statement are ones that were really that donor's.
     real = matched.filter(payback => payback.piece.owner == donor)
@@ -99,12 +99,10 @@ fn expect_truth(seed: u64) -> Int {
       == real.map(payback => payback.amount).sorted()
   }
 
-  excess = lines.sum(line => max((line.charged?.amount else 0) - line.piece.paid, 0))
-  untagged = lines.filter(line => line.piece.owner == 0).sum(line => line.raised())
   expect accounts.unattributed == Unattributed {
-    untagged_goods: Money.units(untagged),
-    unmatched_refunds: Money.units(-unmatched.sum(payback => payback.amount)),
-    excess_refunds: Money.units(-excess),
+    untagged_goods: Money.units(truth.raised(0)),
+    unmatched_refunds: Money.units(-truth.unmatched_refunds()),
+    excess_refunds: Money.units(-truth.excess_refunds()),
     stray_voids: Money.units(-truth.stray),
     excess_discounts: Money.units(-truth.uncovered),
   }

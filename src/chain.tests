@@ -160,14 +160,23 @@ pub data Spot { date: Text, till: Int, basket: Int }
 
 pub Spot is Ordered
 
-pub fn Spot.text(self) -> Text { "{@date} {tills[@till]} {@basket}" }
+pub fn Spot.text(self) -> Text { "{@date} {tills[@till]} basket {@basket}" }
+
+pub fn Spot.shop(self) -> Int {
+  if @till == 2 { 2 } else { 1 }
+}
 
 fn Spot.precedes(self, other: Spot) -> Bool {
   @date < other.date or (@date == other.date and @till == other.till and @basket < other.basket)
 }
 
-// `piece` is what really came back. `tag` is 0 if none was keyed.
-pub data Payback { spot: Spot, piece: Piece, tag: Int, amount: Int }
+pub data Payback {
+  spot: Spot,
+  piece: Piece,  // What really came back.
+  tag: Int,      // This is 0 if none was keyed.
+  amount: Int,
+  owners: List<Int> = [],  // Whose goods it suited, when its turn came.
+}
 
 pub data Line { spot: Spot, piece: Piece, charged: Payback? = none, is_ruled_out: Bool = false }
 
@@ -234,8 +243,9 @@ pub fn trade(seed: u64) -> Truth {
   }
 
   truth.lines.sort_by(line => line.spot)
-  for payback in paybacks.sorted_by(each => each.spot) {
-    is_charged = charge(edit truth.lines, payback)
+  paybacks.sort_by(payback => payback.spot)
+  for edit payback in paybacks {
+    is_charged = charge(edit truth.lines, edit payback)
     if is_charged { truth.matched.push(payback) } else { truth.unmatched.push(payback) }
   }
 
@@ -253,9 +263,10 @@ fn Payback.suits(self, line: Line) -> Bool {
 }
 
 // Charges a refund as NOTES.md says, by looking at every line. Returns false if it can't.
-fn charge(edit lines: [Line], payback: Payback) -> Bool {
+fn charge(edit lines: [Line], edit payback: Payback) -> Bool {
   rivals = List.filled_by(lines.size, at => at).filter(at => payback.suits(lines[at]))
-  if Set.of(rivals.map(at => lines[at].piece.owner)).size != 1 { return false }
+  payback.owners = Set.of(rivals.map(at => lines[at].piece.owner)).keys()
+  if payback.owners.size != 1 { return false }
 
   free = rivals.filter(at => lines[at].charged is none)
   chosen = free.min_by(at => ((lines[at].piece.paid - payback.amount).abs(), at)) else return false
@@ -274,3 +285,13 @@ pub fn Line.text(self) -> Text {
   back = if @charged is some(payback) { "{payback.spot.date} {payback.amount}" } else { "kept" }
   "{@spot.text()} {@piece.department} {@piece.price} {@piece.paid} {@raised()} {back}"
 }
+
+pub fn Truth.raised(self, owner: Int) -> Int {
+  @lines.filter(line => line.piece.owner == owner).sum(line => line.raised())
+}
+
+pub fn Truth.excess_refunds(self) -> Int {
+  @lines.sum(line => max((line.charged?.amount else 0) - line.piece.paid, 0))
+}
+
+pub fn Truth.unmatched_refunds(self) -> Int { @unmatched.sum(payback => payback.amount) }

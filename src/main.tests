@@ -2,6 +2,7 @@
 import server/scenarios {
   CommandResult, check_all_or_nothing, check_concurrent, read_file_bytes, run_command, write_file,
 }
+import ./chain { Line, Payback, Truth }
 import ./old_till { OldTill }
 
 const march: [u8] = embed "../examples/march.keys"
@@ -171,4 +172,90 @@ test "the summary has a line for each kind of unattributed money" with scenarios
       """
     expect run_command("statements j") == CommandResult { stdout: expected }
   })
+}
+
+// The rest compares what's printed with the model of a chain, ignoring the spaces between columns.
+
+fn pounds(pence: Int) -> Text {
+  "{if pence < 0 { "-" } else { "" }}{pence.abs() / 100}.{(pence.abs() % 100).zero_pad(2)}"
+}
+
+fn statement_row(line: Line) -> Text {
+  piece = line.piece
+  amounts = [piece.price, piece.paid - piece.price, line.raised() - piece.paid, line.raised()]
+  figures = amounts.map(pounds).join(" ")
+  note = if line.charged is some(payback) { " returned {payback.spot.date}" } else { "" }
+  "{line.spot.date} {line.spot.shop()} {piece.department.lower_ascii()} {figures}{note}"
+}
+
+// If more than two owners fit, any two may be named, and in either order.
+fn unmatched_rows(payback: Payback) -> List<Text> {
+  tag = if payback.tag == 0 { "no tag" } else { "donor {payback.tag}" }
+  department = payback.piece.department.lower_ascii()
+  start = "{payback.spot.text()} {tag} {department} {pounds(payback.amount)}"
+  if payback.owners.size < 2 { return ["{start} no sale is left that fits"] }
+
+  names = payback.owners.map(owner => if owner == 0 { "untagged" } else { "donor {owner}'s" })
+  names.flat_map(one => {
+    names.filter(other => other != one).map(other => "{start} could be {one} or {other}")
+  })
+}
+
+// Returns what each line may say.
+fn expected_lines(truth: Truth) -> List<List<Text>> {
+  var lines = List<List<Text>>()
+  for donor in 1..=2 {
+    theirs = truth.lines.filter(line => line.piece.owner == donor)
+    if theirs.is_empty() { continue }
+    lines.push(["Statement for donor {donor}"])
+    lines.push(["Sold Shop Department Price Discount Refund Raised"])
+    for line in theirs { lines.push([statement_row(line)]) }
+    lines.push(["Total {pounds(truth.raised(donor))}"])
+  }
+
+  lines.push(["Unmatched refunds"])
+  heading = if truth.unmatched.is_empty() {
+    "None"
+  } else {
+    "Refunded Tag Department Amount Reason"
+  }
+
+  lines.push([heading])
+  lines += truth.unmatched.map(unmatched_rows)
+
+  donors = truth.raised(1) + truth.raised(2)
+  lines.push(["Summary"])
+  for (label, pence) in [
+    ("Donors", donors),
+    ("Unattributed", truth.takings - donors),
+    ("Untagged goods", truth.raised(0)),
+    ("Unmatched refunds", -truth.unmatched_refunds()),
+    ("Refunds beyond what an item earned", -truth.excess_refunds()),
+    ("Voids that canceled no item", -truth.stray),
+    ("Discounts beyond their goods' price", -truth.uncovered),
+    ("Net takings, as the old reader agrees", truth.takings),
+  ] {
+    lines.push(["{label} {pounds(pence)}"])
+  }
+
+  lines
+}
+
+test "statements prints just what the model says, however the days are filed" with scenarios {
+  with_tool(
+    () => for seed in 0..200 {
+      truth = chain.trade(u64(seed))
+      records = script.parse(truth.script).reversed()
+      split = 1 + seed % (records.size - 1)
+      write_file("a.tj", old_till.record(records[..split]))
+      write_file("b.tj", old_till.record(records[split..]))
+
+      outcome = run_command("statements a.tj b.tj")
+      expect outcome == CommandResult { stdout: outcome.stdout }
+      printed = outcome.stdout.lines().filter(line => not line.is_empty())
+      expected = expected_lines(truth)
+      expect printed.size == expected.size
+      for at, line in printed { expect expected[at].has(line.words().list().join(" ")) }
+    }
+  )
 }

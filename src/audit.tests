@@ -37,6 +37,30 @@ test "the old reader's objections aren't ignored" {
   OldTill.daily_totals.answer_next([])
   expect read(one_sale()) fails Objection.different_days
 
+  other_till = TillDay { ..day, till: 2 }
+  OldTill.daily_totals.answer_next([old_till.DailyTotal { day: other_till, takings: 4.50 }])
+  expect read(one_sale()) fails Objection.different_days
+
   OldTill.daily_totals.answer_next([old_till.DailyTotal { day, takings: 4.49 }])
   expect check(read(one_sale())) fails Objection.different_takings(day, 4.50, 4.49)
+}
+
+fn two_days(second_heading: Str) -> List<u8> {
+  one_sale() + old_till.record(script.parse("{second_heading}\n200 TOYS TOTAL"))
+}
+
+test "two differences aren't excused for canceling out" {
+  OldTill.daily_totals.answer_next([
+    old_till.DailyTotal { day, takings: 2 },
+    old_till.DailyTotal { day: TillDay { ..day, shop: 2 }, takings: 4.50 },
+  ])
+  expect check(read(two_days("DAY 2026-03-02 SHOP 2 TILL 1"))) fails Objection.different_takings(
+    day,
+    4.50,
+    2,
+  )
+}
+
+test "a day that's twice in one journal is refused, even with different keys" {
+  expect in_order(read(two_days("DAY 2026-03-02 SHOP 1 TILL 1"))) fails Objection.repeated(day)
 }

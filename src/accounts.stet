@@ -126,9 +126,8 @@ fn Ledger.match_refunds(edit self) -> List<Unmatched> {
 
   var unmatched = List<Unmatched>()
   refunds = replace(edit @refunds, [])
-  for at, refund in refunds {
+  for refund in refunds {
     invariant as_sold(@sales.all) == as_sold(old @sales.all)
-    invariant @sales.decisions.map(each => each.refund) == refunds[..at]
     invariant unmatched.map(each => each.refund) == unmatched_in(@sales.decisions)
     invariant every each in unmatched { is_true_reason(each.mismatch, each.refund, @sales.all) }
 

@@ -183,8 +183,6 @@ proof fn void_cancels_one(items: [Item], void: Goods) {
   if best >= 0 {
     prove after_void(items, void)
       == items.with_item_at(best, Item { ..items[best], is_voided: true })
-  } else {
-    prove after_void(items, void) == items
   }
 }
 

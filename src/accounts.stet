@@ -9,8 +9,7 @@ import ./keypad { Donor }
 import ./money { Money }
 import ./refund_proof
 import ./refund_rules {
-  Decision, are_in_order, are_on_sales, is_true_reason, match_all_they_can, unmatched_in,
-  wrong_no_owner,
+  Decision, are_on_sales, charge_only_true_owners, is_true_reason, match_all_they_can, unmatched_in,
 }
 import ./returns { Mismatch, Place, Refund, Sale, Sales }
 
@@ -195,7 +194,7 @@ pub fn settle(checked: Checked) -> Accounts {
     == -result.unmatched.sum(each => each.refund.goods.price)
 
   // One that could be either of two owners' is charged to neither, and the rest are matched.
-  claim wrong_no_owner(result.decisions, result.sales)
+  claim charge_only_true_owners(result.decisions, result.sales)
   claim match_all_they_can(result.decisions, result.sales)
 
   // Every sale goes in first, since a refund could be for one on a till that's listed later.

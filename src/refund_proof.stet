@@ -1,7 +1,6 @@
 // Why the way that refunds are matched never charges the wrong owner.
 import ./refund_rules {
-  Decision, are_in_order, are_on_sales, could_be_true, fits, is_surely_back, is_twin,
-  wrong_no_owner,
+  Decision, are_in_order, charge_only_true_owners, could_be_true, fits, is_surely_back, is_twin,
 }
 import ./returns { Sale }
 
@@ -68,7 +67,7 @@ proof fn owners_agree(truth: [Size], decisions: [Decision], sales: [Sale], from:
 
 pub proof fn caution_is_enough(decisions: [Decision], sales: [Sale]) {
   require are_cautious(decisions, sales), are_in_order(decisions.map(each => each.refund))
-  claim wrong_no_owner(decisions, sales)
+  claim charge_only_true_owners(decisions, sales)
 
   prove every truth: List<Size> {
     if could_be_true(truth, decisions, sales) {

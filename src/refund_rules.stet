@@ -111,7 +111,7 @@ pub spec fn could_be_true(truth: [Size], decisions: [Decision], sales: [Sale]) -
 
 // Whichever items really came back, nobody is charged for another owner's. This says nothing of
 // how refunds are matched, so it doesn't share a mistake in `is_certain`.
-pub spec fn wrong_no_owner(decisions: [Decision], sales: [Sale]) -> Bool {
+pub spec fn charge_only_true_owners(decisions: [Decision], sales: [Sale]) -> Bool {
   opaque
 
   every truth: List<Size> {

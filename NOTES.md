@@ -4,6 +4,7 @@
 - **What do the journals look like?** The spec gives no format and no keyboard, so both are ours. No journal from a real till has been tried.
 - **Which item does a void cancel, if two donors' items fit it equally?** We take the later one, since a cashier usually corrects what was just rung up. Unlike a refund, a void isn't left undecided.
 - **When "could" a refund belong to a donor?** The spec gives no time limit and no rule about shops, so any earlier sale in any shop counts. A discounted item could come back for any amount up to its ticket price, since we can't know what the cashier reckoned it cost. So in a long run of journals, few refunds are matched unless their tag was keyed. A returns policy would narrow that.
+- **What if the returned item was sold before the journals begin?** The journals can't show that. If just one donor's goods in them fit the refund, that donor is charged, so the journals should go back as far as returns do.
 - **Who pays when a refund is more than the item raised?** We charge the donor only what it raised, and leave the rest unattributed.
 
 ## Rules that must always hold

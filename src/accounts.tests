@@ -61,6 +61,17 @@ test "a refund isn't settled by an item that may have been sold after the next r
   expect accounts.unmatched.map(each => each.mismatch) == [:two_owners(1, 2)]
 }
 
+test "who got a discount's odd penny doesn't decide whose refund it is" {
+  accounts = settled(
+    each(
+      "BUNDLE 1 TAG 167 BOOKS 2 TAG 167 BOOKS 333 BUNDLE TOTAL REFUND 166 BOOKS TOTAL",
+      "1 TAG 167 BOOKS 2 TAG 167 BOOKS 1 DISCOUNT TOTAL REFUND 166 BOOKS TOTAL",
+    )
+  )
+  expect accounts.raised() == [(1, 1.66), (2, 1.67)]
+  expect accounts.unmatched.map(each => each.mismatch) == [:two_owners(1, 2)]
+}
+
 test "an item can come back and be sold again" {
   accounts = settled("1 TAG 500 TOYS TOTAL REFUND 500 TOYS TOTAL 1 TAG 300 TOYS TOTAL")
   expect accounts.raised() == [(1, 3)]

@@ -9,22 +9,35 @@ import ./refund_rules { are_in_order }
 import ./returns { Place, Refund, Sale }
 
 // A sale, apart from any refund.
-pub data Sold { place: Place, goods: Goods, earned: Money }
+pub data Sold { place: Place, goods: Goods, earned: Money, was_discounted: Bool }
 
 pub spec fn as_sold(sales: [Sale]) -> [Sold] {
-  sales.map(sale => Sold { place: sale.place, goods: sale.goods, earned: sale.earned })
+  sales.map(sale => Sold {
+    place: sale.place,
+    goods: sale.goods,
+    earned: sale.earned,
+    was_discounted: sale.was_discounted,
+  })
 }
 
 // The items that weren't voided, with what each earned.
-pub spec fn kept(place: Place, items: [Item], earned: [Money]) -> [Sold] {
+pub spec fn kept(place: Place, items: [Item], earned: [Money], covered: [Bool]) -> [Sold] {
   last = items.last() else return []
-  before = kept(place, items[..items.size - 1], earned)
+  at = items.size - 1
+  before = kept(place, items[..at], earned, covered)
   if last.is_voided { return before }
-  before + [Sold { place, goods: last.goods, earned: earned.get(items.size - 1) else 0 }]
+  before + [
+    Sold {
+      place,
+      goods: last.goods,
+      earned: earned.get(at) else 0,
+      was_discounted: covered.get(at) else false,
+    },
+  ]
 }
 
 pub spec fn sold_from(place: Place, basket: Basket) -> [Sold] {
-  kept(place, basket.items, discounts.earnings(basket).by_item)
+  kept(place, basket.items, discounts.earnings(basket).by_item, discounts.coverage(basket))
 }
 
 // What was sold in a day's first baskets.

@@ -61,23 +61,25 @@ spec fn Ledger.balance(self) -> Int {
 }
 
 // Voided items are left out, so they can't be on a statement or be charged a refund.
-fn Ledger.add_items(edit self, place: Place, items: [Item], earned: [Money]) {
+fn Ledger.add_items(edit self, place: Place, items: [Item], earned: [Money], covered: [Bool]) {
   proved require @sales.decisions == []
-  proved require earned.size == items.size
+  proved require earned.size == items.size, covered.size == items.size
   proved require every at, item in items { 0 <= earned[at] <= item.due() }
+  proved require every at, item in items { covered[at] or earned[at] == item.due() }
   claim @sales.decisions == []
   claim @balance() == old @balance() + earned.sum().units
   claim @sales.all.map(sale => sale.goods)
     == (old @sales.all).map(sale => sale.goods)
       + items.filter(item => not item.is_voided).map(item => item.goods)
-  claim as_sold(@sales.all) == as_sold(old @sales.all) + kept(place, items, earned)
+  claim as_sold(@sales.all) == as_sold(old @sales.all) + kept(place, items, earned, covered)
 
   for at, item in items {
-    invariant as_sold(@sales.all) == as_sold(old @sales.all) + kept(place, items[..at], earned)
+    invariant as_sold(@sales.all)
+      == as_sold(old @sales.all) + kept(place, items[..at], earned, covered)
     invariant @balance() == old @balance() + earned[..at].sum().units
 
     if not item.is_voided {
-      @sales.add(Sale { place, goods: item.goods, earned: earned[at] })
+      @sales.add(Sale { place, goods: item.goods, earned: earned[at], was_discounted: covered[at] })
     }
   }
 }
@@ -90,7 +92,7 @@ fn Ledger.add_basket(edit self, place: Place, basket: Basket) {
   claim @refunds == old @refunds + basket.refunds.map(goods => Refund { place, goods })
 
   earnings = discounts.earnings(basket)
-  @add_items(place, basket.items, earnings.by_item)
+  @add_items(place, basket.items, earnings.by_item, discounts.coverage(basket))
   @refunds += basket.refunds.map(goods => Refund { place, goods })
   @unattributed.stray_voids -= basket.stray_voids.sum(goods => goods.price)
   @unattributed.excess_discounts -= earnings.unspread

@@ -4,7 +4,14 @@
 import random
 
 // Owner 0 is the shop.
-pub data Piece { owner: Int, department: Text, price: Int, paid: Int, is_voided: Bool = false }
+pub data Piece {
+  owner: Int,
+  department: Text,
+  price: Int,
+  paid: Int,
+  is_voided: Bool = false,
+  is_on_offer: Bool = false,
+}
 
 fn Piece.keys(self, has_tag: Bool, amount: Int) -> Text {
   "{if has_tag { @owner } else { 0 }} TAG {amount} {@department} "
@@ -13,6 +20,10 @@ fn Piece.keys(self, has_tag: Bool, amount: Int) -> Text {
 // Rounds each share down, and then takes a penny at a time from whichever lost the most by that.
 // Returns the part of the discount that the pieces can't cover.
 fn take_off(edit pieces: [Piece], discount: Int) -> Int {
+  if discount > 0 {
+    for edit piece in pieces { piece.is_on_offer = true }
+  }
+
   whole = pieces.sum(piece => piece.paid)
   covered = min(discount, whole)
   if covered == 0 { return discount }
@@ -43,6 +54,7 @@ pub type Event =
   | stray_void
   | saving_beyond_goods
   | discount_beyond_goods
+  | share_rounded_to_nothing
 
 data Offer { first: Int, end: Int, saving: Int }
 
@@ -119,7 +131,7 @@ fn Counter.ring_up_bundle(edit self, edit rng: random.Rng) {
   (first, shown_before) = (@pieces.size, @shown)
   @keyed.add("BUNDLE ")
   @ring_up(edit rng)
-  price = if rng.below(2) == 0 { 500 } else { 150 }
+  price = [500, 150, 499][rng.below(3)]
   @keyed.add("{price} BUNDLE ")
   @offers.push(Offer { first, end: @pieces.size, saving: max(@shown - shown_before - price, 0) })
 }
@@ -127,7 +139,7 @@ fn Counter.ring_up_bundle(edit self, edit rng: random.Rng) {
 // Sometimes keys a discount, and returns how much of it stands.
 fn Counter.discount(edit self, edit rng: random.Rng) -> Int {
   if rng.below(8) > 0 { return 0 }
-  amount = 1 + rng.below(if rng.below(4) == 0 { 1000 } else { 100 })
+  amount = 1 + rng.below([1000, 100, 100, 100, 2][rng.below(5)])
   @keyed.add("{amount} DISCOUNT ")
   if rng.below(6) > 0 { return amount }
   @keyed.add("CORRECT ")
@@ -150,6 +162,10 @@ fn sell(edit rng: random.Rng) -> Counter {
   beyond = take_off(edit counter.pieces, discount)
   if beyond > 0 { counter.events.push(:discount_beyond_goods) }
   counter.uncovered += beyond
+  if counter.pieces.any(piece => piece.is_on_offer and piece.paid == piece.price) {
+    counter.events.push(:share_rounded_to_nothing)
+  }
+
   counter
 }
 
@@ -199,7 +215,7 @@ fn bring_back(edit rng: random.Rng, edit at_home: List<Piece>, spot: Spot) -> Pa
     at_home.remove(rng.below(at_home.size))
   }
 
-  guess = if piece.paid < piece.price { 1 + rng.below(piece.price) } else { piece.price }
+  guess = if piece.is_on_offer { 1 + rng.below(piece.price) } else { piece.price }
   amount = [piece.price, max(piece.paid, 1), guess][rng.below(3)]
   Payback { spot, piece, tag: if rng.below(2) == 0 { piece.owner } else { 0 }, amount }
 }
@@ -253,7 +269,7 @@ pub fn trade(seed: u64) -> Truth {
 }
 
 fn Payback.suits(self, line: Line) -> Bool {
-  lowest = if line.piece.paid < line.piece.price { 1 } else { line.piece.price }
+  lowest = if line.piece.is_on_offer { 1 } else { line.piece.price }
   line.piece.department == @piece.department
     and (@tag == 0 or @tag == line.piece.owner)
     and lowest <= @amount <= line.piece.price

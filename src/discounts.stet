@@ -104,3 +104,18 @@ pub fn earnings(basket: Basket) -> Earnings {
   dues = basket.items.map(item => item.due())
   reduce(dues, basket.bundles, basket.discounts.sum(amount => amount))
 }
+
+// Returns whether each item was sold under a bundle's saving or a discount. That doesn't depend on
+// its share, which may have been rounded down to nothing.
+pub fn coverage(basket: Basket) -> List<Bool> {
+  claim result.size == basket.items.size
+  claim every at, is_covered in result {
+    is_covered
+      == (basket.discounts.size > 0
+        or any bundle in basket.bundles { bundle.first <= at < bundle.end })
+  }
+
+  var covered = List.filled(basket.items.size, not basket.discounts.is_empty())
+  for bundle in basket.bundles { covered[bundle.first..bundle.end].fill(true) }
+  covered
+}

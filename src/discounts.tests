@@ -27,6 +27,16 @@ test "a voided item takes no share, even if it's voided after the discount" {
     == [0, 1.50, 1.50]
 }
 
+test "a discount covers its whole basket, and a saving its bundle, whatever the shares" {
+  entries = keypad.entries(keys.parse("""
+    5 TOYS 900 SHOES 1 DISCOUNT TOTAL
+    5 TOYS BUNDLE 5 TOYS 900 SHOES 904 BUNDLE 5 TOYS TOTAL
+    BUNDLE 5 TOYS 500 BUNDLE 1 DISCOUNT CORRECT TOTAL
+    """))
+  expect baskets.rebuild(entries).map(coverage)
+    == [[true, true], [false, true, true, false], [false]]
+}
+
 test "what the goods can't cover isn't spread" {
   expect rung("100 TOYS 150 DISCOUNT") == Earnings { by_item: [0], unspread: 0.50 }
   expect rung("150 DISCOUNT") == Earnings { by_item: [], unspread: 1.50 }

@@ -22,8 +22,14 @@ pub data Refund { place: Place, goods: Goods }
 // item of the same owner's, in which case this one may yet come back.
 pub data Return { date: time.Date, amount: Amount, is_certain: Bool }
 
-pub data Sale { place: Place, goods: Goods, earned: Money, returned: Return? = none }
-  where 0 <= earned <= goods.price
+// An item that was discounted may still have earned its whole price, once its share was rounded.
+pub data Sale {
+  place: Place,
+  goods: Goods,
+  earned: Money,
+  was_discounted: Bool,
+  returned: Return? = none,
+} where 0 <= earned <= goods.price and (was_discounted or earned == goods.price)
 
 // A refund can't take back more than the item earned.
 pub fn Sale.raised(self) -> Money {

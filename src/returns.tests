@@ -6,7 +6,12 @@ fn place(day: Int, till: u8 = 1, basket: Size = 1) -> Place {
 fn book(donor: Donor?, price: Amount) -> Goods { Goods { donor, department: :books, price } }
 
 fn sold(donor: Donor?, price: Amount, discount: Money = 0) -> Sale {
-  Sale { place: place(1), goods: book(donor, price), earned: price - discount }
+  Sale {
+    place: place(1),
+    goods: book(donor, price),
+    earned: price - discount,
+    was_discounted: discount > 0,
+  }
 }
 
 fn sales_of(list: [Sale]) -> Sales {
@@ -59,6 +64,12 @@ test "so is one whose twin wasn't discounted" {
   var sales = sales_of([sold(1, 5, discount: 1), sold(1, 5), sold(2, 4)])
   expect sales.pay_back(1, 5) == :charged(5) and sales.raised() == [4, 0, 4]
   expect sales.pay_back(1, 5) == :charged(4) and sales.raised() == [0, 0, 4]
+  expect sales.pay_back(none, 4) == :unmatched(:two_owners(1, 2))
+}
+
+test "and so is one whose twin earned the same, but was in no discounted basket" {
+  var sales = sales_of([Sale { ..sold(1, 5), was_discounted: true }, sold(1, 5), sold(2, 4)])
+  expect sales.pay_back(1, 5) == :charged(5) and sales.raised() == [0, 5, 4]
   expect sales.pay_back(none, 4) == :unmatched(:two_owners(1, 2))
 }
 

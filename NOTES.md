@@ -23,7 +23,7 @@
 - A discount's odd pennies fall on the largest remainders, and then on the earliest items.
 - If an item is voided after its bundle was priced, the rest of the bundle carries the whole saving, since the till didn't take that back.
 - Whatever part of a saving or a discount its goods can't cover is unattributed.
-- A refund could be for an item in its department, with its tag if one was keyed, whose price it equals. If the item was discounted, it may be for less.
+- A refund could be for an item in its department, with its tag if one was keyed, whose price it equals. If the item was discounted, it may be for less. Every item in a discounted basket, or in a bundle with a saving, counts as discounted, even if its share came to nothing.
 - That item has to be from an earlier basket. Journals have no times, so any basket on another till that day may be earlier.
 - Untagged goods count as one more owner. So a refund that could be a donor's or untagged is charged to nobody, and one that could only be untagged isn't listed as unmatched.
 - If more than two owners fit a refund, the list names just two.

@@ -47,7 +47,7 @@ pub fn could_be_for(refund: Refund, sale: Sale) -> Bool {
   (wanted, sold) = (refund.goods, sale.goods)
   sold.department == wanted.department
     and (wanted.donor is none or wanted.donor == sold.donor)
-    and (wanted.price == sold.price or (wanted.price < sold.price and sale.earned < sold.price))
+    and (wanted.price == sold.price or (wanted.price < sold.price and sale.was_discounted))
     and sale.place != refund.place
     and not refund.place.is_surely_before(sale.place)
     and not (sale.returned is some(back) and back.is_certain)
@@ -184,6 +184,7 @@ fn can_stand_in(other: Sale, chosen: Sale, refund: Refund) -> Bool {
 
   other.goods == chosen.goods
     and other.earned == chosen.earned
+    and other.was_discounted == chosen.was_discounted
     and other.place.is_surely_before(refund.place)
 }
 

@@ -1,0 +1,43 @@
+#!/usr/bin/env python3
+# Checks that the built program, $PROGRAM, doesn't search all the sales for every refund.
+import datetime, itertools, os, random, resource, subprocess
+
+DAYS, TILLS, BASKETS = 100, 4, 100
+rng = random.Random(1)
+
+
+def script(owner, prices, discounts, extra):
+    """Yields about 60,000 sales and 10,000 refunds, each for `extra` pence above its price."""
+    sold = []
+    for day, till in itertools.product(range(DAYS), range(TILLS)):
+        yield f"DAY {datetime.date(2026, 1, 1) + datetime.timedelta(day)} SHOP 1 TILL {till}\n"
+        for _ in range(BASKETS):
+            if sold and rng.random() < 0.25:
+                donor, price = sold.pop()
+                yield f"REFUND {rng.choice([donor, 0])} TAG {price + extra} TOYS TOTAL\n"
+            else:
+                sold += [(owner(day), rng.choice(prices)) for _ in range(2)]
+                items = "".join(f"{donor} TAG {price} TOYS " for donor, price in sold[-2:])
+                yield f"{items}{rng.choice(discounts)} DISCOUNT TOTAL\n"
+
+
+def run(*arguments):
+    """Returns the processor time that it took, which a busy machine hardly changes."""
+    before = resource.getrusage(resource.RUSAGE_CHILDREN)
+    subprocess.check_call([os.environ["PROGRAM"], *arguments], stdout=subprocess.DEVNULL)
+    after = resource.getrusage(resource.RUSAGE_CHILDREN)
+    return after.ru_utime + after.ru_stime - before.ru_utime - before.ru_stime
+
+
+def check(name, lines):
+    with open("chain.keys", "w") as keys:
+        keys.writelines(lines)
+    run("record", "chain.keys", "--out", "chain.tj")
+
+    # `baskets` reads and prints as much, but matches no refunds.
+    plain, matching = run("baskets", "chain.tj"), run("statements", "chain.tj")
+    assert matching < 5 * plain + 0.1, f"{name}: {matching:.2f} s, against {plain:.2f} s"
+    os.remove("chain.tj")
+
+
+check("untagged goods", script(lambda day: 0, range(100, 1100, 100), [0], 0))

@@ -5,6 +5,16 @@ import datetime, itertools, os, random, resource, subprocess
 DAYS, TILLS, BASKETS = 100, 4, 100
 rng = random.Random(1)
 
+# Every combination of these is tried. An owner is drawn for the day's number.
+OWNERS = {
+    "no donors": lambda day: 0,
+    "many donors": lambda day: rng.randint(1, 10_000),
+    "donors only later": lambda day: rng.randint(1, 10_000) if day > DAYS // 2 else 0,
+}
+PRICES = {"one price": [500], "fifty prices": range(100, 2600, 50)}
+DISCOUNTS = {"no discounts": [0], "some discounts": [0, 0, 0, 25, 50, 75], "all discounted": [50]}
+EXTRAS = {"full refunds": 0, "part refunds": -11, "refunds above any price": 100_000}
+
 
 def script(owner, prices, discounts, extra):
     """Yields about 60,000 sales and 10,000 refunds, each for `extra` pence above its price."""
@@ -40,4 +50,6 @@ def check(name, lines):
     os.remove("chain.tj")
 
 
-check("untagged goods", script(lambda day: 0, range(100, 1100, 100), [0], 0))
+for shape in itertools.product(OWNERS, PRICES, DISCOUNTS, EXTRAS):
+    owners, prices, discounts, extra = shape
+    check(shape, script(OWNERS[owners], PRICES[prices], DISCOUNTS[discounts], EXTRAS[extra]))

@@ -20,7 +20,7 @@ Give it all the shops' journals at once, in any order, since a refund can only b
 
 It exits with 1 if the input is damaged or repeats a day, or the readers disagree; with 2 for a wrong command line or a file that can't be read; and with 3 if output can't be written.
 
-Everything is held in memory. Statements for a year in 20 shops, with a million items, take about 2 seconds and 600 MB.
+Everything is held in memory. Statements for a year in 20 shops, with a million items, take about 2 seconds and 700 MB. A refund's time depends on how many different prices and discounts its department has, and not on how many sales. A void looks at every item in its basket.
 
 ## What's proved
 The proofs run from a day's entries (its sales, voids, refunds and so on) to the accounts that are handed over for printing. The rules that they use are in src/basket_rules.stet, src/refund_rules.stet and src/account_rules.stet, and most of the results are claims on `settle` in src/accounts.stet.
@@ -49,6 +49,7 @@ The proofs say nothing of a run that panics or runs out of memory.
 - Both readers refuse a journal with a flipped bit or a record that's cut short. They agree on random keystrokes, and on every run of five entries from a list of ten.
 - src/chain.tests is a model of a chain, which knows whose goods really came back. Its cashiers key voids with the wrong tag or department, voids after a bundle's price, stray voids and discounts beyond their goods. For 5,000 chains, every sale, charge, unmatched refund and heading has to match the model's. For 200, so does every line that `statements` prints.
 - test/year.py checks that the printed figures add up, for that year in 20 shops.
+- test/many_refunds.py checks that refunds are matched quickly, for 54 mixes of owners, discounts, refunds and up to 50 prices.
 
 ## What's checked on every run
 - That the two readers agree on each day's takings. It's proved that no accounts are settled otherwise, but not that they always will agree.

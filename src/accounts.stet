@@ -62,11 +62,11 @@ spec fn Ledger.balance(self) -> Int {
 
 // Voided items are left out, so they can't be on a statement or be charged a refund.
 fn Ledger.add_items(edit self, place: Place, items: [Item], earned: [Money], covered: [Bool]) {
-  proved require @sales.decisions == []
+  proved require @sales.decisions == [] and @sales.end_by(place.day.date)
   proved require earned.size == items.size, covered.size == items.size
   proved require every at, item in items { 0 <= earned[at] <= item.due() }
   proved require every at, item in items { covered[at] or earned[at] == item.due() }
-  claim @sales.decisions == []
+  claim @sales.decisions == [] and @sales.end_by(place.day.date)
   claim @balance() == old @balance() + earned.sum().units
   claim @sales.all.map(sale => sale.goods)
     == (old @sales.all).map(sale => sale.goods)
@@ -85,8 +85,8 @@ fn Ledger.add_items(edit self, place: Place, items: [Item], earned: [Money], cov
 }
 
 fn Ledger.add_basket(edit self, place: Place, basket: Basket) {
-  proved require @sales.decisions == []
-  claim @sales.decisions == []
+  proved require @sales.decisions == [] and @sales.end_by(place.day.date)
+  claim @sales.decisions == [] and @sales.end_by(place.day.date)
   claim @balance() == old @balance() + basket.exact_takings()
   claim as_sold(@sales.all) == as_sold(old @sales.all) + sold_from(place, basket)
   claim @refunds == old @refunds + basket.refunds.map(goods => Refund { place, goods })
@@ -99,8 +99,8 @@ fn Ledger.add_basket(edit self, place: Place, basket: Basket) {
 }
 
 fn Ledger.add_day(edit self, trading: Trading) {
-  proved require @sales.decisions == []
-  claim @sales.decisions == []
+  proved require @sales.decisions == [] and @sales.end_by(trading.day.date)
+  claim @sales.decisions == [] and @sales.end_by(trading.day.date)
   claim @balance() == old @balance() + trading.exact_takings()
   claim as_sold(@sales.all) == as_sold(old @sales.all) + sold_in(trading, trading.baskets.size)
   claim @refunds == old @refunds + refunds_in(trading, trading.baskets.size)

@@ -2,10 +2,10 @@
 import time
 import ./journal { TillDay }
 import ./keypad { Donor, Goods }
-import ./keys { Department }
 import ./money { Amount, Money }
 import ./refund_proof { are_cautious }
 import ./refund_rules { Decision, are_on_sales, fits, is_surely_back, is_twin, match_all_they_can }
+import ./shelves { Lot, Shelves, are_by_date }
 
 // A till's baskets are numbered from 1 each day.
 pub data Place { day: TillDay, basket: Size }
@@ -58,39 +58,29 @@ pub type Mismatch = no_sale | two_owners(Donor?, Donor?)
 
 pub type Outcome = charged(Money) | unmatched(Mismatch)
 
-// The positions of one department's sales, by owner.
-type Shelf = Map<Donor?, List<Size>>
-
 pub type Sales {
   pub readonly all: List<Sale> = [],
   pub readonly decisions: ProofOnly<List<Decision>> = proof_only([]),  // One for each refund.
-  shelves: Map<Department, Shelf> = Map(),
+  shelves: Shelves = Shelves.new(),
 }
   claim are_on_sales(@decisions, @all)
   claim match_all_they_can(@decisions, @all)
   claim are_cautious(@decisions, @all)
-
-  // Every sale is filed where it belongs, and nowhere else.
-  claim every at, sale in @all {
-    @shelves.get(sale.goods.department) is some(shelf)
-      and shelf.get(sale.goods.donor) is some(filed)
-      and filed.has(at)
-  }
-  claim every _, shelf in @shelves {
-    every owner, filed in shelf {
-      every at in filed { at < @all.size and @all[at].goods.donor == owner }
-    }
-  }
+  claim are_by_date(@all) and @shelves.hold(@all)
 
 pub fn Sales.new() -> Sales { Sales {} }
 
+pub spec fn Sales.end_by(self, date: time.Date) -> Bool {
+  every sale in @all { sale.place.day.date <= date }
+}
+
 // Every sale has to be in before the first refund, since a late one could have made that doubtful.
+// They have to come in order of date.
 pub fn Sales.add(edit self, sale: Sale) {
   proved require @decisions == [] and sale.returned is none
+  proved require @end_by(sale.place.day.date)
   claim @all == old @all + [sale] and @decisions == []
 
-  edit shelf = @shelves.get_or_insert(sale.goods.department, Map())
-  shelf.get_or_insert(sale.goods.donor, []).push(@all.size)
   @all.push(sale)
 }
 
@@ -108,67 +98,38 @@ pub spec fn has_two_owners(refund: Refund, sales: [Sale]) -> Bool {
   }
 }
 
-// Returns the only owner whose goods could fit the refund. It stops at each owner's first fit,
-// since one owner may have a large part of all the sales.
-fn Sales.sole_owner(self, refund: Refund) -> Donor? {
-  claim if succeeds {
-    every sale in @all {
-      if could_be_for(refund, sale) { sale.goods.donor == result }
-    }
-  }
-
-  claim if fails Mismatch.no_sale { not @all.any(sale => could_be_for(refund, sale)) }
-  claim if fails Mismatch.two_owners(one, other) {
-    one != other and could_be_owners(refund, @all, one) and could_be_owners(refund, @all, other)
-  }
-
-  if refund.goods.donor is not none { return refund.goods.donor }
-
-  shelf = @shelves.get(refund.goods.department) else fail Mismatch.no_sale
-  var found: Size? = none
-  for owner, filed in shelf {
-    invariant if found is some(first) {
-      first < @all.size
-        and could_be_for(refund, @all[first])
-        and not _rest.has(@all[first].goods.donor)
-    }
-
-    invariant every sale in @all {
-      if could_be_for(refund, sale) and not _rest.has(sale.goods.donor) {
-        found is some(first) and @all[first].goods.donor == sale.goods.donor
-      }
-    }
-
-    fit = filed.first_where(at => could_be_for(refund, @all[at])) else continue
-    if found is some(first) { fail Mismatch.two_owners(@all[first].goods.donor, owner) }
-    found = fit
-  }
-
-  @all[found else fail Mismatch.no_sale].goods.donor
-}
-
 pub spec fn can_be_charged(refund: Refund, sale: Sale) -> Bool {
   could_be_for(refund, sale) and sale.returned is none
 }
 
-// Of the filed sales that can be charged, returns the one that earned closest to the refund, and
+// Of the lots' sales that can be charged, returns the one that earned closest to the refund, and
 // then the earliest.
-fn closest(refund: Refund, sales: [Sale], filed: [Size]) -> Size? {
-  proved require every at in filed { at < sales.size }
-  claim if result is some(at) { filed.has(at) and can_be_charged(refund, sales[at]) }
+fn closest(refund: Refund, sales: [Sale], lots: [read Lot]) -> Size? {
+  proved require every lot in lots { lot.is_sound(sales) }
+  claim if result is some(at) {
+    at < sales.size
+      and can_be_charged(refund, sales[at])
+      and any lot in lots { lot.positions.has(at) }
+  }
+
   claim if result is none {
-    every at in filed { not can_be_charged(refund, sales[at]) }
+    every lot in lots {
+      every at in lot.positions { not can_be_charged(refund, sales[at]) }
+    }
   }
 
-  var best: (Size, Money)? = none
-  for at in filed {
-    if not could_be_for(refund, sales[at]) or sales[at].returned is not none { continue }
-    gap = (sales[at].earned - refund.goods.price).abs()
-    if gap == 0 { return at }
-    if not (best is some((_, least)) and least <= gap) { best = (at, gap) }
+  var best: (Money, Size)? = none
+  for lot in lots {
+    gap = (lot.earned - refund.goods.price).abs()
+    if best is some((least, _)) and least < gap { continue }
+    at = lot.positions[lot.charged..].first_where(each => {
+      could_be_for(refund, sales[each]) and sales[each].returned is none
+    }) else continue
+
+    if not (best is some(least) and least < (gap, at)) { best = (gap, at) }
   }
 
-  (try best).0
+  (try best).1
 }
 
 // Whether every later refund that could be for `chosen` could just as well be for `other`.
@@ -188,8 +149,29 @@ fn can_stand_in(other: Sale, chosen: Sale, refund: Refund) -> Bool {
     and other.place.is_surely_before(refund.place)
 }
 
+// Whether each of the lot's other sales that the refund could be for can stand in for `chosen`.
+fn has_only_twins(lot: Lot, chosen: Size, refund: Refund, sales: [Sale]) -> Bool {
+  proved require lot.is_alike(sales) and are_by_date(sales) and chosen < sales.size
+  claim result == every at in lot.positions {
+    if at != chosen and could_be_for(refund, sales[at]) {
+      is_twin(sales[at], sales[chosen], refund.place)
+    }
+  }
+
+  for at in reverse lot.positions {
+    if at == chosen or not could_be_for(refund, sales[at]) { continue }
+    if not can_stand_in(sales[at], sales[chosen], refund) { return false }
+
+    // The rest are just like this one, and no later.
+    if sales[at].place.day.date < refund.place.day.date { return true }
+  }
+
+  true
+}
+
 // Returns the position of the sale to charge, and whether its return is certain.
 fn Sales.choose(self, refund: Refund) -> (Size, Bool) {
+  proved require @shelves.are_ready_for(refund, @all)
   claim if succeeds {
     (at, is_certain) = result
     at < @all.size
@@ -207,17 +189,9 @@ fn Sales.choose(self, refund: Refund) -> (Size, Bool) {
     one != other and could_be_owners(refund, @all, one) and could_be_owners(refund, @all, other)
   }
 
-  owner = @sole_owner(refund)
-  shelf = @shelves.get(refund.goods.department) else fail Mismatch.no_sale
-  filed = shelf.get(owner) else fail Mismatch.no_sale
-  at = closest(refund, @all, filed) else fail Mismatch.no_sale
-  is_certain = filed.all(other => {
-    other == at
-      or not could_be_for(refund, @all[other])
-      or can_stand_in(@all[other], @all[at], refund)
-  })
-
-  (at, is_certain)
+  lots = @shelves.lots_for(refund, @shelves.sole_owner(refund, @all), @all)
+  at = closest(refund, @all, lots) else fail Mismatch.no_sale
+  (at, lots.all(lot => has_only_twins(lot, at, refund, @all)))
 }
 
 // Charges a refund to a sale, if only one owner's goods fit it. Refunds have to come in the
@@ -264,6 +238,7 @@ pub fn Sales.refund(edit self, refund: Refund) -> Outcome {
     and last.refund == refund
     and (last.charged is none) == (result is :unmatched(_))
 
+  @shelves.file_for(refund, @all)
   (at, is_certain) = @choose(refund) catch mismatch {
     @decisions = proof_only(@decisions + [Decision { refund, charged: none }])
     return :unmatched(mismatch)
@@ -271,5 +246,6 @@ pub fn Sales.refund(edit self, refund: Refund) -> Outcome {
 
   @all[at].returned = Return { date: refund.place.day.date, amount: refund.goods.price, is_certain }
   @decisions = proof_only(@decisions + [Decision { refund, charged: at }])
+  @shelves.skip_charged(@all[at], @all)
   :charged(min(refund.goods.price, @all[at].earned))
 }

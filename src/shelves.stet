@@ -1,0 +1,255 @@
+// Files the sales in lots, so that a refund looks at each lot that it fits, and not at each sale.
+import ./keypad { Donor }
+import ./keys { Department }
+import ./money { Amount, Money }
+import ./returns { Mismatch, Refund, Sale, could_be_for, could_be_owners }
+
+// The positions of sales that differ only in when and where they were made, earliest first. The
+// first few have been charged a refund already, and `charged` says how many.
+pub data Lot { earned: Money, positions: List<Size> = [], charged: Size = 0 }
+
+// What decides which amounts an item may come back for.
+data Ticket { price: Amount, was_discounted: Bool }
+
+fn Ticket.allows(self, amount: Amount) -> Bool {
+  amount == @price or (amount < @price and @was_discounted)
+}
+
+// What the sales in one lot have in common.
+data Label { department: Department, ticket: Ticket, owner: Donor?, earned: Money }
+
+fn label_of(sale: Sale) -> Label {
+  ticket = Ticket { price: sale.goods.price, was_discounted: sale.was_discounted }
+  Label { department: sale.goods.department, ticket, owner: sale.goods.donor, earned: sale.earned }
+}
+
+// One department's lots, by ticket, then by owner and then by what they earned.
+type Shelf = Map<Ticket, Map<Donor?, Map<Money, Lot>>>
+
+// Only the first sales are filed, up to the date of the latest refund.
+pub type Shelves { departments: Map<Department, Shelf> = Map(), pub readonly filed: Size = 0 }
+
+pub fn Shelves.new() -> Shelves { Shelves {} }
+
+pub spec fn are_by_date(sales: [Sale]) -> Bool {
+  every later, sale in sales {
+    every earlier in 0..later { sales[earlier].place.day.date <= sale.place.day.date }
+  }
+}
+
+pub spec fn Lot.is_sound(self, sales: [Sale]) -> Bool {
+  @charged <= @positions.size and every index, at in @positions {
+    at < sales.size
+      and sales[at].earned == @earned
+      and (index >= @charged or sales[at].returned is not none)
+      and every earlier in 0..index { @positions[earlier] < at }
+  }
+}
+
+spec fn Shelves.lot(self, label: Label) -> Lot {
+  if @departments.get(label.department) is some(shelf)
+      and shelf.get(label.ticket) is some(owners)
+      and owners.get(label.owner) is some(lots)
+      and lots.get(label.earned) is some(lot) {
+    lot
+  } else {
+    Lot { earned: label.earned }
+  }
+}
+
+// Each sale that's been filed is where it belongs, and nowhere else.
+pub spec fn Shelves.hold(self, sales: [Sale]) -> Bool {
+  @filed <= sales.size
+    and (every at in 0..@filed { @lot(label_of(sales[at])).positions.has(at) })
+    and every label: Label {
+      lot = @lot(label)
+      lot.earned == label.earned
+        and lot.is_sound(sales)
+        and every at in lot.positions { at < @filed and label_of(sales[at]) == label }
+    }
+}
+
+pub spec fn Shelves.are_ready_for(self, refund: Refund, sales: [Sale]) -> Bool {
+  @hold(sales)
+    and every at, sale in sales { at < @filed or refund.place.day.date < sale.place.day.date }
+}
+
+fn Shelves.edit_lot(edit self, label: Label) -> edit Lot {
+  edit shelf = @departments.get_or_insert(label.department, Map())
+  edit owners = shelf.get_or_insert(label.ticket, Map())
+  edit lots = owners.get_or_insert(label.owner, Map())
+  lots.get_or_insert(label.earned, Lot { earned: label.earned })
+}
+
+fn Shelves.file_next(edit self, sales: [Sale]) {
+  proved require @hold(sales) and @filed < sales.size
+  claim @hold(sales) and @filed == old @filed + 1
+
+  (at, label) = (@filed, label_of(sales[@filed]))
+  @edit_lot(label).positions.push(at)
+  @filed += 1
+  prove every other: Label { other == label or @lot(other) == (old self).lot(other) }
+  prove @lot(label)
+    == Lot { ..(old self).lot(label), positions: (old self).lot(label).positions + [at] }
+}
+
+// Later sales are left out, or an early refund would have to pass over them all.
+pub fn Shelves.file_for(edit self, refund: Refund, sales: [Sale]) {
+  proved require @hold(sales) and are_by_date(sales)
+  claim @are_ready_for(refund, sales)
+
+  while @filed < sales.size and sales[@filed].place.day.date <= refund.place.day.date {
+    invariant @hold(sales)
+
+    @file_next(sales)
+  }
+}
+
+// Call this once a sale has been charged, so that the next refund needn't pass over it.
+pub fn Shelves.skip_charged(edit self, sale: Sale, sales: [Sale]) {
+  proved require @hold(sales)
+  claim @hold(sales)
+
+  label = label_of(sale)
+  edit lot = @edit_lot(label)
+  left = lot.positions[lot.charged..]
+  lot.charged += left.find_where(at => sales[at].returned is none) else left.size
+  prove every other: Label { other == label or @lot(other) == (old self).lot(other) }
+  prove @lot(label) == Lot { ..(old self).lot(label), charged: @lot(label).charged }
+}
+
+// Returns the only owner whose goods could fit the refund.
+pub fn Shelves.sole_owner(self, refund: Refund, sales: [Sale]) -> Donor? {
+  proved require @are_ready_for(refund, sales)
+  claim if succeeds {
+    every sale in sales {
+      if could_be_for(refund, sale) { sale.goods.donor == result }
+    }
+  }
+
+  claim if fails Mismatch.no_sale { not sales.any(sale => could_be_for(refund, sale)) }
+  claim if fails Mismatch.two_owners(one, other) {
+    one != other and could_be_owners(refund, sales, one) and could_be_owners(refund, sales, other)
+  }
+
+  if refund.goods.donor is not none { return refund.goods.donor }
+
+  shelf = @departments.get(refund.goods.department) else fail Mismatch.no_sale
+  var found: Size? = none
+  for ticket, owners in shelf {
+    invariant if found is some(first) { first < sales.size and could_be_for(refund, sales[first]) }
+    invariant every sale in sales {
+      if could_be_for(refund, sale) and not _rest.has(label_of(sale).ticket) {
+        found is some(first) and sales[first].goods.donor == sale.goods.donor
+      }
+    }
+
+    if not ticket.allows(refund.goods.price) { continue }
+    spec before = found
+    for owner, lots in owners {
+      invariant if found is some(first) {
+        first < sales.size and could_be_for(refund, sales[first])
+      }
+
+      invariant before is none or found == before
+      invariant every sale in sales {
+        if could_be_for(refund, sale)
+            and label_of(sale).ticket == ticket
+            and not _rest.has(sale.goods.donor) {
+          found is some(first) and sales[first].goods.donor == sale.goods.donor
+        }
+      }
+
+      prove every earned, lot in lots {
+        lot == @lot(Label { department: refund.goods.department, ticket, owner, earned })
+      }
+
+      if found is some(first) and sales[first].goods.donor == owner { continue }
+      fit = find_fit(refund, sales, lots) else continue
+      if found is some(first) { fail Mismatch.two_owners(sales[first].goods.donor, owner) }
+      found = fit
+    }
+  }
+
+  sales[found else fail Mismatch.no_sale].goods.donor
+}
+
+// This starts from each lot's end, since its earliest sales are the ones that have come back.
+fn find_fit(refund: Refund, sales: [Sale], lots: Map<Money, Lot>) -> Size? {
+  proved require every _, lot in lots { lot.is_sound(sales) }
+  claim if result is some(at) {
+    at < sales.size
+      and could_be_for(refund, sales[at])
+      and any _, lot in lots { lot.positions.has(at) }
+  }
+
+  claim if result is none {
+    every _, lot in lots {
+      every at in lot.positions { not could_be_for(refund, sales[at]) }
+    }
+  }
+
+  for _, lot in lots {
+    if lot.positions.last_where(at => could_be_for(refund, sales[at])) is some(at) { return at }
+  }
+
+  none
+}
+
+pub spec fn Lot.is_alike(self, sales: [Sale]) -> Bool {
+  @is_sound(sales) and every one in @positions {
+    every other in @positions {
+      sales[one].goods == sales[other].goods
+        and sales[one].was_discounted == sales[other].was_discounted
+    }
+  }
+}
+
+// Returns the owner's lots that the refund could be for.
+pub fn Shelves.lots_for(self, refund: Refund, owner: Donor?, sales: [Sale]) -> List<read Lot> {
+  proved require @are_ready_for(refund, sales)
+  claim every lot in result {
+    lot.is_alike(sales) and every at in lot.positions { sales[at].goods.donor == owner }
+  }
+
+  claim every at, sale in sales {
+    if could_be_for(refund, sale) and sale.goods.donor == owner {
+      any lot in result { lot.positions.has(at) }
+    }
+  }
+
+  var found = List<read Lot>()
+  shelf = @departments.get(refund.goods.department) else return found
+  for ticket, owners in shelf {
+    invariant every lot in found {
+      lot.is_alike(sales) and every at in lot.positions { sales[at].goods.donor == owner }
+    }
+
+    invariant every at, sale in sales {
+      if could_be_for(refund, sale)
+          and sale.goods.donor == owner
+          and not _rest.has(label_of(sale).ticket) {
+        any lot in found { lot.positions.has(at) }
+      }
+    }
+
+    if ticket.allows(refund.goods.price) and owners.get(owner) is some(lots) {
+      prove every earned, lot in lots {
+        lot == @lot(Label { department: refund.goods.department, ticket, owner, earned })
+      }
+
+      spec before = found
+      for _, lot in lots {
+        invariant every each in before { found.has(each) }
+        invariant every earned, each in lots { _rest.has(earned) or found.has(each) }
+        invariant every each in found {
+          before.has(each) or any _, other in lots { other == each }
+        }
+
+        found.push(lot)
+      }
+    }
+  }
+
+  found
+}

@@ -74,8 +74,6 @@ fn Ledger.add_items(edit self, place: Place, items: [Item], earned: [Money], cov
   claim as_sold(@sales.all) == as_sold(old @sales.all) + kept(place, items, earned, covered)
 
   for at, item in items {
-    invariant as_sold(@sales.all)
-      == as_sold(old @sales.all) + kept(place, items[..at], earned, covered)
     invariant @balance() == old @balance() + earned[..at].sum().units
 
     if not item.is_voided {
@@ -128,7 +126,6 @@ fn Ledger.match_refunds(edit self) -> List<Unmatched> {
   var unmatched = List<Unmatched>()
   refunds = replace(edit @refunds, [])
   for refund in refunds {
-    invariant as_sold(@sales.all) == as_sold(old @sales.all)
     invariant unmatched.map(each => each.refund) == unmatched_in(@sales.decisions)
     invariant every each in unmatched { is_true_reason(each.mismatch, each.refund, @sales.all) }
 

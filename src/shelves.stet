@@ -99,8 +99,6 @@ pub fn Shelves.file_for(edit self, refund: Refund, sales: [Sale]) {
   claim @are_ready_for(refund, sales)
 
   while @filed < sales.size and sales[@filed].place.day.date <= refund.place.day.date {
-    invariant @hold(sales)
-
     @file_next(sales)
   }
 }

@@ -28,7 +28,7 @@ The proofs run from a day's entries (its sales, voids, refunds and so on) to the
 **Totals**
 - The donors' totals and the unattributed amounts add up exactly to net takings, and those equal the sum of the old reader's totals.
 - No item raises more than its price, or less than nothing.
-- Accounts are only settled for days that each agree with the old reader, with no till's day there twice. No day that was read is left out, nothing is settled once a reader has refused a journal, and every printed statement comes from those accounts. Whether the readers notice damage is only tested.
+- Accounts are only settled for days that each agree with the old reader, with no till's day there twice. No day that was read is left out, no other day is added, nothing is settled once a reader has refused a journal, and every printed statement comes from those accounts. Whether the readers notice damage is only tested.
 
 **Voids and discounts**
 - Each paid basket holds just what its entries rang up. A CORRECT undoes the sale, refund or discount before it. A VOID cancels the one item that NOTES.md says, and is a stray only if no item of its price is left. The voided items and strays come to exactly what the till took back.

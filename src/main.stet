@@ -62,6 +62,13 @@ fn read_days(journals: Journals) -> List<Trading> {
     every audit.read(_) returned found { found.all(trading => result.has(trading)) }
   }
 
+  // Nor is there a day that no journal had, which the old reader would never have seen.
+  claim if succeeds {
+    every trading in result {
+      any audit.read(_) returned found { found.has(trading) }
+    }
+  }
+
   var days = List<Trading>()
   for file in journals {
     bytes = io.read(file.path()) catch e { fail failure(:unreadable, e.unquoted()) }

@@ -18,7 +18,7 @@ Build it with `stet build`, which needs a C compiler. The program is tmp/main, a
 
 Give it all the shops' journals at once, in any order, since a refund can only be matched among the sales that it's given. [legacy/README.md](legacy/README.md) describes the keys and the format, and [NOTES.md](NOTES.md) the rules for voids, discounts and refunds.
 
-It exits with 1 if the input is damaged or repeats a day, or the readers disagree; with 2 for a wrong command line or a file that can't be read; and with 3 if output can't be written.
+It exits with 1 if the input is damaged or repeats a day, or the readers disagree; with 2 for a wrong command line or a file that can't be read; and with 3 if output can't be written. A closed pipe, as with `| head`, ends it quietly with 141.
 
 Everything is held in memory. Statements for a year in 20 shops, with a million items, take about 2 seconds and 700 MB. A refund's time depends on how many different prices and discounts its department has, and not on how many sales. A void looks at every item in its basket.
 
@@ -38,8 +38,8 @@ The proofs run from a day's entries (its sales, voids, refunds and so on) to the
 
 **Refunds**
 - Each refund is either charged to one sale that it fits, by the rules in NOTES.md, or listed once as unmatched, with a true reason. No sale is charged twice. The charge is the whole refund, or all that the item earned if that's less.
-- Whichever items really came back, no owner is charged for another's. This supposes that each refund that's charged was for an item that it fits, in the journals, and that no item came back twice. It takes the voids as they were decided.
-- A refund is only left unmatched if it fits two owners' goods, or if every item that it fits was charged already. Which of one owner's items is charged is only tested, and so is that an item which has surely come back stops making other refunds doubtful.
+- Whichever items really came back, no owner is charged for another's. This supposes that each refund that's charged was for an item that it fits, in the journals, and that no item came back twice. It takes the voids as they were decided. What a refund fits depends on which items were under a discount, and not on how its pennies were shared.
+- A refund is only left unmatched if it fits two owners' goods, or if every item that it fits was charged already. So it may be unmatched when a different choice for an earlier refund would have left it an item. Which of one owner's items is charged is only tested, and so is that an item which has surely come back stops making other refunds doubtful.
 
 The proofs say nothing of a run that panics or runs out of memory.
 

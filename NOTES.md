@@ -1,36 +1,52 @@
 # Notes
 
 ## Open questions about the spec
-- **What do the journals look like?** The spec gives no format and no keyboard, so both are ours. No journal from a real till has been tried.
-- **Which item does a void cancel, if two donors' items fit it equally?** We take the later one, since a cashier usually corrects what was just rung up. Unlike a refund, a void isn't left undecided. Nor is it reconsidered: if the item that we canceled comes back with its tag, that refund is unmatched and the other donor keeps the sale. The alternative is to leave such a sale unattributed.
-- **When "could" a refund belong to a donor?** The spec gives no time limit and no rule about shops, so any earlier sale in any shop counts. A discounted item could come back for any amount up to its ticket price, since we can't know what the cashier reckoned it cost. So in a long run of journals, few refunds are matched unless their tag was keyed. In test/year.py's year, none of the 6,194 without a tag is. A returns policy would narrow that.
-- **What if the returned item was sold before the journals begin?** The journals can't show that. If just one donor's goods in them fit the refund, that donor is charged, so the journals should go back as far as returns do.
-- **Should a later refund change which item an earlier one was charged to?** Today it doesn't. Say that a donor's two books each earned 5.00, the first after 1.00 off, and both come back with their tags, for 5.00 and then 6.00. The first refund takes the first book, so the second is unmatched, and the donor is told that 5.00 was raised. The alternative is to match an owner's refunds all together.
-- **Do untagged goods share a discount?** The spec says that discounts are spread "across tagged goods". We spread them over untagged goods too, so that donors don't pay for those. Read strictly, donors would carry the whole discount.
-- **Should a missing day be refused?** Nothing says which days a till was open, so a day that's missing isn't noticed. Nor is a journal that's cut off exactly between two days, and its statements look complete. That would take a list of the expected days, or an end mark in the format.
-- **Who pays when a refund is more than the item raised?** We charge the donor only what it raised, and leave the rest unattributed.
+- **When do two receipts name the same item, if its sale isn't in the journals?** We say so only if both give the same basket and the same `item N`, and then the later line is bad. Without `item N` both are good, since the basket may have had several items. Nobody is charged either way.
 
 ## Rules that must always hold
 1. Donor amounts and unattributed amounts add up exactly to net takings.
 2. A voided item earns nothing and takes no share of a discount.
-3. A refund that could belong to either of two donors is charged to neither.
+3. A refund that could still belong to either of two donors, given the receipts, is charged to neither.
 4. No donor is told that an item raised more than its price, or less than nothing.
 5. No statement is printed unless every day's takings agree with the old reader's.
-6. A journal with a damaged record is refused, and no till's day is counted twice.
+6. A damaged journal is refused, and no till's day is counted twice. The one exception is that whole days that are lost can't be noticed, as when a journal is cut off exactly between two days.
+7. A refund with a line in the receipts is charged to that line's item or to nobody, and no item is charged twice.
+8. The order of a good receipts file's lines never changes the output.
 
 ## Other rules
-- A void cancels an earlier item of the same price in its basket. The right department counts most, then the right tag (or lack of one), and then being latest.
+- The journals' format and the tills' keys are those in legacy/README.md.
+- A void cancels an earlier item of the same price in its basket. The right department counts most, then the right tag (or lack of one), and then being latest. That's never left undecided or reconsidered, even if the canceled item comes back.
 - A void that fits no item is unattributed, and costs no donor anything.
-- A bundle's saving falls on the bundle's items, in proportion to their prices. Discounts then fall on the whole basket, wherever they were keyed, in proportion to what's left.
+- A bundle's saving falls on the bundle's items, in proportion to their prices. Discounts then fall on the whole basket, wherever they were keyed, in proportion to what's left. Untagged goods take their share.
 - A discount's odd pennies fall on the largest remainders, and then on the earliest items.
 - If an item is voided after its bundle was priced, the rest of the bundle carries the whole saving, since the till didn't take that back.
 - Whatever part of a saving or a discount its goods can't cover is unattributed.
+- A donor whose items were all voided or canceled gets no statement.
+- One damaged record, repeated day or disagreement stops the whole run. An empty journal counts as damaged.
+- An item is charged at most what it earned. The rest of its refund is unattributed.
+- The list of unmatched refunds says `refund N` wherever the basket has several refunds, matched or not.
+
+### Refunds without a receipt
 - A refund could be for an item in its department, with its tag if one was keyed, whose price it equals. If the item was discounted, it may be for less. Every item in a discounted basket, or in a bundle with a saving, counts as discounted, even if its share came to nothing.
-- That item has to be from an earlier basket. Journals have no times, so any basket on another till that day may be earlier.
+- That item has to be from an earlier basket. Journals have no times, so any basket on another till that day may be earlier. There's no time limit, and any shop's sales count.
+- Only sales in the journals count. So the refund for an earlier sale is charged to a donor if just their goods fit it. A receipt is the remedy.
 - Untagged goods count as one more owner. So a refund that could be a donor's or untagged is charged to nobody, and one that could only be untagged isn't listed as unmatched.
 - If more than two owners fit a refund, the list names just two.
-- Of one owner's items, a refund is charged to the one that earned closest to it, and then the earliest. An item is charged at most once.
+- Of one owner's items, a refund is charged to the one that earned closest to it, and then the earliest.
 - An item that has come back no longer makes other refunds doubtful, unless its refund could have been for a different item of that owner's.
-- Refunds are decided in order of date, shop and till. One that's unmatched stays so, whatever later refunds suggest.
-- A donor whose items were all voided or canceled gets no statement.
-- One damaged record, repeated day or disagreement stops the whole run. An empty file counts as damaged.
+- Refunds are decided in order of date, shop and till. None is reconsidered, whether it was charged or unmatched, whatever later refunds suggest. A receipt is the remedy.
+
+### Receipts
+- A line without `item N` needs exactly one unvoided item in its basket to fit the refund's department, tag and amount, as above, whatever other lines say.
+- With `item N`, the department may differ, and the refund may be any amount up to the item's price. A tag keyed with the refund must still be the item's.
+- The item's row ends `returned DATE, by receipt`, with the refund's date. An untagged item's refund falls on untagged goods, and isn't listed.
+- That item is charged no other refund, and makes none doubtful, whether earlier or later. Refunds without a line are decided among the other items.
+- If the sale's day on that till isn't in the journals, the refund is charged to nobody and makes no difference to other refunds. It's listed with the reason `its sale isn't in the journals`.
+- A line is bad if:
+  - it isn't in README.md's form, or its refund isn't in the journals. The form has no basket, refund or item 0, no shop above 65535 and no till above 255;
+  - its sale is on a later date, or in the same or a later basket of that till's day;
+  - the sale's day is there, but the basket or item isn't;
+  - its item is voided, or breaks one of the first two rules here;
+  - an earlier good line has the same refund or the same item.
+- Every bad line is reported, with the file's name, its number and the first thing that's wrong with it, and then nothing else is printed. An empty file is fine.
+- A comment may hold any bytes, such as a pound sign that isn't in UTF-8.

@@ -65,6 +65,14 @@ pub spec fn are_statements_of(statements: [Statement], sales: [Sale]) -> Bool {
     }
 }
 
+pub spec fn refunds_from(place: Place, basket: Basket) -> [Refund] {
+  range_list(0, basket.refunds.size).map(at => Refund {
+    place,
+    number: if basket.refunds.size == 1 { none } else { some(at + 1) },
+    goods: basket.refunds[at],
+  })
+}
+
 // The refunds in a day's first baskets.
 pub spec fn refunds_in(trading: Trading, count: Size) -> [Refund] {
   claim every refund in result {
@@ -75,8 +83,7 @@ pub spec fn refunds_in(trading: Trading, count: Size) -> [Refund] {
 
   if count == 0 or count > trading.baskets.size { return [] }
   place = Place { day: trading.day, basket: count }
-  refunds_in(trading, count - 1)
-    + trading.baskets[count - 1].refunds.map(goods => Refund { place, goods })
+  refunds_in(trading, count - 1) + refunds_from(place, trading.baskets[count - 1])
 }
 
 pub spec fn all_refunds(days: [Trading]) -> [Refund] {

@@ -1,6 +1,7 @@
 // Divides the net takings among the donors, and says where the rest went.
 import ./account_rules {
-  all_refunds, all_sold, are_statements_of, as_sold, kept, refunds_in, sold_from, sold_in,
+  all_refunds, all_sold, are_statements_of, as_sold, kept, refunds_from, refunds_in, sold_from,
+  sold_in,
 }
 import ./audit { Checked, Trading }
 import ./baskets { Basket, Item }
@@ -87,11 +88,11 @@ fn Ledger.add_basket(edit self, place: Place, basket: Basket) {
   claim @sales.decisions == [] and @sales.end_by(place.day.date)
   claim @balance() == old @balance() + basket.exact_takings()
   claim as_sold(@sales.all) == as_sold(old @sales.all) + sold_from(place, basket)
-  claim @refunds == old @refunds + basket.refunds.map(goods => Refund { place, goods })
+  claim @refunds == old @refunds + refunds_from(place, basket)
 
   earnings = discounts.earnings(basket)
   @add_items(place, basket.items, earnings.by_item, discounts.coverage(basket))
-  @refunds += basket.refunds.map(goods => Refund { place, goods })
+  @refunds += List.filled_by(basket.refunds.size, at => returns.refund_at(place, basket, at))
   @unattributed.stray_voids -= basket.stray_voids.sum(goods => goods.price)
   @unattributed.excess_discounts -= earnings.unspread
 }

@@ -191,7 +191,13 @@ pub data Payback {
   piece: Piece,  // What really came back.
   tag: Int,      // This is 0 if none was keyed.
   amount: Int,
+  number: Int = 1,  // Its place among its basket's refunds.
+  is_alone: Bool = true,
   owners: List<Int> = [],  // Whose goods it suited, when its turn came.
+}
+
+pub fn Payback.text(self) -> Text {
+  if @is_alone { @spot.text() } else { "{@spot.text()} refund {@number}" }
 }
 
 pub data Line { spot: Spot, piece: Piece, charged: Payback? = none, is_ruled_out: Bool = false }
@@ -260,7 +266,10 @@ pub fn trade(seed: u64) -> Truth {
 
   truth.lines.sort_by(line => line.spot)
   paybacks.sort_by(payback => payback.spot)
-  for edit payback in paybacks {
+  spots = paybacks.map(payback => payback.spot)
+  for at, edit payback in paybacks {
+    payback.number = spots[..=at].count(spot => spot == payback.spot)
+    payback.is_alone = spots.count(spot => spot == payback.spot) == 1
     is_charged = charge(edit truth.lines, edit payback)
     if is_charged { truth.matched.push(payback) } else { truth.unmatched.push(payback) }
   }

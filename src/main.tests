@@ -174,6 +174,25 @@ test "the summary has a line for each kind of unattributed money" with scenarios
   })
 }
 
+test "an unmatched refund is numbered if its basket has several, as baskets lists them"
+    with scenarios {
+  with_tool(() => {
+    save_journal(
+      "j",
+      """
+        DAY 2026-03-02 SHOP 1 TILL 1
+        500 TOYS TOTAL
+        REFUND 500 TOYS REFUND 1 BOOKS CORRECT REFUND 2 BOOKS TOTAL
+        REFUND 3 BOOKS CORRECT REFUND 4 BOOKS TOTAL
+        """,
+    )
+    expect run_command("statements j").stdout.lines()[2..4] == [
+      "  2026-03-02 shop 1 till 1 basket 2 refund 2  no tag  books         0.02  no sale is left that fits",
+      "  2026-03-02 shop 1 till 1 basket 3           no tag  books         0.04  no sale is left that fits",
+    ]
+  })
+}
+
 // The rest compares what's printed with the model of a chain, ignoring the spaces between columns.
 
 fn pounds(pence: Int) -> Text {
@@ -192,7 +211,7 @@ fn statement_row(line: Line) -> Text {
 fn unmatched_rows(payback: Payback) -> List<Text> {
   tag = if payback.tag == 0 { "no tag" } else { "donor {payback.tag}" }
   department = payback.piece.department.lower_ascii()
-  start = "{payback.spot.text()} {tag} {department} {pounds(payback.amount)}"
+  start = "{payback.text()} {tag} {department} {pounds(payback.amount)}"
   if payback.owners.size < 2 { return ["{start} no sale is left that fits"] }
 
   names = payback.owners.map(owner => if owner == 0 { "untagged" } else { "donor {owner}'s" })

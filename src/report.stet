@@ -104,8 +104,9 @@ pub fn unmatched_refunds(unmatched: [Unmatched]) -> Text {
   var rows: List<List<Text>> = [["  Refunded", "Tag", "Department", "Amount", "Reason"]]
   for entry in unmatched {
     (place, goods) = (entry.refund.place, entry.refund.goods)
+    which = if entry.refund.number is some(number) { " refund {number}" } else { "" }
     rows.push([
-      "  {place.day} basket {place.basket}",
+      "  {place}{which}",
       tag(goods),
       goods.department.name,
       "{goods.price}",

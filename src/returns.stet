@@ -1,5 +1,6 @@
 // Matches refunds to earlier sales, without ever guessing between two owners.
 import time
+import ./baskets { Basket }
 import ./journal { TillDay }
 import ./keypad { Donor, Goods }
 import ./money { Amount, Money }
@@ -10,13 +11,25 @@ import ./shelves { Lot, Shelves, are_by_date }
 // A till's baskets are numbered from 1 each day.
 pub data Place { day: TillDay, basket: Size }
 
+pub Place is Shown {
+  fn text(self) -> Text { "{@day} basket {@basket}" }
+}
+
 // Journals have no times, so two tills' baskets on one day could have come in either order.
 fn Place.is_surely_before(self, other: Place) -> Bool {
   @day.date < other.day.date or (@day == other.day and @basket < other.basket)
 }
 
-// `goods.price` is the amount that was paid back.
-pub data Refund { place: Place, goods: Goods }
+// `goods.price` is the amount that was paid back. A basket's refunds are numbered from 1, unless it
+// has just one.
+pub data Refund { place: Place, number: Size? = none, goods: Goods }
+
+pub fn refund_at(place: Place, basket: Basket, at: Size) -> Refund {
+  require at < basket.refunds.size
+
+  number = if basket.refunds.size > 1 { some(at + 1) } else { none }
+  Refund { place, number, goods: basket.refunds[at] }
+}
 
 // The refund that was charged to a sale. It isn't certain if it could have been for a different
 // item of the same owner's, in which case this one may yet come back.

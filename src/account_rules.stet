@@ -9,11 +9,12 @@ import ./refund_rules { are_in_order }
 import ./returns { Place, Refund, Sale }
 
 // A sale, apart from any refund.
-pub data Sold { place: Place, goods: Goods, earned: Money, was_discounted: Bool }
+pub data Sold { place: Place, number: Size, goods: Goods, earned: Money, was_discounted: Bool }
 
 pub spec fn as_sold(sales: [Sale]) -> [Sold] {
   sales.map(sale => Sold {
     place: sale.place,
+    number: sale.number,
     goods: sale.goods,
     earned: sale.earned,
     was_discounted: sale.was_discounted,
@@ -29,6 +30,7 @@ pub spec fn kept(place: Place, items: [Item], earned: [Money], covered: [Bool]) 
   before + [
     Sold {
       place,
+      number: items.size,
       goods: last.goods,
       earned: earned.get(at) else 0,
       was_discounted: covered.get(at) else false,

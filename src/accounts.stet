@@ -78,7 +78,13 @@ fn Ledger.add_items(edit self, place: Place, items: [Item], earned: [Money], cov
     invariant @balance() == old @balance() + earned[..at].sum().units
 
     if not item.is_voided {
-      @sales.add(Sale { place, goods: item.goods, earned: earned[at], was_discounted: covered[at] })
+      @sales.add(Sale {
+        place,
+        number: at + 1,
+        goods: item.goods,
+        earned: earned[at],
+        was_discounted: covered[at],
+      })
     }
   }
 }

@@ -11,6 +11,8 @@ import ./shelves { Lot, Shelves, are_by_date }
 // A till's baskets are numbered from 1 each day.
 pub data Place { day: TillDay, basket: Size }
 
+pub Place is Ordered
+
 pub Place is Shown {
   fn text(self) -> Text { "{@day} basket {@basket}" }
 }
@@ -31,18 +33,29 @@ pub fn refund_at(place: Place, basket: Basket, at: Size) -> Refund {
   Refund { place, number, goods: basket.refunds[at] }
 }
 
+// A basket's items are numbered from 1, voided ones included.
+pub data ItemId { place: Place, number: Size }
+
+pub ItemId is Ordered
+
 // The refund that was charged to a sale. It isn't certain if it could have been for a different
 // item of the same owner's, in which case this one may yet come back.
-pub data Return { date: time.Date, amount: Amount, is_certain: Bool }
+pub data Return { date: time.Date, amount: Amount, is_certain: Bool, is_by_receipt: Bool = false }
+  where is_certain or not is_by_receipt
 
 // An item that was discounted may still have earned its whole price, once its share was rounded.
 pub data Sale {
   place: Place,
+  number: Size,
   goods: Goods,
   earned: Money,
   was_discounted: Bool,
   returned: Return? = none,
 } where 0 <= earned <= goods.price and (was_discounted or earned == goods.price)
+
+pub fn Sale.id(self) -> ItemId { ItemId { place: @place, number: @number } }
+
+pub fn Sale.has_receipt(self) -> Bool { @returned is some(back) and back.is_by_receipt }
 
 // A refund can't take back more than the item earned.
 pub fn Sale.raised(self) -> Money {
@@ -88,13 +101,29 @@ pub spec fn Sales.end_by(self, date: time.Date) -> Bool {
 }
 
 // Every sale has to be in before the first refund, since a late one could have made that doubtful.
-// They have to come in order of date.
+// They have to come in order of place and number.
 pub fn Sales.add(edit self, sale: Sale) {
   proved require @decisions == [] and sale.returned is none
   proved require @end_by(sale.place.day.date)
   claim @all == old @all + [sale] and @decisions == []
 
   @all.push(sale)
+}
+
+// Charges a refund to the item that its receipt names, and returns the charge. Receipts have to
+// come before the other refunds, so that their items make none of those doubtful.
+pub fn Sales.refund_by_receipt(edit self, refund: Refund, item: ItemId) -> Money {
+  proved require @decisions == []
+  claim @decisions == []
+
+  at = @all.partition_point(sale => sale.id() < item)
+  if at == @all.size or @all[at].id() != item or @all[at].returned is not none {
+    panic("a receipt's item was sold, and no other receipt has it")
+  }
+
+  (date, amount) = (refund.place.day.date, refund.goods.price)
+  @all[at].returned = Return { date, amount, is_certain: true, is_by_receipt: true }
+  min(amount, @all[at].earned)
 }
 
 pub spec fn could_be_owners(refund: Refund, sales: [Sale], owner: Donor?) -> Bool {

@@ -8,6 +8,7 @@ fn book(donor: Donor?, price: Amount) -> Goods { Goods { donor, department: :boo
 fn sold(donor: Donor?, price: Amount, discount: Money = 0) -> Sale {
   Sale {
     place: place(1),
+    number: 1,
     goods: book(donor, price),
     earned: price - discount,
     was_discounted: discount > 0,
@@ -16,7 +17,7 @@ fn sold(donor: Donor?, price: Amount, discount: Money = 0) -> Sale {
 
 fn sales_of(list: [Sale]) -> Sales {
   var sales = Sales.new()
-  for sale in list { sales.add(sale) }
+  for at, sale in list { sales.add(Sale { ..sale, number: at + 1 }) }
   sales
 }
 
@@ -99,4 +100,29 @@ test "a refund is for an earlier basket, or one on another till that day" {
 test "of one donor's items, a refund takes the one that earned closest to it" {
   var sales = sales_of([sold(1, 9, discount: 1), sold(1, 9, discount: 5), sold(1, 9, discount: 3)])
   expect sales.pay_back(1, 5) == :charged(4) and sales.raised() == [8, 0, 6]
+}
+
+fn Sales.show_receipt(edit self, number: Size, amount: Amount) -> Money {
+  refund = Refund { place: place(20), goods: book(none, amount) }
+  @refund_by_receipt(refund, ItemId { place: place(1), number })
+}
+
+test "a receipt's item is charged at most what it earned" {
+  var sales = sales_of([sold(1, 5, discount: 1), sold(2, 5), sold(3, 5)])
+  expect sales.show_receipt(3, 2) == 2 and sales.show_receipt(1, 5) == 4
+  expect sales.raised() == [0, 5, 3]
+}
+
+test "it's charged no other refund, and makes none doubtful, even an earlier one" {
+  var sales = sales_of([sold(1, 5), sold(2, 5)])
+  expect sales.show_receipt(1, 2) == 2
+  expect sales.pay_back(1, 5) == :unmatched(:no_sale)
+  expect sales.pay_back(none, 5) == :charged(5) and sales.raised() == [3, 0]
+}
+
+test "nor does it change which owners a doubtful refund names" {
+  others = [sold(2, 5), sold(3, 5), sold(1, 5)]
+  var sales = sales_of([sold(1, 5)] + others), without = sales_of(others)
+  expect sales.show_receipt(1, 5) == 5
+  expect sales.pay_back(none, 5) == without.pay_back(none, 5)
 }

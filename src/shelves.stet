@@ -57,10 +57,12 @@ spec fn Shelves.lot(self, label: Label) -> Lot {
   }
 }
 
-// Each sale that's been filed is where it belongs, and nowhere else.
+// Each sale that's been filed is where it belongs, unless it has a receipt, and nowhere else.
 pub spec fn Shelves.hold(self, sales: [Sale]) -> Bool {
   @filed <= sales.size
-    and (every at in 0..@filed { @lot(label_of(sales[at])).positions.has(at) })
+    and (every at in 0..@filed {
+      sales[at].has_receipt() or @lot(label_of(sales[at])).positions.has(at)
+    })
     and every label: Label {
       lot = @lot(label)
       lot.earned == label.earned
@@ -86,8 +88,12 @@ fn Shelves.file_next(edit self, sales: [Sale]) {
   claim @hold(sales) and @filed == old @filed + 1
 
   (at, label) = (@filed, label_of(sales[@filed]))
-  @edit_lot(label).positions.push(at)
   @filed += 1
+
+  // No other refund can be for an item with a receipt, so none should have to pass over it.
+  if sales[at].has_receipt() { return }
+
+  @edit_lot(label).positions.push(at)
   prove every other: Label { other == label or @lot(other) == (old self).lot(other) }
   prove @lot(label)
     == Lot { ..(old self).lot(label), positions: (old self).lot(label).positions + [at] }

@@ -14,6 +14,14 @@ pub TillDay is Shown {
   fn text(self) -> Text { "{@date} shop {@shop} till {@till}" }
 }
 
+pub fn TillDay.parse(date: Str, shop: Str, till: Str) -> TillDay? {
+  TillDay {
+    date: try time.Date.parse(date),
+    shop: try u16.of(try shop.parse_digits(10)),
+    till: try u8.of(try till.parse_digits(10)),
+  }
+}
+
 // All that was pressed on one till on one day.
 pub data Record { day: TillDay, keys: List<Keystroke> }
 

@@ -1,5 +1,4 @@
 // Keystrokes written out as text, for the C module to record.
-import time
 import ./journal { Record, TillDay }
 import ./keys
 
@@ -27,11 +26,7 @@ pub NoDays is Shown {
 
 fn parse_heading(line: Str) -> TillDay? {
   ["day", date, "shop", shop, "till", till] = line.words().list() else return none
-  TillDay {
-    date: try time.Date.parse(date),
-    shop: try u16.of(try shop.parse_digits(10)),
-    till: try u8.of(try till.parse_digits(10)),
-  }
+  TillDay.parse(date, shop, till)
 }
 
 // Each heading starts a record, and # starts a comment.

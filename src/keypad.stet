@@ -8,6 +8,10 @@ pub type Donor = Int where 1 <= it <= 9_999_999
 // What's keyed for a sale, a void or a refund.
 pub data Goods { donor: Donor?, department: Department, price: Amount }
 
+pub fn Goods.tag(self) -> Text {
+  if @donor is some(donor) { "donor {donor}" } else { "no tag" }
+}
+
 pub type Entry =
   | sale(Goods)
   | void(Goods)

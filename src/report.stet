@@ -29,12 +29,8 @@ pub fn takings(days: [Trading]) -> Text {
   unicode.format_table(rows, [:left, :right, :right, :right])
 }
 
-fn tag(goods: Goods) -> Text {
-  if goods.donor is some(donor) { "donor {donor}" } else { "no tag" }
-}
-
 fn basket_row(kind: Str, goods: Goods, amount: Str) -> List<Text> {
-  ["  {kind}", tag(goods), goods.department.name, "{goods.price}", amount]
+  ["  {kind}", goods.tag(), goods.department.name, "{goods.price}", amount]
 }
 
 // The last column adds up to the basket's takings.
@@ -107,7 +103,7 @@ pub fn unmatched_refunds(unmatched: [Unmatched]) -> Text {
     which = if entry.refund.number is some(number) { " refund {number}" } else { "" }
     rows.push([
       "  {place}{which}",
-      tag(goods),
+      goods.tag(),
       goods.department.name,
       "{goods.price}",
       reason(entry.mismatch),

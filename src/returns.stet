@@ -18,7 +18,7 @@ pub Place is Shown {
 }
 
 // Journals have no times, so two tills' baskets on one day could have come in either order.
-fn Place.is_surely_before(self, other: Place) -> Bool {
+pub fn Place.is_surely_before(self, other: Place) -> Bool {
   @day.date < other.day.date or (@day == other.day and @basket < other.basket)
 }
 
@@ -37,6 +37,10 @@ pub fn refund_at(place: Place, basket: Basket, at: Size) -> Refund {
 pub data ItemId { place: Place, number: Size }
 
 pub ItemId is Ordered
+
+pub ItemId is Shown {
+  fn text(self) -> Text { "{@place} item {@number}" }
+}
 
 // The refund that was charged to a sale. It isn't certain if it could have been for a different
 // item of the same owner's, in which case this one may yet come back.
@@ -65,15 +69,19 @@ pub fn Sale.raised(self) -> Money {
   if @returned is some(back) { max(@earned - back.amount, 0) } else { @earned }
 }
 
-// Whether the refund could be for this sale. The till never showed an item's share of a discount,
-// so a cashier might pay back any part of a discounted item's price.
+// Whether the refund's department, tag and amount fit an item. The till never showed an item's
+// share of a discount, so a cashier might pay back any part of a discounted item's price.
+pub fn fits_goods(refund: Refund, sold: Goods, was_discounted: Bool) -> Bool {
+  wanted = refund.goods
+  sold.department == wanted.department
+    and (wanted.donor is none or wanted.donor == sold.donor)
+    and (wanted.price == sold.price or (wanted.price < sold.price and was_discounted))
+}
+
 pub fn could_be_for(refund: Refund, sale: Sale) -> Bool {
   claim result == (fits(refund, sale) and not is_surely_back(sale))
 
-  (wanted, sold) = (refund.goods, sale.goods)
-  sold.department == wanted.department
-    and (wanted.donor is none or wanted.donor == sold.donor)
-    and (wanted.price == sold.price or (wanted.price < sold.price and sale.was_discounted))
+  fits_goods(refund, sale.goods, sale.was_discounted)
     and sale.place != refund.place
     and not refund.place.is_surely_before(sale.place)
     and not (sale.returned is some(back) and back.is_certain)

@@ -1,0 +1,132 @@
+// Finds the refund and the item that one line of a receipts file names, or says why it can't.
+import ./audit { Checked, Trading }
+import ./baskets { Basket }
+import ./discounts
+import ./journal { TillDay }
+import ./keypad { Donor }
+import ./money { Amount }
+import ./receipt_lines { Line, Number }
+import ./returns { ItemId, Place, Refund }
+
+// Where a refund's goods were sold. If that day isn't in the journals, the item is only known if
+// the line gives its number.
+pub type Origin = item(ItemId) | not_in_journals(ItemId?)
+
+pub data Tie { refund: Refund, origin: Origin }
+
+pub type Problem =
+  | no_refund_day(TillDay)
+  | no_basket(Place, count: Size)
+  | no_refunds(Place)
+  | several_refunds(Place, count: Size)
+  | no_such_refund(Place, Number, count: Size)
+  | sale_not_earlier
+  | nothing_fits(Place, Refund)
+  | several_fit(Place, numbers: List<Size>)
+  | no_such_item(ItemId, count: Size)
+  | voided(ItemId)
+  | other_tag(ItemId, keyed: Donor)
+  | above_price(ItemId, price: Amount, refunded: Amount)
+
+pub Problem is Shown {
+  fn text(self) -> Text {
+    match self {
+      :no_refund_day(day) => "the refund's day, {day}, isn't in the journals"
+      :no_basket(place, count) => {
+        "{place.day} has {count.with_noun("basket", "baskets")}, so there's no basket {place.basket}"
+      }
+      :no_refunds(place) => "{place} has no refund"
+      :several_refunds(place, count) =>
+        "{place} has {count} refunds, so add `refund N` to say which"
+      :no_such_refund(place, number, count) => {
+        "{place} has {count.with_noun("refund", "refunds")}, so there's no refund {number}"
+      }
+      :sale_not_earlier => "the sale, which goes after `from`, has to be earlier than the refund"
+      :nothing_fits(place, refund) => {
+        keyed = "{refund.goods.tag()}, {refund.goods.department.name}, {refund.goods.price}"
+        "no unvoided item in {place} fits the refund ({keyed}), so check the basket or add `item N`"
+      }
+      :several_fit(place, numbers) => {
+        listed = numbers.map(number => "{number}").join(" or ")
+        "the refund could be for item {listed} in {place}, so add `item N` to say which"
+      }
+      :no_such_item(id, count) => {
+        "{id.place} has {count.with_noun("item", "items")}, so there's no item {id.number}"
+      }
+      :voided(id) => "{id} was voided, and voided items count when items are numbered"
+      :other_tag(id, keyed) =>
+        "the refund was keyed with donor {keyed}'s tag, which {id} didn't have"
+      :above_price(id, price, refunded) => {
+        "the refund of {refunded} is more than the price of {id}, which was {price}"
+      }
+    }
+  }
+}
+
+fn find_day(checked: Checked, day: TillDay) -> read Trading? {
+  at = checked.days.partition_point(trading => trading.day < day)
+  if at < checked.days.size and checked.days[at].day == day { checked.days[at] } else { none }
+}
+
+fn find_basket(trading: Trading, place: Place) -> read Basket {
+  trading.baskets.get(place.basket - 1) else fail Problem.no_basket(place, trading.baskets.size)
+}
+
+fn find_refund(basket: Basket, place: Place, given: Number?) -> Refund {
+  count = basket.refunds.size
+  if count == 0 { fail Problem.no_refunds(place) }
+  if given is none and count > 1 { fail Problem.several_refunds(place, count) }
+
+  number = given else 1
+  if number > count { fail Problem.no_such_refund(place, number, count) }
+  returns.refund_at(place, basket, number - 1)
+}
+
+// Returns the basket's only item that the refund fits.
+fn sole_fit(basket: Basket, place: Place, refund: Refund) -> ItemId {
+  covered = discounts.coverage(basket)
+  var numbers = List<Size>()
+  for at, item in basket.items {
+    if not item.is_voided and returns.fits_goods(refund, item.goods, covered[at]) {
+      numbers.push(at + 1)
+    }
+  }
+
+  match numbers {
+    [] => fail Problem.nothing_fits(place, refund)
+    [number] => ItemId { place, number }
+    else => fail Problem.several_fit(place, numbers)
+  }
+}
+
+// Cashiers press wrong keys and give part refunds, so a named item needn't fit the refund.
+fn check_named(basket: Basket, id: ItemId, refund: Refund) {
+  item = basket.items.get(id.number - 1) else fail Problem.no_such_item(id, basket.items.size)
+  if item.is_voided { fail Problem.voided(id) }
+  if refund.goods.donor is some(keyed) and item.goods.donor != keyed {
+    fail Problem.other_tag(id, keyed)
+  }
+
+  if refund.goods.price > item.goods.price {
+    fail Problem.above_price(id, item.goods.price, refund.goods.price)
+  }
+}
+
+fn find_origin(checked: Checked, line: Line, refund: Refund) -> Origin {
+  if line.sold == line.refunded or line.refunded.is_surely_before(line.sold) {
+    fail Problem.sale_not_earlier
+  }
+
+  named = line.item.map(number => ItemId { place: line.sold, number })
+  trading = find_day(checked, line.sold.day) else return :not_in_journals(named)
+  basket = find_basket(trading, line.sold)
+  id = named else return :item(sole_fit(basket, line.sold, refund))
+  check_named(basket, id, refund)
+  :item(id)
+}
+
+pub fn find(checked: Checked, line: Line) -> Tie {
+  trading = find_day(checked, line.refunded.day) else fail Problem.no_refund_day(line.refunded.day)
+  refund = find_refund(find_basket(trading, line.refunded), line.refunded, line.refund)
+  Tie { refund, origin: find_origin(checked, line, refund) }
+}

@@ -12,6 +12,13 @@ import ./returns { ItemId, Place, Refund }
 // the line gives its number.
 pub type Origin = item(ItemId) | not_in_journals(ItemId?)
 
+pub fn Origin.item_id(self) -> ItemId? {
+  match self {
+    :item(id) => id
+    :not_in_journals(id) => id
+  }
+}
+
 pub data Tie { refund: Refund, origin: Origin }
 
 pub type Problem =

@@ -1,0 +1,71 @@
+// Checks a whole receipts file against the journals.
+import ./audit { Checked }
+import ./receipt_lines { Written }
+import ./returns { ItemId, Refund }
+import ./ties { Origin }
+
+// These can only be looked up, so nothing that uses them can depend on the order of their lines.
+pub type Receipts { origins: Map<Refund, Origin> = Map() }
+
+pub fn Receipts.empty() -> Receipts { Receipts {} }
+
+// Returns none if the refund has no line.
+pub fn Receipts.origin_of(self, refund: Refund) -> Origin? { @origins.get(refund) }
+
+pub type Fault =
+  | wrong_form
+  | no_tie(ties.Problem)
+  | same_refund(line_number: Size)
+  | same_item(ItemId, line_number: Size)
+
+pub data BadLine { line_number: Size, fault: Fault }
+pub data BadLines { all: List<BadLine> }
+
+const example =
+  "2026-03-05 shop 1 till 1 basket 3 refund 2 from 2026-03-02 shop 1 till 1 basket 6 item 1"
+
+pub BadLine is Shown {
+  fn text(self) -> Text {
+    reason = match @fault {
+      :wrong_form => "expected `{example}` or the like, where the refund and item are optional"
+      :no_tie(problem) => "{problem}"
+      :same_refund(earlier) => "line {earlier} already has this refund, so mend or remove one"
+      :same_item(id, earlier) => "line {earlier} already has {id}, which can only come back once"
+    }
+
+    "line {@line_number}: {reason}"
+  }
+}
+
+// The good lines so far, and which of them has each refund and each item.
+type Book {
+  receipts: Receipts = Receipts {},
+  refund_lines: Map<Refund, Size> = Map(),
+  item_lines: Map<ItemId, Size> = Map(),
+}
+
+fn Book.add(edit self, checked: Checked, written: Written) {
+  line = written.line else fail Fault.wrong_form
+  tie = ties.find(checked, line) catch problem { fail Fault.no_tie(problem) }
+  if @refund_lines.get(tie.refund) is some(earlier) { fail Fault.same_refund(earlier) }
+  if tie.origin.item_id() is some(id) {
+    if @item_lines.get(id) is some(earlier) { fail Fault.same_item(id, earlier) }
+    @item_lines[id] = written.line_number
+  }
+
+  @refund_lines[tie.refund] = written.line_number
+  @receipts.origins[tie.refund] = tie.origin
+}
+
+// Fails with every line that's bad.
+pub fn check(checked: Checked, lines: [Written]) -> Receipts {
+  var book = Book {}, bad = List<BadLine>()
+  for written in lines {
+    book.add(checked, written) catch fault {
+      bad.push(BadLine { line_number: written.line_number, fault })
+    }
+  }
+
+  if not bad.is_empty() { fail BadLines { all: bad } }
+  book.receipts
+}

@@ -8,11 +8,12 @@ import ./baskets { Basket, Item }
 import ./discounts
 import ./keypad { Donor }
 import ./money { Money }
+import ./receipts { Receipts }
 import ./refund_proof
 import ./refund_rules {
   Decision, are_on_sales, charge_only_true_owners, is_true_reason, match_all_they_can, unmatched_in,
 }
-import ./returns { Mismatch, Place, Refund, Sale, Sales }
+import ./returns { Mismatch, Outcome, Place, Refund, Sale, Sales }
 
 pub data Statement { donor: Donor, sales: List<Sale>, raised: Money }
 
@@ -119,8 +120,24 @@ fn Ledger.add_day(edit self, trading: Trading) {
   }
 }
 
-// Settles every refund, and returns those that no sale was charged for.
-fn Ledger.match_refunds(edit self) -> List<Unmatched> {
+// Settles the refunds whose receipts name an item in the journals, and leaves the rest.
+fn Ledger.charge_receipts(edit self, shown: Receipts) {
+  proved require @sales.decisions == []
+  claim @sales.decisions == []
+
+  refunds = replace(edit @refunds, [])
+  for refund in refunds {
+    if shown.origin_of(refund) is some(:item(id)) {
+      amount = @sales.refund_by_receipt(refund, id)
+      @unattributed.excess_refunds -= refund.goods.price - amount
+    } else {
+      @refunds.push(refund)
+    }
+  }
+}
+
+// Settles every refund that's left, and returns those that no sale was charged for.
+fn Ledger.match_refunds(edit self, shown: Receipts) -> List<Unmatched> {
   proved require @sales.decisions == []
   claim as_sold(@sales.all) == as_sold(old @sales.all)
   claim @sales.decisions.map(each => each.refund) == old @refunds
@@ -136,7 +153,13 @@ fn Ledger.match_refunds(edit self) -> List<Unmatched> {
     invariant unmatched.map(each => each.refund) == unmatched_in(@sales.decisions)
     invariant every each in unmatched { is_true_reason(each.mismatch, each.refund, @sales.all) }
 
-    match @sales.refund(refund) {
+    outcome: Outcome = if shown.origin_of(refund) is some(:not_in_journals(_)) {
+      :unmatched(:sale_not_in_journals)
+    } else {
+      @sales.refund(refund)
+    }
+
+    match outcome {
       :charged(amount) => @unattributed.excess_refunds -= refund.goods.price - amount
       :unmatched(mismatch) => {
         @unattributed.unmatched_refunds -= refund.goods.price
@@ -183,7 +206,7 @@ fn by_donor(sales: [Sale]) -> (List<Statement>, Money) {
   (statements, untagged)
 }
 
-pub fn settle(checked: Checked) -> Accounts {
+pub fn settle(checked: Checked, shown: Receipts) -> Accounts {
   claim result.donors_total() + result.unattributed.total() == result.net_takings
   claim result.net_takings == checked.days.sum(trading => trading.old_takings)
 
@@ -213,7 +236,8 @@ pub fn settle(checked: Checked) -> Accounts {
     ledger.add_day(trading)
   }
 
-  unmatched = ledger.match_refunds()
+  ledger.charge_receipts(shown)
+  unmatched = ledger.match_refunds(shown)
   proof account_rules.refunds_are_in_order(checked.days)
   proof refund_proof.caution_is_enough(ledger.sales.decisions, ledger.sales.all)
 

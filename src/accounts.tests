@@ -1,10 +1,15 @@
 import ./chain { Event, trade }
 import ./old_till
+import ./receipt_lines
 import ./script
 
-fn settled(words: Str) -> Accounts {
-  days = audit.read(old_till.record(script.parse("DAY 2026-03-02 SHOP 1 TILL 1\n{words}")))
-  settle(audit.check(audit.in_order(days)))
+fn settle_script(keyed: Str, lines: Str) -> Accounts {
+  checked = audit.check(audit.in_order(audit.read(old_till.record(script.parse(keyed)))))
+  settle(checked, receipts.check(checked, receipt_lines.parse(lines)))
+}
+
+fn settled(words: Str, lines: Str = "") -> Accounts {
+  settle_script("DAY 2026-03-02 SHOP 1 TILL 1\n{words}", lines)
 }
 
 fn Accounts.raised(self) -> List<(Donor, Money)> {
@@ -77,6 +82,44 @@ test "an item can come back and be sold again" {
   expect accounts.raised() == [(1, 3)]
 }
 
+const basket = "2026-03-02 shop 1 till 1 basket"
+
+test "a receipt settles a doubtful refund, and so an earlier one too" {
+  accounts = settled(
+    "1 TAG 500 TOYS 2 TAG 500 TOYS TOTAL REFUND 500 TOYS TOTAL REFUND 200 BOOKS TOTAL",
+    "{basket} 3 from {basket} 1 item 1",
+  )
+  expect accounts.raised() == [(1, 3), (2, 0)] and accounts.unmatched == []
+}
+
+test "two like refunds in one basket are told apart" {
+  accounts = settled(
+    "1 TAG 500 TOYS 2 TAG 500 TOYS 3 TAG 500 TOYS TOTAL REFUND 500 TOYS REFUND 500 TOYS TOTAL",
+    "{basket} 2 refund 1 from {basket} 1 item 3",
+  )
+  expect accounts.raised() == [(1, 5), (2, 5), (3, 0)]
+  expect accounts.unmatched.map(each => each.refund.number) == [some(2)]
+}
+
+test "a receipt for an untagged item comes off untagged goods, as far as it earned" {
+  accounts = settled(
+    "500 TOYS 1 TAG 500 TOYS 100 DISCOUNT TOTAL REFUND 500 TOYS TOTAL",
+    "{basket} 2 from {basket} 1 item 1",
+  )
+  expect accounts.raised() == [(1, 4.50)] and accounts.unmatched == []
+  expect accounts.unattributed == Unattributed { excess_refunds: -0.50 }
+}
+
+test "a refund whose sale isn't in the journals leaves the item that it fits to another" {
+  accounts = settled(
+    "1 TAG 500 TOYS 1 DISCOUNT TOTAL REFUND 1 TAG 400 TOYS TOTAL REFUND 100 TOYS TOTAL",
+    "{basket} 2 from 2026-03-01 shop 1 till 1 basket 1",
+  )
+  expect accounts.raised() == [(1, 3.99)]
+  expect accounts.unmatched.map(each => each.mismatch) == [:sale_not_in_journals]
+  expect accounts.unattributed == Unattributed { unmatched_refunds: -4 }
+}
+
 fn sale_text(sale: Sale) -> Text {
   (place, goods) = (sale.place, sale.goods)
   back = if sale.returned is some(made) { "{made.date} {made.amount.units}" } else { "kept" }
@@ -87,8 +130,7 @@ fn sale_text(sale: Sale) -> Text {
 // Returns how many refunds were charged to donors.
 fn expect_truth(seed: u64) -> Int {
   truth = trade(seed)
-  days = audit.read(old_till.record(script.parse(truth.script)))
-  accounts = settle(audit.check(audit.in_order(days)))
+  accounts = settle_script(truth.script, "")
   expect accounts.net_takings.units == truth.takings
 
   (lines, matched, unmatched) = (truth.lines, truth.matched, truth.unmatched)

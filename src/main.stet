@@ -5,16 +5,17 @@ import system
 import ./accounts { Accounts }
 import ./audit { Trading }
 import ./old_till
+import ./receipts { Receipts }
 import ./report
 import ./script
 
 // What's reported to donors was settled from all the days that were read, once they were checked.
-claim before accounts.settle(checked) {
+claim before accounts.settle(checked, _) {
   any read_days(_) returned days { checked.days == days }
 }
 
 claim before report.statement(statement) {
-  any accounts.settle(_) returned settled { settled.statements.has(statement) }
+  any accounts.settle(_, _) returned settled { settled.statements.has(statement) }
 }
 
 // Works out what each donor's goods raised, from the tills' keystroke journals.
@@ -98,7 +99,8 @@ fn print_accounts(settled: Accounts) {
 
 fn run(command: Command) {
   match command {
-    :statements(journals) => print_accounts(accounts.settle(check(read_days(journals))))
+    :statements(journals) =>
+      print_accounts(accounts.settle(check(read_days(journals)), Receipts.empty()))
     :baskets(journals) => for trading in check(read_days(journals)).days {
       print(report.day_of_baskets(trading))
     }

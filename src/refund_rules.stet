@@ -89,6 +89,7 @@ pub spec fn is_true_reason(mismatch: Mismatch, refund: Refund, sales: [Sale]) ->
     :two_owners(one, other) => one != other
       and (any sale in sales { fits(refund, sale) and sale.goods.donor == one })
       and any sale in sales { fits(refund, sale) and sale.goods.donor == other }
+    :sale_not_in_journals => false  // Only a receipt can say so.
   }
 }
 

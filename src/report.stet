@@ -75,7 +75,10 @@ pub fn statement(account: Statement) -> Text {
       "{sale.raised() - sale.earned}",
       "{sale.raised()}",
     ])
-    if sale.returned is some(back) { rows[rows.size - 1].push("returned {back.date}") }
+    if sale.returned is some(back) {
+      how = if back.is_by_receipt { ", by receipt" } else { "" }
+      rows[rows.size - 1].push("returned {back.date}{how}")
+    }
   }
 
   rows.push(["  Total", "", "", "", "", "", "{account.raised}"])
@@ -91,6 +94,7 @@ fn reason(mismatch: Mismatch) -> Text {
   match mismatch {
     :no_sale => "no sale is left that fits"
     :two_owners(one, other) => "could be {owner(one)} or {owner(other)}"
+    :sale_not_in_journals => "its sale isn't in the journals"
   }
 }
 

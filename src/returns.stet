@@ -88,7 +88,7 @@ pub fn could_be_for(refund: Refund, sale: Sale) -> Bool {
 }
 
 // The shop's untagged goods count as one more owner, which is written as none.
-pub type Mismatch = no_sale | two_owners(Donor?, Donor?)
+pub type Mismatch = no_sale | two_owners(Donor?, Donor?) | sale_not_in_journals
 
 pub type Outcome = charged(Money) | unmatched(Mismatch)
 

@@ -5,6 +5,7 @@ import system
 import ./accounts { Accounts }
 import ./audit { Trading }
 import ./old_till
+import ./receipt_lines
 import ./receipts { Receipts }
 import ./report
 import ./script
@@ -20,15 +21,22 @@ claim before report.statement(statement) {
 
 // Works out what each donor's goods raised, from the tills' keystroke journals.
 type Command =
-  | statements(journals: Journals)  // print donor statements, and the refunds that weren't matched
-  | baskets(journals: Journals)  // print each basket, with what its items earned
-  | takings(journals: Journals)  // print each day's takings beside the old reader's
+  // print donor statements, and the refunds that weren't matched
+  | statements(journals: Journals, Evidence)
+  | baskets(journals: Journals)            // print each basket, with what its items earned
+  | takings(journals: Journals)            // print each day's takings beside the old reader's
   | record(script: cli.File, Destination)  // record written keystrokes as a new journal
 
 type Journals = List<cli.File> where it.size > 0
+
+data Evidence {
+  receipts: cli.File?,  // a file whose lines each tie a refund to its sale
+}
+
 data Destination { out: cli.File }
 
 Command is cli.Cli
+Evidence is cli.Cli { receipts as "--receipts FILE" }
 Destination is cli.Cli { out as "--out JOURNAL" }
 
 table Trouble | exit_code: u8 {
@@ -37,9 +45,11 @@ table Trouble | exit_code: u8 {
   lost_output | 3
 }
 
-data Failure { trouble: Trouble, message: Text }
+data Failure { trouble: Trouble, messages: List<Text> }
 
-fn failure(trouble: Trouble, take message: Text) -> Failure { Failure { trouble, message } }
+fn failure(trouble: Trouble, take message: Text) -> Failure {
+  Failure { trouble, messages: [message] }
+}
 
 fn record(script_file: cli.File, journal_file: cli.File) {
   text = io.read_text(script_file.path()) catch e { fail failure(:unreadable, e.unquoted()) }
@@ -85,6 +95,16 @@ fn check(take days: List<Trading>) -> audit.Checked {
   audit.check(days) catch e { fail failure(:bad_input, "{e}") }
 }
 
+fn read_receipts(checked: audit.Checked, evidence: Evidence) -> Receipts {
+  file = evidence.receipts else return Receipts.empty()
+  bytes = io.read(file.path()) catch e { fail failure(:unreadable, e.unquoted()) }
+
+  // Bytes that aren't UTF-8 do no harm in a comment, and anywhere else they make a bad line.
+  receipts.check(checked, receipt_lines.parse(bytes.utf8_lossy())) catch bad {
+    fail Failure { trouble: :bad_input, messages: bad.all.map(line => "{file.text()}: {line}") }
+  }
+}
+
 fn print(text: Str) {
   io.with_stdout(add => add(text)) catch e {
     fail failure(:lost_output, "the output is incomplete: {e.unquoted()}")
@@ -99,8 +119,10 @@ fn print_accounts(settled: Accounts) {
 
 fn run(command: Command) {
   match command {
-    :statements(journals) =>
-      print_accounts(accounts.settle(check(read_days(journals)), Receipts.empty()))
+    :statements(journals, evidence) => {
+      checked = check(read_days(journals))
+      print_accounts(accounts.settle(checked, read_receipts(checked, evidence)))
+    }
     :baskets(journals) => for trading in check(read_days(journals)).days {
       print(report.day_of_baskets(trading))
     }
@@ -115,9 +137,15 @@ fn run(command: Command) {
 }
 
 fn main() -> u8 {
-  command = cli.read<Command>("tills") catch e { return cli.report(e) }
+  // A second --receipts would otherwise quietly replace the first.
+  reject_repeats = Env.args().first() is some(word) and word == "statements"
+  command = cli.read<Command>("tills", reject_repeats: reject_repeats) catch e {
+    return cli.report(e)
+  }
+
   run(command) catch e {
-    return io.report(e.trouble.exit_code, "tills: {system.unquoted_line(e.message)}")
+    for message in e.messages { Log.line("tills: {system.unquoted_line(message)}") }
+    return e.trouble.exit_code
   }
 
   0

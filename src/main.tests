@@ -193,6 +193,244 @@ test "an unmatched refund is numbered if its basket has several, as baskets list
   })
 }
 
+const refunds_script = """
+  DAY 2026-03-02 SHOP 1 TILL 1
+  17 TAG 800 SHOES TOTAL
+  23 TAG 800 SHOES TOTAL
+  31 TAG 600 BOOKS 100 DISCOUNT TOTAL
+  31 TAG 500 BOOKS TOTAL
+  17 TAG 900 TOYS CORRECT 17 TAG 300 TOYS 23 TAG 300 TOYS TOTAL
+  23 TAG 4000 FURNITURE 700 CLOTHES TOTAL
+  17 TAG 1500 HOMEWARE TOTAL
+  DAY 2026-03-05 SHOP 1 TILL 1
+  REFUND 800 SHOES TOTAL
+  REFUND 31 TAG 500 BOOKS TOTAL
+  REFUND 300 TOYS REFUND 1000 OTHER TOTAL
+  DAY 2026-03-06 SHOP 2 TILL 1
+  REFUND 800 SHOES TOTAL
+  REFUND 31 TAG 600 BOOKS TOTAL
+  REFUND 1500 HOMEWARE TOTAL
+  REFUND 200 CLOTHES TOTAL
+  """
+
+fn with_refunds(scene: fn()) {
+  with_tool(() => {
+    save_journal("j", refunds_script)
+    scene()
+  })
+}
+
+fn with_receipts(lines: [u8]) -> CommandResult {
+  write_file("r.txt", lines)
+  run_command("statements j --receipts r.txt")
+}
+
+test "no receipts, or an empty file, leave refunds to be matched as usual" with scenarios {
+  with_refunds(() => {
+    expected = """
+      Statement for donor 17
+        Sold        Shop  Department  Price  Discount  Refund  Raised
+        2026-03-02     1  shoes        8.00      0.00    0.00    8.00
+        2026-03-02     1  toys         3.00      0.00    0.00    3.00
+        2026-03-02     1  homeware    15.00      0.00  -15.00    0.00  returned 2026-03-06
+        Total                                                   11.00
+
+      Statement for donor 23
+        Sold        Shop  Department  Price  Discount  Refund  Raised
+        2026-03-02     1  shoes        8.00      0.00    0.00    8.00
+        2026-03-02     1  toys         3.00      0.00    0.00    3.00
+        2026-03-02     1  furniture   40.00      0.00    0.00   40.00
+        Total                                                   51.00
+
+      Statement for donor 31
+        Sold        Shop  Department  Price  Discount  Refund  Raised
+        2026-03-02     1  books        6.00     -1.00   -5.00    0.00  returned 2026-03-05
+        2026-03-02     1  books        5.00      0.00    0.00    5.00
+        Total                                                    5.00
+
+      Unmatched refunds
+        Refunded                                    Tag       Department  Amount  Reason
+        2026-03-05 shop 1 till 1 basket 1           no tag    shoes         8.00  could be donor 17's or donor 23's
+        2026-03-05 shop 1 till 1 basket 3 refund 1  no tag    toys          3.00  could be donor 17's or donor 23's
+        2026-03-05 shop 1 till 1 basket 3 refund 2  no tag    other        10.00  no sale is left that fits
+        2026-03-06 shop 2 till 1 basket 1           no tag    shoes         8.00  could be donor 17's or donor 23's
+        2026-03-06 shop 2 till 1 basket 2           donor 31  books         6.00  no sale is left that fits
+        2026-03-06 shop 2 till 1 basket 4           no tag    clothes       2.00  no sale is left that fits
+
+      Summary
+        Donors                                          67.00
+        Unattributed                                   -30.00
+          Untagged goods                         7.00
+          Unmatched refunds                    -37.00
+          Refunds beyond what an item earned     0.00
+          Voids that canceled no item            0.00
+          Discounts beyond their goods' price    0.00
+        Net takings, as the old reader agrees           37.00
+
+      """
+    expect run_command("statements j") == CommandResult { stdout: expected }
+    expect with_receipts("") == CommandResult { stdout: expected }
+  })
+}
+
+test "later refunds' receipts settle earlier refunds too" with scenarios {
+  with_refunds(() => {
+    lines = """
+      # Shop 2's refund book
+      2026-03-06 shop 2 till 1 basket 2 from 2026-03-02 shop 1 till 1 basket 3
+
+      2026-03-06 shop 2 till 1 basket 1 from 2026-03-02 shop 1 till 1 basket 2  # brown boots
+      """
+    expected = """
+      Statement for donor 17
+        Sold        Shop  Department  Price  Discount  Refund  Raised
+        2026-03-02     1  shoes        8.00      0.00   -8.00    0.00  returned 2026-03-05
+        2026-03-02     1  toys         3.00      0.00    0.00    3.00
+        2026-03-02     1  homeware    15.00      0.00  -15.00    0.00  returned 2026-03-06
+        Total                                                    3.00
+
+      Statement for donor 23
+        Sold        Shop  Department  Price  Discount  Refund  Raised
+        2026-03-02     1  shoes        8.00      0.00   -8.00    0.00  returned 2026-03-06, by receipt
+        2026-03-02     1  toys         3.00      0.00    0.00    3.00
+        2026-03-02     1  furniture   40.00      0.00    0.00   40.00
+        Total                                                   43.00
+
+      Statement for donor 31
+        Sold        Shop  Department  Price  Discount  Refund  Raised
+        2026-03-02     1  books        6.00     -1.00   -5.00    0.00  returned 2026-03-06, by receipt
+        2026-03-02     1  books        5.00      0.00   -5.00    0.00  returned 2026-03-05
+        Total                                                    0.00
+
+      Unmatched refunds
+        Refunded                                    Tag     Department  Amount  Reason
+        2026-03-05 shop 1 till 1 basket 3 refund 1  no tag  toys          3.00  could be donor 17's or donor 23's
+        2026-03-05 shop 1 till 1 basket 3 refund 2  no tag  other        10.00  no sale is left that fits
+        2026-03-06 shop 2 till 1 basket 4           no tag  clothes       2.00  no sale is left that fits
+
+      Summary
+        Donors                                         46.00
+        Unattributed                                   -9.00
+          Untagged goods                         7.00
+          Unmatched refunds                    -15.00
+          Refunds beyond what an item earned    -1.00
+          Voids that canceled no item            0.00
+          Discounts beyond their goods' price    0.00
+        Net takings, as the old reader agrees          37.00
+
+      """
+    expect with_receipts(lines) == CommandResult { stdout: expected }
+  })
+}
+
+test "a receipt may name an item, or a sale that isn't in the journals" with scenarios {
+  with_refunds(() => {
+    lines = """
+      2026-03-05 shop 1 till 1 basket 3 refund 1 from 2026-03-02 shop 1 till 1 basket 5 item 3
+      2026-03-05 shop 1 till 1 basket 3 refund 2 from 2026-03-02 shop 1 till 1 basket 6 item 1
+      2026-03-06 shop 2 till 1 basket 3 from 2026-02-27 shop 2 till 1 basket 40
+      2026-03-06 shop 2 till 1 basket 4 FROM 2026-03-02 shop 1 till 1 basket 6 ITEM 2
+      """
+    expected = """
+      Statement for donor 17
+        Sold        Shop  Department  Price  Discount  Refund  Raised
+        2026-03-02     1  shoes        8.00      0.00    0.00    8.00
+        2026-03-02     1  toys         3.00      0.00    0.00    3.00
+        2026-03-02     1  homeware    15.00      0.00    0.00   15.00
+        Total                                                   26.00
+
+      Statement for donor 23
+        Sold        Shop  Department  Price  Discount  Refund  Raised
+        2026-03-02     1  shoes        8.00      0.00    0.00    8.00
+        2026-03-02     1  toys         3.00      0.00   -3.00    0.00  returned 2026-03-05, by receipt
+        2026-03-02     1  furniture   40.00      0.00  -10.00   30.00  returned 2026-03-05, by receipt
+        Total                                                   38.00
+
+      Statement for donor 31
+        Sold        Shop  Department  Price  Discount  Refund  Raised
+        2026-03-02     1  books        6.00     -1.00   -5.00    0.00  returned 2026-03-05
+        2026-03-02     1  books        5.00      0.00    0.00    5.00
+        Total                                                    5.00
+
+      Unmatched refunds
+        Refunded                           Tag       Department  Amount  Reason
+        2026-03-05 shop 1 till 1 basket 1  no tag    shoes         8.00  could be donor 17's or donor 23's
+        2026-03-06 shop 2 till 1 basket 1  no tag    shoes         8.00  could be donor 17's or donor 23's
+        2026-03-06 shop 2 till 1 basket 2  donor 31  books         6.00  no sale is left that fits
+        2026-03-06 shop 2 till 1 basket 3  no tag    homeware     15.00  its sale isn't in the journals
+
+      Summary
+        Donors                                          69.00
+        Unattributed                                   -32.00
+          Untagged goods                         5.00
+          Unmatched refunds                    -37.00
+          Refunds beyond what an item earned     0.00
+          Voids that canceled no item            0.00
+          Discounts beyond their goods' price    0.00
+        Net takings, as the old reader agrees           37.00
+
+      """
+    expect with_receipts(lines) == CommandResult { stdout: expected }
+  })
+}
+
+test "a bad line is refused, and nothing is printed" with scenarios {
+  sold = "2026-03-02 shop 1 till 1 basket"
+  (lines, reason) = each(
+    (
+      """
+        2026-03-06 shop 2 till 1 basket 1 from {sold} 2
+        2026-03-05 shop 1 till 1 basket 3 refund 1 from {sold} 5
+        """,
+      "line 2: the refund could be for item 2 or 3 in {sold} 5, so add `item N` to say which",
+    ),
+    (
+      """
+        2026-03-05 shop 1 till 1 basket 3 refund 1 from {sold} 5 item 1
+        """,
+      "line 1: {sold} 5 item 1 was voided, and voided items count when items are numbered",
+    ),
+    (
+      """
+        # The refund was keyed with tag 31.
+        2026-03-05 shop 1 till 1 basket 2 from {sold} 1 item 1
+        """,
+      "line 2: the refund was keyed with donor 31's tag, which {sold} 1 item 1 didn't have",
+    ),
+    (
+      """
+        2026-03-06 shop 2 till 1 basket 1 from {sold} 1
+        2026-03-06 shop 2 till 1 basket 2 from {sold} 3
+        2026-03-05 shop 1 till 1 basket 1 from {sold} 1 item 1
+        """,
+      "line 3: line 1 already has {sold} 1 item 1, which can only come back once",
+    ),
+  )
+  with_refunds(() => { expect with_receipts(lines) == refusal(1, "r.txt: {reason}") })
+}
+
+test "each bad line has its own message, and a comment needn't be UTF-8" with scenarios {
+  with_refunds(() => {
+    line = "2026-03-06 shop 2 till 1 basket 1 from 2026-03-02 shop 1 till 1 basket 1"
+    pound: List<u8> = [0xa3]
+    outcome = with_receipts(concat([line, pound, "\n{line} # ", pound, "8\n{line}"]))
+    expect outcome == CommandResult { exit_code: 1, stderr: outcome.stderr }
+    [first, second] = outcome.stderr.lines() else panic("two lines are bad")
+    expect first.starts_with("tills: r.txt: line 1: expected `2026-03-05 shop 1 till 1")
+    expect second == "tills: r.txt: line 3: line 2 already has this refund, so mend or remove one"
+  })
+}
+
+test "an unreadable receipts file is refused, and so is a second one" with scenarios {
+  with_refunds(() => {
+    expect run_command("statements j --receipts gone") == refusal(2, "gone: no such file or folder")
+
+    write_file("r.txt", "")
+    expect run_command("statements j --receipts r.txt --receipts r.txt")
+      == refusal(2, "--receipts was given twice (see --help)")
+  })
+}
+
 // The rest compares what's printed with the model of a chain, ignoring the spaces between columns.
 
 fn pounds(pence: Int) -> Text {

@@ -7,6 +7,9 @@ examples=$(dirname "$0")/../examples
 "$PROGRAM" statements march.tj > out
 diff "$examples/march.txt" out
 
+"$PROGRAM" statements march.tj --receipts "$examples/march.receipts" > out
+test "$(grep -c 'returned 2026-03-05, by receipt$' out)" = 2
+
 expect_failure() {
   expected=$1
   shift
@@ -21,4 +24,5 @@ test ! -s out
 grep -q 'is cut short' err
 
 expect_failure 2 statements missing.tj
+expect_failure 2 statements march.tj --receipts .
 if [ -w /dev/full ]; then expect_failure 3 statements march.tj > /dev/full; fi

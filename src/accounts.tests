@@ -128,9 +128,9 @@ fn sale_text(sale: Sale) -> Text {
 }
 
 // Returns how many refunds were charged to donors.
-fn expect_truth(seed: u64) -> Int {
-  truth = trade(seed)
-  accounts = settle_script(truth.script, "")
+fn expect_truth(seed: u64, keeps_receipts: Bool) -> Int {
+  truth = trade(seed, keeps_receipts)
+  accounts = settle_script(truth.script, truth.receipts.join("\n"))
   expect accounts.net_takings.units == truth.takings
 
   (lines, matched, unmatched) = (truth.lines, truth.matched, truth.unmatched)
@@ -164,16 +164,20 @@ fn expect_truth(seed: u64) -> Int {
 }
 
 test "donors earn what the model says, and are only charged for their own goods" (seed: u64) {
-  _ = expect_truth(seed)
+  _ = expect_truth(seed, keeps_receipts: each(false, true))
 }
 
 test "that holds for many chains, in which plenty of refunds are charged" {
+  set_time_limit(120s)
+  keeps_receipts = each(false, true)
   var charged = 0
-  for seed in 0..5000 { charged += expect_truth(u64(seed)) }
+  for seed in 0..5000 { charged += expect_truth(u64(seed), keeps_receipts) }
   expect charged > 5000
 }
 
 test "the chains have every kind of event" {
-  events = List.filled_by(1000, seed => trade(u64(seed))).flat_map(truth => truth.events)
+  events = List
+    .filled_by(1000, seed => trade(u64(seed), keeps_receipts: true).events)
+    .flat_map(each => each)
   expect Event.all.filter(kind => events.count(event => event == kind) < 20) == []
 }

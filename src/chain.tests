@@ -13,9 +13,7 @@ pub data Piece {
   is_on_offer: Bool = false,
 }
 
-fn Piece.keys(self, has_tag: Bool, amount: Int) -> Text {
-  "{if has_tag { @owner } else { 0 }} TAG {amount} {@department} "
-}
+fn Piece.keys(self) -> Text { "{@owner} TAG {@price} {@department} " }
 
 // Rounds each share down, and then takes a penny at a time from whichever lost the most by that.
 // Returns the part of the discount that the pieces can't cover.
@@ -55,6 +53,10 @@ pub type Event =
   | saving_beyond_goods
   | discount_beyond_goods
   | share_rounded_to_nothing
+  | receipt_with_item
+  | receipt_without_item
+  | receipt_with_wrong_keys
+  | receipt_from_outside
 
 data Offer { first: Int, end: Int, saving: Int }
 
@@ -90,7 +92,7 @@ fn Counter.void(edit self, edit rng: random.Rng) {
     if rng.below(3) > 0 { asked.department = unwanted.department }
   }
 
-  @keyed.add("VOID {asked.keys(true, asked.price)}")
+  @keyed.add("VOID {asked.keys()}")
   @shown -= asked.price
 
   same_price = left.filter(at => @pieces[at].price == asked.price)
@@ -114,7 +116,7 @@ fn Counter.void(edit self, edit rng: random.Rng) {
 fn Counter.ring_up(edit self, edit rng: random.Rng) {
   for _ in 0..rng.below(4) {
     piece = any_piece(edit rng)
-    @keyed.add(piece.keys(true, piece.price))
+    @keyed.add(piece.keys())
     @pieces.push(piece)
     if rng.below(6) == 0 {
       @keyed.add("CORRECT ")
@@ -188,9 +190,12 @@ fn Spot.precedes(self, other: Spot) -> Bool {
 
 pub data Payback {
   spot: Spot,
-  piece: Piece,  // What really came back.
-  tag: Int,      // This is 0 if none was keyed.
+  piece: Piece,        // What really came back.
+  sale: (Spot, Int)?,  // Its basket and its number there, if it's in the journals.
+  tag: Int,            // This is 0 if none was keyed.
+  department: Text,
   amount: Int,
+  has_receipt: Bool = false,
   number: Int = 1,  // Its place among its basket's refunds.
   is_alone: Bool = true,
   owners: List<Int> = [],  // Whose goods it suited, when its turn came.
@@ -200,10 +205,17 @@ pub fn Payback.text(self) -> Text {
   if @is_alone { @spot.text() } else { "{@spot.text()} refund {@number}" }
 }
 
-pub data Line { spot: Spot, piece: Piece, charged: Payback? = none, is_ruled_out: Bool = false }
+pub data Line {
+  spot: Spot,
+  number: Int,
+  piece: Piece,
+  charged: Payback? = none,
+  is_ruled_out: Bool = false,
+}
 
 pub data Truth {
   script: Text = "",
+  receipts: List<Text> = [],
   lines: List<Line> = [],
   matched: List<Payback> = [],
   unmatched: List<Payback> = [],
@@ -214,20 +226,53 @@ pub data Truth {
 }
 
 // Now and then the piece is one that was sold before the journals began.
-fn bring_back(edit rng: random.Rng, edit at_home: List<Piece>, spot: Spot) -> Payback {
-  piece = if rng.below(20) == 0 {
-    Piece { ..any_piece(edit rng), department: "MUSIC" }
-  } else {
-    at_home.remove(rng.below(at_home.size))
-  }
+fn bring_back(edit rng: random.Rng, edit at_home: List<Line>, spot: Spot) -> Payback {
+  line = if rng.below(20) == 0 { none } else { some(at_home.remove(rng.below(at_home.size))) }
+  piece = line?.piece else Piece { ..any_piece(edit rng), department: "MUSIC" }
+  sale = line.map(each => (each.spot, each.number))
 
   guess = if piece.is_on_offer { 1 + rng.below(piece.price) } else { piece.price }
   amount = [piece.price, max(piece.paid, 1), guess][rng.below(3)]
-  Payback { spot, piece, tag: if rng.below(2) == 0 { piece.owner } else { 0 }, amount }
+  tag = if rng.below(2) == 0 { piece.owner } else { 0 }
+  Payback { spot, piece, sale, tag, department: piece.department, amount }
 }
 
-pub fn trade(seed: u64) -> Truth {
-  var rng = random.new(seed), truth = Truth {}, at_home = List<Piece>()
+// With a receipt, the right owner is charged even if the refund is keyed like another's goods.
+fn Payback.show_receipt(edit self, edit rng: random.Rng) {
+  @has_receipt = true
+  if rng.below(3) == 0 { @department = any_piece(edit rng).department }
+  if rng.below(3) == 0 { @amount = min(any_piece(edit rng).price, @piece.price) }
+}
+
+// Staff may leave out whichever numbers aren't needed.
+fn Truth.write_receipt(edit self, edit rng: random.Rng, payback: Payback) {
+  refund = if rng.below(2) == 0 {
+    payback.text()
+  } else {
+    "{payback.spot.text()} refund {payback.number}"
+  }
+
+  (spot, number) = payback.sale else {
+    @receipts.push("{refund} from 2026-03-01 shop 1 till 1 basket 1")
+    @events.push(:receipt_from_outside)
+    return
+  }
+
+  fitting =
+    @lines.filter(line => line.spot == spot and payback.suits(line)).map(line => line.number)
+  if not fitting.has(number) { @events.push(:receipt_with_wrong_keys) }
+  if fitting == [number] and rng.below(2) == 0 {
+    @receipts.push("{refund} from {spot.text()}")
+    @events.push(:receipt_without_item)
+  } else {
+    @receipts.push("{refund} from {spot.text()} item {number}")
+    @events.push(:receipt_with_item)
+  }
+}
+
+// If the chain keeps receipts, it has them for about half of its refunds.
+pub fn trade(seed: u64, keeps_receipts: Bool) -> Truth {
+  var rng = random.new(seed), truth = Truth {}, at_home = List<Line>()
   var paybacks = List<Payback>()
   for date in ["2026-03-02", "2026-03-03", "2026-03-04"] {
     var baskets = List.filled(tills.size, List<Text>())
@@ -236,8 +281,9 @@ pub fn trade(seed: u64) -> Truth {
       spot = Spot { date, till, basket: baskets[till].size + 1 }
       var keyed = ""
       while not at_home.is_empty() and rng.below(5) < 2 {
-        payback = bring_back(edit rng, edit at_home, spot)
-        keyed.add("REFUND {payback.piece.keys(payback.tag != 0, payback.amount)}")
+        var payback = bring_back(edit rng, edit at_home, spot)
+        if keeps_receipts and rng.below(2) == 0 { payback.show_receipt(edit rng) }
+        keyed.add("REFUND {payback.tag} TAG {payback.amount} {payback.department} ")
         truth.takings -= payback.amount
         paybacks.push(payback)
       }
@@ -249,10 +295,12 @@ pub fn trade(seed: u64) -> Truth {
         truth.uncovered += counter.uncovered
         truth.takings -= counter.stray + counter.uncovered
         truth.events += counter.events
-        for piece in counter.pieces.filter(each => not each.is_voided) {
+        for at, piece in counter.pieces {
+          if piece.is_voided { continue }
+          line = Line { spot, number: at + 1, piece }
           truth.takings += piece.paid
-          truth.lines.push(Line { spot, piece })
-          at_home.push(piece)
+          truth.lines.push(line)
+          at_home.push(line)
         }
       }
 
@@ -270,7 +318,25 @@ pub fn trade(seed: u64) -> Truth {
   for at, edit payback in paybacks {
     payback.number = spots[..=at].count(spot => spot == payback.spot)
     payback.is_alone = spots.count(spot => spot == payback.spot) == 1
-    is_charged = charge(edit truth.lines, edit payback)
+    if payback.has_receipt { truth.write_receipt(edit rng, payback) }
+  }
+
+  rng.shuffle(edit truth.receipts)
+  for payback in paybacks.filter(each => each.has_receipt) {
+    if edit truth.lines.first_where(each => payback.sale == (each.spot, each.number))
+        is some(line) {
+      line.charged = payback
+      line.is_ruled_out = true
+    }
+  }
+
+  for edit payback in paybacks {
+    is_charged = if payback.has_receipt {
+      payback.sale is not none
+    } else {
+      charge(edit truth.lines, edit payback)
+    }
+
     if is_charged { truth.matched.push(payback) } else { truth.unmatched.push(payback) }
   }
 
@@ -279,7 +345,7 @@ pub fn trade(seed: u64) -> Truth {
 
 fn Payback.suits(self, line: Line) -> Bool {
   lowest = if line.piece.is_on_offer { 1 } else { line.piece.price }
-  line.piece.department == @piece.department
+  line.piece.department == @department
     and (@tag == 0 or @tag == line.piece.owner)
     and lowest <= @amount <= line.piece.price
     and line.spot != @spot

@@ -441,15 +441,21 @@ fn statement_row(line: Line) -> Text {
   piece = line.piece
   amounts = [piece.price, piece.paid - piece.price, line.raised() - piece.paid, line.raised()]
   figures = amounts.map(pounds).join(" ")
-  note = if line.charged is some(payback) { " returned {payback.spot.date}" } else { "" }
+  note = match line.charged {
+    some(payback) if payback.has_receipt => " returned {payback.spot.date}, by receipt"
+    some(payback) => " returned {payback.spot.date}"
+    none => ""
+  }
+
   "{line.spot.date} {line.spot.shop()} {piece.department.lower_ascii()} {figures}{note}"
 }
 
 // If more than two owners fit, any two may be named, and in either order.
 fn unmatched_rows(payback: Payback) -> List<Text> {
   tag = if payback.tag == 0 { "no tag" } else { "donor {payback.tag}" }
-  department = payback.piece.department.lower_ascii()
+  department = payback.department.lower_ascii()
   start = "{payback.text()} {tag} {department} {pounds(payback.amount)}"
+  if payback.has_receipt { return ["{start} its sale isn't in the journals"] }
   if payback.owners.size < 2 { return ["{start} no sale is left that fits"] }
 
   names = payback.owners.map(owner => if owner == 0 { "untagged" } else { "donor {owner}'s" })
@@ -499,20 +505,35 @@ fn expected_lines(truth: Truth) -> List<List<Text>> {
 }
 
 test "statements prints just what the model says, however the days are filed" with scenarios {
+  keeps_receipts = each(false, true)
   with_tool(
     () => for seed in 0..200 {
-      truth = chain.trade(u64(seed))
+      truth = chain.trade(u64(seed), keeps_receipts)
       records = script.parse(truth.script).reversed()
       split = 1 + seed % (records.size - 1)
       write_file("a.tj", old_till.record(records[..split]))
       write_file("b.tj", old_till.record(records[split..]))
+      write_file("r.txt", truth.receipts.join("\n"))
 
-      outcome = run_command("statements a.tj b.tj")
+      outcome =
+        run_command("statements a.tj b.tj{if keeps_receipts { " --receipts r.txt" } else { "" }}")
       expect outcome == CommandResult { stdout: outcome.stdout }
       printed = outcome.stdout.lines().filter(line => not line.is_empty())
       expected = expected_lines(truth)
       expect printed.size == expected.size
       for at, line in printed { expect expected[at].has(line.words().list().join(" ")) }
+    }
+  )
+}
+
+test "the order of the receipts never changes the output" with scenarios {
+  with_tool(
+    () => for seed in 0..100 {
+      truth = chain.trade(u64(seed), keeps_receipts: true)
+      save_journal("j", truth.script)
+      outcome = with_receipts(truth.receipts.join("\n"))
+      expect outcome == CommandResult { stdout: outcome.stdout }
+      expect with_receipts(truth.receipts.reversed().join("\n")) == outcome
     }
   )
 }

@@ -16,18 +16,25 @@ DISCOUNTS = {"no discounts": [0], "some discounts": [0, 0, 0, 25, 50, 75], "all 
 EXTRAS = {"full refunds": 0, "part refunds": -11, "refunds above any price": 100_000}
 
 
-def script(owner, prices, discounts, extra):
-    """Yields about 60,000 sales and 10,000 refunds, each for `extra` pence above its price."""
+def script(owner, prices, discounts, extra, receipts):
+    """Yields about 60,000 sales and 10,000 refunds, each for `extra` pence above its price.
+
+    Adds a line to `receipts` for each refund that can have one.
+    """
     sold = []
     for day, till in itertools.product(range(DAYS), range(TILLS)):
-        yield f"DAY {datetime.date(2026, 1, 1) + datetime.timedelta(day)} SHOP 1 TILL {till}\n"
-        for _ in range(BASKETS):
+        heading = f"{datetime.date(2026, 1, 1) + datetime.timedelta(day)} SHOP 1 TILL {till}"
+        yield f"DAY {heading}\n"
+        for basket in range(1, BASKETS + 1):
+            place = f"{heading} BASKET {basket}"
             if sold and rng.random() < 0.25:
-                donor, price = sold.pop()
+                donor, price, item = sold.pop()
+                if extra <= 0:
+                    receipts.append(f"{place} FROM {item}\n")
                 yield f"REFUND {rng.choice([donor, 0])} TAG {price + extra} TOYS TOTAL\n"
             else:
-                sold += [(owner(day), rng.choice(prices)) for _ in range(2)]
-                items = "".join(f"{donor} TAG {price} TOYS " for donor, price in sold[-2:])
+                sold += [(owner(day), rng.choice(prices), f"{place} ITEM {n}") for n in (1, 2)]
+                items = "".join(f"{donor} TAG {price} TOYS " for donor, price, _ in sold[-2:])
                 yield f"{items}{rng.choice(discounts)} DISCOUNT TOTAL\n"
 
 
@@ -39,7 +46,7 @@ def run(*arguments):
     return after.ru_utime + after.ru_stime - before.ru_utime - before.ru_stime
 
 
-def check(name, lines):
+def check(name, lines, receipts):
     with open("chain.keys", "w") as keys:
         keys.writelines(lines)
     run("record", "chain.keys", "--out", "chain.tj")
@@ -47,9 +54,16 @@ def check(name, lines):
     # `baskets` reads and prints as much, but matches no refunds.
     plain, matching = run("baskets", "chain.tj"), run("statements", "chain.tj")
     assert matching < 5 * plain + 0.1, f"{name}: {matching:.2f} s, against {plain:.2f} s"
+
+    with open("chain.receipts", "w") as file:
+        file.writelines(receipts[::2])
+    matching = run("statements", "chain.tj", "--receipts", "chain.receipts")
+    assert matching < 5 * plain + 0.1, f"{name} by receipt: {matching:.2f} s, not {plain:.2f} s"
     os.remove("chain.tj")
 
 
 for shape in itertools.product(OWNERS, PRICES, DISCOUNTS, EXTRAS):
     owners, prices, discounts, extra = shape
-    check(shape, script(OWNERS[owners], PRICES[prices], DISCOUNTS[discounts], EXTRAS[extra]))
+    receipts = []
+    lines = script(OWNERS[owners], PRICES[prices], DISCOUNTS[discounts], EXTRAS[extra], receipts)
+    check(shape, lines, receipts)

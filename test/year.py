@@ -1,6 +1,6 @@
 #!/usr/bin/env python3
 # Runs a large chain's year through the built program, $PROGRAM, and checks the printed figures.
-import datetime, os, random, subprocess, sys, time
+import datetime, os, random, resource, subprocess, sys
 
 SHOPS = int(sys.argv[1]) if len(sys.argv) > 1 else 20
 TAGGED = float(sys.argv[2]) if len(sys.argv) > 2 else 0.6
@@ -18,18 +18,23 @@ def keys(donor, price, department):
     return f"{donor} TAG {price} {department} " if donor else f"{price} {department} "
 
 
-def basket(sold):
+def basket(place, sold, receipts):
     """Returns a basket's keys and its takings in pence."""
-    if sold and rng.random() < 0.02:
-        donor, price, department = sold.pop(rng.randrange(max(len(sold) - 10_000, 0), len(sold)))
+    if sold and rng.random() < 0.025:
+        at = rng.randrange(max(len(sold) - 10_000, 0), len(sold))
+        (donor, price, department), sale, number = sold.pop(at)
+        receipts.append((f"{place} from {sale} item {number}\n", donor))
         return "REFUND " + keys(rng.choice([donor, 0]), price, department), -price
 
     items = [item() for _ in range(rng.randint(1, 4))]
-    sold += items
+    numbered = list(enumerate(items, 1))
     text, due = "".join(keys(*each) for each in items), sum(each[1] for each in items)
     if rng.random() < 0.1:
-        mistake = keys(*item())
-        text = f"{mistake}{text}VOID {mistake}"
+        mistake = item()
+        text = f"{keys(*mistake)}{text}VOID {keys(*mistake)}"
+        numbered = list(enumerate([mistake] + items, 1))
+        numbered.remove(max(each for each in numbered if each[1] == mistake))
+    sold += [(goods, place, number) for number, goods in numbered]
     if rng.random() < 0.1:
         text, due = f"BUNDLE {text}500 BUNDLE ", min(due, 500)
     if rng.random() < 0.05:
@@ -38,10 +43,13 @@ def basket(sold):
 
 
 def run(*arguments):
-    start = time.monotonic()
+    """Returns the lines that it printed, and the processor time that it took."""
+    before = resource.getrusage(resource.RUSAGE_CHILDREN)
     output = subprocess.check_output([os.environ["PROGRAM"], *arguments], text=True)
-    print(f"{arguments[0]}: {time.monotonic() - start:.1f} s")
-    return output.splitlines()
+    after = resource.getrusage(resource.RUSAGE_CHILDREN)
+    seconds = after.ru_utime + after.ru_stime - before.ru_utime - before.ru_stime
+    print(f"{' '.join(arguments)}: {seconds:.1f} s")
+    return output.splitlines(), seconds
 
 
 def total(lines, label):
@@ -49,23 +57,32 @@ def total(lines, label):
     return sum(int(line.split()[-1].replace(".", "")) for line in lines if line.startswith(label))
 
 
-takings, sold = 0, []
+takings, sold, receipts = 0, [], []
 with open("year.keys", "w") as script:
     for day in range(365):
         date = datetime.date(2026, 1, 1) + datetime.timedelta(day)
         for shop in range(SHOPS):
             script.write(f"DAY {date} SHOP {shop} TILL 1\n")
-            for _ in range(60):
-                text, due = basket(sold)
+            for number in range(1, 61):
+                text, due = basket(f"{date} shop {shop} till 1 basket {number}", sold, receipts)
                 script.write(text + "TOTAL\n")
                 takings += due
 
 run("record", "year.keys", "--out", "year.tj")
-assert total(run("takings", "year.tj"), "Total") == takings
-assert total(run("baskets", "year.tj"), "  Takings") == takings
+assert total(run("takings", "year.tj")[0], "Total") == takings
+assert total(run("baskets", "year.tj")[0], "  Takings") == takings
 
-lines = run("statements", "year.tj")
-assert total(lines, "  Net takings") == takings
-assert total(lines, "  Total") == total(lines, "  Donors")
-assert total(lines, "  Total") + total(lines, "    ") == takings
-assert total(lines, "    ") == total(lines, "  Unattributed")
+shown = rng.sample(receipts, 500 * SHOPS)
+with open("year.receipts", "w") as file:
+    file.writelines(line for line, _ in shown)
+
+plain, plain_seconds = run("statements", "year.tj")
+settled, settled_seconds = run("statements", "year.tj", "--receipts", "year.receipts")
+for lines in plain, settled:
+    assert total(lines, "  Net takings") == takings
+    assert total(lines, "  Total") == total(lines, "  Donors")
+    assert total(lines, "  Total") + total(lines, "    ") == takings
+    assert total(lines, "    ") == total(lines, "  Unattributed")
+
+assert sum(line.endswith("by receipt") for line in settled) == sum(donor > 0 for _, donor in shown)
+assert settled_seconds < 2 * plain_seconds + 0.1

@@ -1,11 +1,12 @@
 // What the accounts have to say about the days, as the claims state it. Nothing here runs.
-import ./accounts { Statement }
+import ./accounts { Statement, Unmatched }
 import ./audit { Trading }
 import ./baskets { Basket, Item }
 import ./discounts
 import ./keypad { Goods }
 import ./money { Money }
-import ./refund_rules { are_in_order }
+import ./receipts { Receipts }
+import ./refund_rules { are_in_order, is_by_receipt, shows, is_true_reason }
 import ./returns { Place, Refund, Sale }
 
 // A sale, apart from any refund.
@@ -100,4 +101,55 @@ pub proof fn refunds_are_in_order(days: [Trading]) {
   }
 
   if days.size > 0 { refunds_are_in_order(days[..days.size - 1]) }
+}
+
+pub spec fn without_receipts(refunds: [Refund], shown: Receipts) -> [Refund] {
+  refunds.filter(refund => shown.origin_of(refund) is none)
+}
+
+pub spec fn from_outside(refunds: [Refund], shown: Receipts) -> [Refund] {
+  refunds.filter(refund => shown.origin_of(refund) is some(:not_in_journals(_)))
+}
+
+pub spec fn is_receipt_for(shown: Receipts, refund: Refund, sale: Sale) -> Bool {
+  shown.origin_of(refund) is some(:item(id))
+    and id.place == sale.place
+    and id.number == sale.number
+    and is_by_receipt(sale)
+    and shows(sale, refund)
+}
+
+// Each refund whose receipt names an item shows on that item. No other says that it had a receipt.
+pub spec fn follow_receipts(sales: [Sale], refunds: [Refund], shown: Receipts) -> Bool {
+  (every refund in refunds {
+    if shown.origin_of(refund) is some(:item(_)) {
+      any sale in sales { is_receipt_for(shown, refund, sale) }
+    }
+  })
+    and every sale in sales {
+      if is_by_receipt(sale) {
+        any refund in refunds { is_receipt_for(shown, refund, sale) }
+      }
+    }
+}
+
+pub spec fn listed_as_outside(unmatched: [Unmatched]) -> [Refund] {
+  unmatched.filter(each => each.mismatch is :sale_not_in_journals).map(each => each.refund)
+}
+
+pub spec fn listed_otherwise(unmatched: [Unmatched]) -> [Refund] {
+  unmatched.filter(each => each.mismatch is not :sale_not_in_journals).map(each => each.refund)
+}
+
+pub spec fn have_true_reasons(unmatched: [Unmatched], sales: [Sale]) -> Bool {
+  every each in unmatched {
+    each.mismatch is :sale_not_in_journals or is_true_reason(each.mismatch, each.refund, sales)
+  }
+}
+
+pub proof fn rest_are_in_order(refunds: [Refund], shown: Receipts) {
+  require are_in_order(refunds)
+  claim are_in_order(without_receipts(refunds, shown))
+
+  if refunds.size > 0 { rest_are_in_order(refunds[..refunds.size - 1], shown) }
 }

@@ -1,7 +1,8 @@
 // Divides the net takings among the donors, and says where the rest went.
 import ./account_rules {
-  all_refunds, all_sold, are_statements_of, as_sold, kept, refunds_from, refunds_in, sold_from,
-  sold_in,
+  all_refunds, all_sold, are_statements_of, as_sold, follow_receipts, from_outside,
+  have_true_reasons, listed_as_outside, listed_otherwise, without_receipts, kept, refunds_from,
+  refunds_in, sold_from, sold_in,
 }
 import ./audit { Checked, Trading }
 import ./baskets { Basket, Item }
@@ -11,7 +12,7 @@ import ./money { Money }
 import ./receipts { Receipts }
 import ./refund_proof
 import ./refund_rules {
-  Decision, are_on_sales, charge_only_true_owners, is_true_reason, match_all_they_can, unmatched_in,
+  Decision, are_on_sales, charge_only_true_owners, is_by_receipt, match_all_they_can, unmatched_in,
 }
 import ./returns { Mismatch, Outcome, Place, Refund, Sale, Sales }
 
@@ -38,8 +39,9 @@ pub data Accounts {
   unmatched: List<Unmatched>,
   unattributed: Unattributed,
   net_takings: Money,
-  sales: ProofOnly<List<Sale>>,          // All of them, tagged or not.
-  decisions: ProofOnly<List<Decision>>,  // Which of those each refund was charged to.
+  sales: ProofOnly<List<Sale>>,  // All of them, tagged or not.
+  // Which of those each refund with no receipt was charged to.
+  decisions: ProofOnly<List<Decision>>,
 }
 
 pub fn Accounts.donors_total(self) -> Money { @statements.sum(statement => statement.raised) }
@@ -64,11 +66,11 @@ spec fn Ledger.balance(self) -> Int {
 
 // Voided items are left out, so they can't be on a statement or be charged a refund.
 fn Ledger.add_items(edit self, place: Place, items: [Item], earned: [Money], covered: [Bool]) {
-  proved require @sales.decisions == [] and @sales.end_by(place.day.date)
+  proved require @sales.have_no_refunds() and @sales.end_by(place.day.date)
   proved require earned.size == items.size, covered.size == items.size
   proved require every at, item in items { 0 <= earned[at] <= item.due() }
   proved require every at, item in items { covered[at] or earned[at] == item.due() }
-  claim @sales.decisions == [] and @sales.end_by(place.day.date)
+  claim @sales.have_no_refunds() and @sales.end_by(place.day.date)
   claim @balance() == old @balance() + earned.sum().units
   claim @sales.all.map(sale => sale.goods)
     == (old @sales.all).map(sale => sale.goods)
@@ -91,8 +93,8 @@ fn Ledger.add_items(edit self, place: Place, items: [Item], earned: [Money], cov
 }
 
 fn Ledger.add_basket(edit self, place: Place, basket: Basket) {
-  proved require @sales.decisions == [] and @sales.end_by(place.day.date)
-  claim @sales.decisions == [] and @sales.end_by(place.day.date)
+  proved require @sales.have_no_refunds() and @sales.end_by(place.day.date)
+  claim @sales.have_no_refunds() and @sales.end_by(place.day.date)
   claim @balance() == old @balance() + basket.exact_takings()
   claim as_sold(@sales.all) == as_sold(old @sales.all) + sold_from(place, basket)
   claim @refunds == old @refunds + refunds_from(place, basket)
@@ -105,8 +107,8 @@ fn Ledger.add_basket(edit self, place: Place, basket: Basket) {
 }
 
 fn Ledger.add_day(edit self, trading: Trading) {
-  proved require @sales.decisions == [] and @sales.end_by(trading.day.date)
-  claim @sales.decisions == [] and @sales.end_by(trading.day.date)
+  proved require @sales.have_no_refunds() and @sales.end_by(trading.day.date)
+  claim @sales.have_no_refunds() and @sales.end_by(trading.day.date)
   claim @balance() == old @balance() + trading.exact_takings()
   claim as_sold(@sales.all) == as_sold(old @sales.all) + sold_in(trading, trading.baskets.size)
   claim @refunds == old @refunds + refunds_in(trading, trading.baskets.size)
@@ -122,11 +124,24 @@ fn Ledger.add_day(edit self, trading: Trading) {
 
 // Settles the refunds whose receipts name an item in the journals, and leaves the rest.
 fn Ledger.charge_receipts(edit self, shown: Receipts) {
-  proved require @sales.decisions == []
+  proved require @sales.have_no_refunds()
   claim @sales.decisions == []
+  claim as_sold(@sales.all) == as_sold(old @sales.all)
+  claim follow_receipts(@sales.all, old @refunds, shown)
+  claim without_receipts(@refunds, shown) == without_receipts(old @refunds, shown)
+  claim from_outside(@refunds, shown) == from_outside(old @refunds, shown)
+  claim every refund in @refunds { shown.origin_of(refund) is not some(:item(_)) }
+  claim @balance() == old @balance()
+  claim @unattributed.unmatched_refunds == old @unattributed.unmatched_refunds
 
   refunds = replace(edit @refunds, [])
-  for refund in refunds {
+  for at, refund in refunds {
+    invariant @sales.decisions == [] and as_sold(@sales.all) == as_sold(old @sales.all)
+    invariant follow_receipts(@sales.all, refunds[..at], shown)
+    invariant without_receipts(@refunds, shown) == without_receipts(refunds[..at], shown)
+    invariant from_outside(@refunds, shown) == from_outside(refunds[..at], shown)
+    invariant @balance() - refunds[at..].sum(each => each.goods.price.units) == old @balance()
+
     if shown.origin_of(refund) is some(:item(id)) {
       amount = @sales.refund_by_receipt(refund, id)
       @unattributed.excess_refunds -= refund.goods.price - amount
@@ -136,22 +151,34 @@ fn Ledger.charge_receipts(edit self, shown: Receipts) {
   }
 }
 
+spec fn keeps_receipts(before: [Sale], after: [Sale]) -> Bool {
+  after.size == before.size and every at, sale in before {
+    if is_by_receipt(sale) or is_by_receipt(after[at]) { after[at] == sale }
+  }
+}
+
 // Settles every refund that's left, and returns those that no sale was charged for.
 fn Ledger.match_refunds(edit self, shown: Receipts) -> List<Unmatched> {
   proved require @sales.decisions == []
+  proved require every refund in @refunds { shown.origin_of(refund) is not some(:item(_)) }
   claim as_sold(@sales.all) == as_sold(old @sales.all)
-  claim @sales.decisions.map(each => each.refund) == old @refunds
-  claim result.map(each => each.refund) == unmatched_in(@sales.decisions)
-  claim every each in result { is_true_reason(each.mismatch, each.refund, @sales.all) }
+  claim keeps_receipts(old @sales.all, @sales.all)
+  claim @sales.decisions.map(each => each.refund) == without_receipts(old @refunds, shown)
+  claim listed_as_outside(result) == from_outside(old @refunds, shown)
+  claim listed_otherwise(result) == unmatched_in(@sales.decisions)
+  claim have_true_reasons(result, @sales.all)
   claim @balance() == old @balance() and @refunds == []
   claim @unattributed.unmatched_refunds
     == old @unattributed.unmatched_refunds - result.sum(each => each.refund.goods.price)
 
   var unmatched = List<Unmatched>()
   refunds = replace(edit @refunds, [])
-  for refund in refunds {
-    invariant unmatched.map(each => each.refund) == unmatched_in(@sales.decisions)
-    invariant every each in unmatched { is_true_reason(each.mismatch, each.refund, @sales.all) }
+  for at, refund in refunds {
+    invariant keeps_receipts(old @sales.all, @sales.all)
+    invariant @sales.decisions.map(each => each.refund) == without_receipts(refunds[..at], shown)
+    invariant listed_as_outside(unmatched) == from_outside(refunds[..at], shown)
+    invariant listed_otherwise(unmatched) == unmatched_in(@sales.decisions)
+    invariant have_true_reasons(unmatched, @sales.all)
 
     outcome: Outcome = if shown.origin_of(refund) is some(:not_in_journals(_)) {
       :unmatched(:sale_not_in_journals)
@@ -214,11 +241,16 @@ pub fn settle(checked: Checked, shown: Receipts) -> Accounts {
   claim as_sold(result.sales) == all_sold(checked.days)
   claim are_statements_of(result.statements, result.sales)
 
-  // Each refund is either charged to one sale that it fits, or listed once as unmatched.
-  claim result.decisions.map(each => each.refund) == all_refunds(checked.days)
+  // A refund with a receipt is charged to that item, or listed once if it isn't in the journals.
+  claim follow_receipts(result.sales, all_refunds(checked.days), shown)
+  claim listed_as_outside(result.unmatched) == from_outside(all_refunds(checked.days), shown)
+
+  // Each other refund is either charged to one sale that it fits, or listed once as unmatched.
+  claim result.decisions.map(each => each.refund)
+    == without_receipts(all_refunds(checked.days), shown)
   claim are_on_sales(result.decisions, result.sales)
-  claim result.unmatched.map(each => each.refund) == unmatched_in(result.decisions)
-  claim every each in result.unmatched { is_true_reason(each.mismatch, each.refund, result.sales) }
+  claim listed_otherwise(result.unmatched) == unmatched_in(result.decisions)
+  claim have_true_reasons(result.unmatched, result.sales)
   claim result.unattributed.unmatched_refunds
     == -result.unmatched.sum(each => each.refund.goods.price)
 
@@ -239,6 +271,7 @@ pub fn settle(checked: Checked, shown: Receipts) -> Accounts {
   ledger.charge_receipts(shown)
   unmatched = ledger.match_refunds(shown)
   proof account_rules.refunds_are_in_order(checked.days)
+  proof account_rules.rest_are_in_order(all_refunds(checked.days), shown)
   proof refund_proof.caution_is_enough(ledger.sales.decisions, ledger.sales.all)
 
   (statements, untagged) = by_donor(ledger.sales.all)

@@ -1,23 +1,31 @@
 // The rules for refunds, as the claims state them. Nothing here runs. It's written from NOTES.md,
 // and calls none of the code that it checks.
+import ./keypad { Goods }
 import ./returns { Mismatch, Place, Refund, Sale }
 
 pub spec fn is_earlier(one: Place, other: Place) -> Bool {
   if one.day == other.day { one.basket < other.basket } else { one.day.date < other.day.date }
 }
 
-// Whether the customer could have brought this item back, if it was still at home. This mustn't
-// look at what the item earned, which is our own reckoning and was never shown at the till.
-pub spec fn fits(refund: Refund, sale: Sale) -> Bool {
-  if refund.goods.department != sale.goods.department { return false }
-  if refund.goods.donor is some(tag) and sale.goods.donor != tag { return false }
-  if refund.place == sale.place or is_earlier(refund.place, sale.place) { return false }
+pub spec fn could_follow(refunded: Place, sold: Place) -> Bool {
+  refunded != sold and not is_earlier(refunded, sold)
+}
 
-  if sale.was_discounted {
-    refund.goods.price <= sale.goods.price
-  } else {
-    refund.goods.price == sale.goods.price
-  }
+// This mustn't look at what the item earned, which is our own reckoning and was never shown at the
+// till.
+pub spec fn is_keyed_like(refund: Refund, sold: Goods, was_discounted: Bool) -> Bool {
+  if refund.goods.department != sold.department { return false }
+  if refund.goods.donor is some(tag) and sold.donor != tag { return false }
+  if was_discounted { refund.goods.price <= sold.price } else { refund.goods.price == sold.price }
+}
+
+pub spec fn is_by_receipt(sale: Sale) -> Bool { sale.returned is some(back) and back.is_by_receipt }
+
+// Whether a customer with no receipt could have brought this item back, if it was still at home.
+pub spec fn fits(refund: Refund, sale: Sale) -> Bool {
+  is_keyed_like(refund, sale.goods, sale.was_discounted)
+    and could_follow(refund.place, sale.place)
+    and not is_by_receipt(sale)
 }
 
 pub spec fn is_surely_back(sale: Sale) -> Bool { sale.returned is some(back) and back.is_certain }
@@ -28,9 +36,11 @@ pub spec fn is_twin(twin: Sale, sale: Sale, place: Place) -> Bool {
     and twin.earned == sale.earned
     and twin.was_discounted == sale.was_discounted
     and is_earlier(twin.place, place)
+    and not is_by_receipt(twin)
 }
 
-// `charged` is the position of the sale that the refund was charged to, or none if it's unmatched.
+// What became of a refund that has no receipt. `charged` is the position of the sale that it was
+// charged to, or none if it's unmatched.
 pub data Decision { refund: Refund, charged: Size? }
 
 pub spec fn is_charged(decisions: [Decision], at: Int) -> Bool {
@@ -47,7 +57,8 @@ pub spec fn shows(sale: Sale, refund: Refund) -> Bool {
     and back.date == refund.place.day.date
 }
 
-// Each refund that was charged shows on a sale of its own, which it fits. No other sale shows one.
+// Each refund that was charged shows on a sale of its own, which it fits. No other sale shows one,
+// except by receipt.
 pub spec fn are_on_sales(decisions: [Decision], sales: [Sale]) -> Bool {
   opaque
 
@@ -58,7 +69,10 @@ pub spec fn are_on_sales(decisions: [Decision], sales: [Sale]) -> Bool {
         and shows(sales[at], decision.refund)
         and every earlier in 0..turn { decisions[earlier].charged != at }
     }
-  }) and every at, sale in sales { sale.returned is none or is_charged(decisions, at) }
+  })
+    and every at, sale in sales {
+      sale.returned is none or is_by_receipt(sale) or is_charged(decisions, at)
+    }
 }
 
 pub spec fn fits_two_owners(refund: Refund, sales: [Sale]) -> Bool {

@@ -5,7 +5,9 @@ import ./journal { TillDay }
 import ./keypad { Donor, Goods }
 import ./money { Amount, Money }
 import ./refund_proof { are_cautious }
-import ./refund_rules { Decision, are_on_sales, fits, is_surely_back, is_twin, match_all_they_can }
+import ./refund_rules {
+  Decision, are_on_sales, fits, is_surely_back, is_twin, match_all_they_can, shows,
+}
 import ./shelves { Lot, Shelves, are_by_date }
 
 // A till's baskets are numbered from 1 each day.
@@ -104,6 +106,10 @@ pub type Sales {
 
 pub fn Sales.new() -> Sales { Sales {} }
 
+pub spec fn Sales.have_no_refunds(self) -> Bool {
+  @decisions == [] and every sale in @all { sale.returned is none }
+}
+
 pub spec fn Sales.end_by(self, date: time.Date) -> Bool {
   every sale in @all { sale.place.day.date <= date }
 }
@@ -123,6 +129,19 @@ pub fn Sales.add(edit self, sale: Sale) {
 pub fn Sales.refund_by_receipt(edit self, refund: Refund, item: ItemId) -> Money {
   proved require @decisions == []
   claim @decisions == []
+
+  // It changes nothing but the return of that item, which had none.
+  claim any at, sale in old @all {
+    sale.id() == item
+      and sale.returned is none
+      and at < @all.size
+      and @all == (old @all).with_item_at(at, Sale { ..sale, returned: @all[at].returned })
+      and @all[at].has_receipt()
+      and shows(@all[at], refund)
+      and result == min(refund.goods.price, sale.earned)
+  }
+
+  claim @all.sum(sale => sale.raised()) == (old @all).sum(sale => sale.raised()) - result
 
   at = @all.partition_point(sale => sale.id() < item)
   if at == @all.size or @all[at].id() != item or @all[at].returned is not none {
@@ -184,6 +203,7 @@ fn closest(refund: Refund, sales: [Sale], lots: [read Lot]) -> Size? {
 
 // Whether every later refund that could be for `chosen` could just as well be for `other`.
 fn can_stand_in(other: Sale, chosen: Sale, refund: Refund) -> Bool {
+  proved require not other.has_receipt()
   claim result == is_twin(other, chosen, refund.place)
   claim if result {
     every later: Refund {
@@ -234,6 +254,7 @@ fn Sales.choose(self, refund: Refund) -> (Size, Bool) {
       }
   }
 
+  claim never fails Mismatch.sale_not_in_journals
   claim if fails Mismatch.no_sale { not @all.any(sale => can_be_charged(refund, sale)) }
   claim if fails Mismatch.two_owners(one, other) {
     one != other and could_be_owners(refund, @all, one) and could_be_owners(refund, @all, other)
@@ -260,6 +281,8 @@ pub fn Sales.refund(edit self, refund: Refund) -> Outcome {
       or (can_be_charged(refund, sale) and @all[at] == Sale { ..sale, returned: @all[at].returned })
   }
 
+  claim every at, sale in old @all { @all[at].has_receipt() == sale.has_receipt() }
+
   claim if result is :charged(amount) {
     0 <= amount <= refund.goods.price
       and @all.sum(sale => sale.raised()) == (old @all).sum(sale => sale.raised()) - amount
@@ -279,6 +302,7 @@ pub fn Sales.refund(edit self, refund: Refund) -> Outcome {
     one != other and could_be_owners(refund, @all, one) and could_be_owners(refund, @all, other)
   }
 
+  claim result is not :unmatched(:sale_not_in_journals)
   claim if result is :unmatched(:no_sale) { not @all.any(sale => can_be_charged(refund, sale)) }
 
   // The refund is logged once, with its outcome.

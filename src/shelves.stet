@@ -131,6 +131,7 @@ pub fn Shelves.sole_owner(self, refund: Refund, sales: [Sale]) -> Donor? {
     }
   }
 
+  claim never fails Mismatch.sale_not_in_journals
   claim if fails Mismatch.no_sale { not sales.any(sale => could_be_for(refund, sale)) }
   claim if fails Mismatch.two_owners(one, other) {
     one != other and could_be_owners(refund, sales, one) and could_be_owners(refund, sales, other)

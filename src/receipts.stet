@@ -1,16 +1,27 @@
 // Checks a whole receipts file against the journals.
 import ./audit { Checked }
 import ./receipt_lines { Written }
+import ./receipt_rules { bad_line_numbers, good_ties, names_item, next_tie }
 import ./returns { ItemId, Refund }
-import ./ties { Origin }
+import ./ties { Origin, Tie }
 
 // These can only be looked up, so nothing that uses them can depend on the order of their lines.
 pub type Receipts { origins: Map<Refund, Origin> = Map() }
 
-pub fn Receipts.empty() -> Receipts { Receipts {} }
+pub fn Receipts.empty() -> Receipts {
+  claim every refund: Refund { result.origin_of(refund) is none }
+
+  Receipts {}
+}
 
 // Returns none if the refund has no line.
 pub fn Receipts.origin_of(self, refund: Refund) -> Origin? { @origins.get(refund) }
+
+pub spec fn Receipts.are_just(self, said: [Tie]) -> Bool {
+  (every tie in said { @origin_of(tie.refund) == tie.origin }) and every refund: Refund {
+    @origin_of(refund) is none or any tie in said { tie.refund == refund }
+  }
+}
 
 pub type Fault =
   | wrong_form
@@ -44,7 +55,22 @@ type Book {
   item_lines: Map<ItemId, Size> = Map(),
 }
 
-fn Book.add(edit self, checked: Checked, written: Written) {
+spec fn Book.holds(self, said: [Tie]) -> Bool {
+  @receipts.are_just(said)
+    and (every refund: Refund { @refund_lines.has(refund) == @receipts.origins.has(refund) })
+    and every id: ItemId {
+      @item_lines.has(id) == any tie in said { names_item(tie.origin, id) }
+    }
+}
+
+fn Book.add(edit self, checked: Checked, written: Written, said: ProofOnly<List<Tie>>) {
+  proved require @holds(said)
+  claim if next_tie(checked.days, said, written) is some(tie) {
+    succeeds and @holds(said + [tie])
+  } else {
+    fails and @holds(said)
+  }
+
   line = written.line else fail Fault.wrong_form
   tie = ties.find(checked, line) catch problem { fail Fault.no_tie(problem) }
   if @refund_lines.get(tie.refund) is some(earlier) { fail Fault.same_refund(earlier) }
@@ -59,9 +85,18 @@ fn Book.add(edit self, checked: Checked, written: Written) {
 
 // Fails with every line that's bad.
 pub fn check(checked: Checked, lines: [Written]) -> Receipts {
+  claim succeeds == (bad_line_numbers(checked.days, lines) == [])
+  claim if succeeds { result.are_just(good_ties(checked.days, lines)) }
+  claim if fails BadLines(found) {
+    found.all.map(each => each.line_number) == bad_line_numbers(checked.days, lines)
+  }
+
   var book = Book {}, bad = List<BadLine>()
-  for written in lines {
-    book.add(checked, written) catch fault {
+  for at, written in lines {
+    invariant book.holds(good_ties(checked.days, lines[..at]))
+    invariant bad.map(each => each.line_number) == bad_line_numbers(checked.days, lines[..at])
+
+    book.add(checked, written, proof_only(good_ties(checked.days, lines[..at]))) catch fault {
       bad.push(BadLine { line_number: written.line_number, fault })
     }
   }

@@ -6,6 +6,7 @@ import ./journal { TillDay }
 import ./keypad { Donor }
 import ./money { Amount }
 import ./receipt_lines { Line, Number }
+import ./receipt_rules { fits_item, may_be_named, named_origin, sole_fit_in, tie_of }
 import ./returns { ItemId, Place, Refund }
 
 // Where a refund's goods were sold. If that day isn't in the journals, the item is only known if
@@ -71,6 +72,12 @@ pub Problem is Shown {
 }
 
 fn find_day(checked: Checked, day: TillDay) -> read Trading? {
+  claim if checked.days.find_where(trading => trading.day == day) is some(at) {
+    result == checked.days[at]
+  } else {
+    result is none
+  }
+
   at = checked.days.partition_point(trading => trading.day < day)
   if at < checked.days.size and checked.days[at].day == day { checked.days[at] } else { none }
 }
@@ -91,9 +98,21 @@ fn find_refund(basket: Basket, place: Place, given: Number?) -> Refund {
 
 // Returns the basket's only item that the refund fits.
 fn sole_fit(basket: Basket, place: Place, refund: Refund) -> ItemId {
+  claim succeeds == (sole_fit_in(basket, refund) is not none)
+  claim if succeeds {
+    result.place == place and sole_fit_in(basket, refund) == result.number
+  }
+
   covered = discounts.coverage(basket)
   var numbers = List<Size>()
   for at, item in basket.items {
+    invariant every number in numbers { number <= at and fits_item(refund, basket, number - 1) }
+    invariant every each in 0..at {
+      if fits_item(refund, basket, each) { numbers.has(each + 1) }
+    }
+
+    invariant every later in 1..numbers.size { numbers[later - 1] < numbers[later] }
+
     if not item.is_voided and returns.fits_goods(refund, item.goods, covered[at]) {
       numbers.push(at + 1)
     }
@@ -120,6 +139,12 @@ fn check_named(basket: Basket, id: ItemId, refund: Refund) {
 }
 
 fn find_origin(checked: Checked, line: Line, refund: Refund) -> Origin {
+  claim if named_origin(checked.days, line, refund) is some(origin) {
+    succeeds and result == origin
+  } else {
+    fails
+  }
+
   if line.sold == line.refunded or line.refunded.is_surely_before(line.sold) {
     fail Problem.sale_not_earlier
   }
@@ -133,6 +158,8 @@ fn find_origin(checked: Checked, line: Line, refund: Refund) -> Origin {
 }
 
 pub fn find(checked: Checked, line: Line) -> Tie {
+  claim if tie_of(checked.days, line) is some(tie) { succeeds and result == tie } else { fails }
+
   trading = find_day(checked, line.refunded.day) else fail Problem.no_refund_day(line.refunded.day)
   refund = find_refund(find_basket(trading, line.refunded), line.refunded, line.refund)
   Tie { refund, origin: find_origin(checked, line, refund) }

@@ -1,0 +1,95 @@
+// The rules for a receipts file, as the claims state them. Nothing here runs. It's written from
+// NOTES.md, and calls none of the code that it checks.
+import ./account_rules { refunds_from }
+import ./audit { Trading }
+import ./baskets { Basket }
+import ./discounts
+import ./receipt_lines { Line, Written }
+import ./refund_rules { could_follow, is_keyed_like }
+import ./returns { ItemId, Place, Refund }
+import ./ties { Origin, Tie }
+
+pub spec fn basket_in(days: [Trading], place: Place) -> Basket? {
+  at = try days.find_where(trading => trading.day == place.day)
+  days[at].baskets.get(place.basket - 1)
+}
+
+pub spec fn named_refund(days: [Trading], line: Line) -> Refund? {
+  listed = refunds_from(line.refunded, try basket_in(days, line.refunded))
+  if line.refund is some(number) { return listed.get(number - 1) }
+  if listed.size == 1 { listed[0] } else { none }
+}
+
+pub spec fn fits_item(refund: Refund, basket: Basket, at: Int) -> Bool {
+  item = basket.items.get(at) else return false
+  not item.is_voided
+    and is_keyed_like(refund, item.goods, discounts.coverage(basket).get(at) else false)
+}
+
+pub spec fn may_be_named(refund: Refund, basket: Basket, at: Int) -> Bool {
+  item = basket.items.get(at) else return false
+  not item.is_voided
+    and refund.goods.price <= item.goods.price
+    and (refund.goods.donor is none or refund.goods.donor == item.goods.donor)
+}
+
+pub spec fn sole_fit_in(basket: Basket, refund: Refund) -> Size? {
+  at = try range_list(0, basket.items.size).find_where(each => fits_item(refund, basket, each))
+  if any other in 0..basket.items.size { other != at and fits_item(refund, basket, other) } {
+    return none
+  }
+
+  at + 1
+}
+
+pub spec fn named_origin(days: [Trading], line: Line, refund: Refund) -> Origin? {
+  place = line.sold
+  if not could_follow(line.refunded, place) { return none }
+  if not days.any(trading => trading.day == place.day) {
+    number = line.item else return :not_in_journals(none)
+    return :not_in_journals(ItemId { place, number })
+  }
+
+  basket = try basket_in(days, place)
+  number = line.item else return :item(ItemId { place, number: try sole_fit_in(basket, refund) })
+  if may_be_named(refund, basket, number - 1) { :item(ItemId { place, number }) } else { none }
+}
+
+// What a line says, or none if it's bad whatever the other lines say.
+pub spec fn tie_of(days: [Trading], given: Line?) -> Tie? {
+  line = try given
+  refund = try named_refund(days, line)
+  Tie { refund, origin: try named_origin(days, line, refund) }
+}
+
+pub spec fn names_item(origin: Origin, id: ItemId) -> Bool {
+  origin == :item(id) or origin == :not_in_journals(id)
+}
+
+pub spec fn clash(one: Tie, other: Tie) -> Bool {
+  one.refund == other.refund
+    or (one.origin is :item(id) | :not_in_journals(some(id)) and names_item(other.origin, id))
+}
+
+// What a line says, if it's good after those that said these.
+pub spec fn next_tie(days: [Trading], before: [Tie], written: Written) -> Tie? {
+  tie = try tie_of(days, written.line)
+  if before.any(earlier => clash(tie, earlier)) { none } else { tie }
+}
+
+pub spec fn good_ties(days: [Trading], lines: [Written]) -> [Tie] {
+  last = lines.last() else return []
+  before = good_ties(days, lines[..lines.size - 1])
+  if next_tie(days, before, last) is some(tie) { before + [tie] } else { before }
+}
+
+pub spec fn bad_line_numbers(days: [Trading], lines: [Written]) -> [Size] {
+  last = lines.last() else return []
+  earlier = lines[..lines.size - 1]
+  before = bad_line_numbers(days, earlier)
+  if next_tie(days, good_ties(days, earlier), last) is none {
+    before + [last.line_number]
+  } else {
+    before
+  }
+}

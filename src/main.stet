@@ -15,6 +15,11 @@ claim before accounts.settle(checked, _) {
   any read_days(_) returned days { checked.days == days }
 }
 
+// The receipts that it's settled with were checked against those days, if there are any.
+claim before accounts.settle(checked, shown) {
+  any read_receipts(against, _) returned found { against.days == checked.days and found == shown }
+}
+
 claim before report.statement(statement) {
   any accounts.settle(_, _) returned settled { settled.statements.has(statement) }
 }
@@ -96,6 +101,13 @@ fn check(take days: List<Trading>) -> audit.Checked {
 }
 
 fn read_receipts(checked: audit.Checked, evidence: Evidence) -> Receipts {
+  claim if succeeds and evidence.receipts is none { result == Receipts.empty() }
+  claim if succeeds and evidence.receipts is not none {
+    any receipts.check(against, _) returned found {
+      against.days == checked.days and found == result
+    }
+  }
+
   file = evidence.receipts else return Receipts.empty()
   bytes = io.read(file.path()) catch e { fail failure(:unreadable, e.unquoted()) }
 

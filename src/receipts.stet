@@ -7,6 +7,10 @@ import ./ties { Origin, Tie }
 
 // These can only be looked up, so nothing that uses them can depend on the order of their lines.
 pub type Receipts { origins: Map<Refund, Origin> = Map() }
+  // No item is named for two refunds.
+  claim every one, origin in @origins {
+    every other, again in @origins { one == other or origin != again or origin is not :item(_) }
+  }
 
 pub fn Receipts.empty() -> Receipts {
   claim every refund: Refund { result.origin_of(refund) is none }

@@ -59,6 +59,7 @@ pub proof fn no_line_does_harm(days: [Trading], line: Line) {
     }
   }
 
+  // Both of the line's baskets are among those that are settled.
   basket_is_in_days(days, line.refunded)
   basket_is_in_days(days, line.sold)
   tie = tie_of(days, line) else return

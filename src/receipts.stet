@@ -97,6 +97,7 @@ pub fn check(checked: Checked, lines: [Written]) -> Receipts {
 
   var book = Book {}, bad = List<BadLine>()
   for at, written in lines {
+    // The book has just the good lines so far, so a bad one never makes a later one bad.
     invariant book.holds(good_ties(checked.days, lines[..at]))
     invariant bad.map(each => each.line_number) == bad_line_numbers(checked.days, lines[..at])
 

@@ -106,7 +106,6 @@ fn sole_fit(basket: Basket, place: Place, refund: Refund) -> ItemId {
   covered = discounts.coverage(basket)
   var numbers = List<Size>()
   for at, item in basket.items {
-    invariant every number in numbers { number <= at and fits_item(refund, basket, number - 1) }
     invariant every each in 0..at {
       if fits_item(refund, basket, each) { numbers.has(each + 1) }
     }

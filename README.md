@@ -1,29 +1,52 @@
 # Charity Till Journal Reader
-`tills` works out what each donor's goods raised, from the keystrokes that a chain's tills saved. It rebuilds each basket, decides what each correction canceled, spreads bundle prices and discounts, and matches later refunds. It checks every day's takings against the old C reader, which it runs in a sandbox.
+`tills` works out what each donor's goods raised, from the keystrokes that a chain's tills saved. It rebuilds each basket, decides what each correction canceled, spreads bundle prices and discounts, and matches later refunds, from customers' receipts where staff have written them down. It checks every day's takings against the old C reader, which it runs in a sandbox.
 
 ## Running it
 Build it with `stet build`, which needs a C compiler. The program is tmp/main, and needs the folder tmp/main.foreign beside it.
 
     tmp/main record examples/march.keys --out tmp/march.tj
     tmp/main statements tmp/march.tj
+    tmp/main statements tmp/march.tj --receipts examples/march.receipts
     tmp/main baskets tmp/march.tj
     tmp/main takings tmp/march.tj
 
 | Command | What it does |
 |-|-|
-| `statements JOURNAL...` | Prints a statement for each donor, a list of the refunds that it couldn't match, and a summary. [examples/march.txt](examples/march.txt) is the output above. |
+| `statements JOURNAL... [--receipts FILE]` | Prints a statement for each donor, a list of the refunds that it couldn't match, and a summary. [examples/march.txt](examples/march.txt) is the output above, without receipts. |
 | `baskets JOURNAL...` | Prints each basket, with what was voided and what each item earned. |
 | `takings JOURNAL...` | Prints each day's takings beside the old reader's, and marks any that differ. |
 | `record SCRIPT --out JOURNAL` | Has the C module record written keystrokes, such as [examples/march.keys](examples/march.keys). It never replaces a file. |
 
-Give it all the shops' journals at once, in any order, since a refund can only be matched among the sales that it's given. [legacy/README.md](legacy/README.md) describes the keys and the format, and [NOTES.md](NOTES.md) the rules for voids, discounts and refunds.
+Give it all the shops' journals at once, in any order, since a refund can only be matched among the sales that it's given. [legacy/README.md](legacy/README.md) describes the keys and the format, and [NOTES.md](NOTES.md) the rules for voids, discounts, refunds and receipts.
 
-It exits with 1 if the input is damaged or repeats a day, or the readers disagree; with 2 for a wrong command line or a file that can't be read; and with 3 if output can't be written. A closed pipe, as with `| head`, ends it quietly with 141.
+It exits with 1 if the input is damaged or repeats a day, if the readers disagree or if a receipt's line is bad; with 2 for a wrong command line or a file that can't be read; and with 3 if output can't be written. A closed pipe, as with `| head`, ends it quietly with 141.
 
-Everything is held in memory. Statements for a year in 20 shops, with a million items, take about 2 seconds and 700 MB. A refund's time depends on how many different prices and discounts its department has, and not on how many sales. A void looks at every item in its basket.
+Everything is held in memory. Statements for a year in 20 shops, with a million items, take about 2 seconds and 700 MB, with 10,000 receipts or with none. A refund's time depends on how many different prices and discounts its department has, and not on how many sales. A void looks at every item in its basket, and so does a receipt without `item N`.
+
+## Receipts
+Each line of a receipts file ties a refund to its sale:
+
+    # The refund's basket, and then the sale's, from the customer's receipt.
+    2026-03-05 shop 1 till 1 basket 2 from 2026-03-02 shop 2 till 1 basket 1
+    2026-03-06 shop 1 till 1 basket 3 refund 2 from 2026-03-02 shop 1 till 1 basket 6 item 1  # boots
+
+The part before `from` can be copied from the list of unmatched refunds. A basket's refunds and its items are each counted from 1, as `baskets` prints them, voided items included. `refund N` may be left out if the basket has just one, and `item N` if just one item fits the refund's department, tag and amount. Words may be in either case, with any spaces between, and lines in any order. Blank lines, and anything after `#`, are ignored.
+
+If any line is bad, each such line is reported with its number and why, and no statements are printed. `--receipts` can only be given once, so join the shops' files first.
+
+## Limits
+- The journals' format is our own. No journal from a real till has been tried.
+- A damaged journal is refused, but whole days that are lost can't be noticed. If a day is missing, or a journal is cut off exactly between two days, the statements look complete.
+- If two donors' items fit a void equally, it cancels the later one. That's never reconsidered, and a receipt for the canceled item is refused.
+- Untagged goods take their share of a discount, like any others.
+- An item is charged at most what it earned, and the rest of its refund is unattributed.
+- There's no time or shop limit on returns. So in a long run of journals, few refunds are matched without a tag or a receipt.
+- A refund isn't reconsidered. If two of a donor's items come back, the first refund may take the item that the second needed, and the donor is told too much. Receipts are the remedy.
+- A refund for an item that was sold before the journals begin is charged to a donor if just their goods fit it. A receipt is the remedy.
+- A receipt whose sale's day isn't in the journals is taken on trust. So a slip in that date, shop or till can show only as `its sale isn't in the journals`, among the unmatched refunds.
 
 ## What's proved
-The proofs run from a day's entries (its sales, voids, refunds and so on) to the accounts that are handed over for printing. The rules that they use are in src/basket_rules.stet, src/refund_rules.stet and src/account_rules.stet, and most of the results are claims on `settle` in src/accounts.stet.
+The proofs run from a day's entries (its sales, voids, refunds and so on), and from the receipts' lines once their words are read, to the accounts that are handed over for printing. The rules that they use are in src/basket_rules.stet, src/refund_rules.stet, src/receipt_rules.stet and src/account_rules.stet, and most of the results are claims on `settle` in src/accounts.stet.
 
 **Totals**
 - The donors' totals and the unattributed amounts add up exactly to net takings, and those equal the sum of the old reader's totals.
@@ -36,7 +59,15 @@ The proofs run from a day's entries (its sales, voids, refunds and so on) to the
 - A bundle's saving falls only on the items rung up between its two keys, and discounts then fall on the whole basket. At each of those steps, a share is less than a penny from its exact proportion, and nothing is left over unless the goods can't cover it. Who gets an odd penny is only tested.
 - At each keystroke, goods get the last tag keyed for them, and no tag outlasts its entry. The rest of turning keystrokes into entries is only tested.
 
-**Refunds**
+**Receipts**
+- A file is refused just when it has a bad line, by the rules in NOTES.md, and the failure lists just those lines. Reading a line's words, and the reasons that are given, are only tested.
+- Each good line's refund is charged to that line's item, up to what it earned, or listed once as having no sale in the journals. That item is charged no other refund, and no other item is marked as returned by receipt.
+- A line never has an item charged that was voided, was surely sold later, cost less than the refund or lacks the tag that was keyed. No item in the journals is named for two refunds.
+- The order of a good file's lines doesn't change which sale each refund is tied to. That the printed output is then the same is only tested.
+
+**Refunds without a receipt**
+
+These count only the items that no receipt names, and so suppose that the receipts are right.
 - Each refund is either charged to one sale that it fits, by the rules in NOTES.md, or listed once as unmatched, with a true reason. No sale is charged twice. The charge is the whole refund, or all that the item earned if that's less.
 - Whichever items really came back, no owner is charged for another's. This supposes that each refund that's charged was for an item that it fits, in the journals, and that no item came back twice. It takes the voids as they were decided. What a refund fits depends on which items were under a discount, and not on how its pennies were shared.
 - A refund is only left unmatched if it fits two owners' goods, or if every item that it fits was charged already. So it may be unmatched when a different choice for an earlier refund would have left it an item. Which of one owner's items is charged is only tested, and so is that an item which has surely come back stops making other refunds doubtful.
@@ -47,10 +78,11 @@ The proofs say nothing of a run that panics or runs out of memory.
 - The C module, reading journals and printing.
 - Which heading each unattributed amount goes under, apart from unmatched refunds.
 - Both readers refuse a journal with a flipped bit or a record that's cut short. They agree on random keystrokes, and on every run of five entries from a list of ten.
-- src/chain.tests is a model of a chain, which knows whose goods really came back. Its cashiers key voids with the wrong tag or department, voids after a bundle's price, stray voids and discounts beyond their goods. For 5,000 chains, every sale, charge, unmatched refund and heading has to match the model's. For 200, so does every line that `statements` prints.
-- test/year.py checks that the printed figures add up, for that year in 20 shops.
-- test/many_refunds.py checks that refunds are matched quickly, for 54 mixes of owners, discounts, refunds and up to 50 prices.
+- src/chain.tests is a model of a chain, which knows whose goods really came back. Its cashiers key voids with the wrong tag or department, voids after a bundle's price, stray voids and discounts beyond their goods. It runs without receipts, and with them for half of its refunds, some keyed with the wrong department or amount. For 5,000 chains of each kind, every sale, charge, unmatched refund and heading has to match the model's. For 200, so does every line that `statements` prints.
+- test/year.py checks that the printed figures add up, for that year in 20 shops, and that 10,000 receipts take less than twice as long as none.
+- test/many_refunds.py checks that refunds are matched quickly, for 54 mixes of owners, discounts, refunds and up to 50 prices, with and without receipts.
 
 ## What's checked on every run
 - That the two readers agree on each day's takings. It's proved that no accounts are settled otherwise, but not that they always will agree.
+- That a receipt's item is found among the sales, and hasn't been charged yet.
 - That no sum overflows.

@@ -60,7 +60,7 @@ The proofs run from a day's entries (its sales, voids, refunds and so on), and f
 - At each keystroke, goods get the last tag keyed for them, and no tag outlasts its entry. The rest of turning keystrokes into entries is only tested.
 
 **Receipts**
-- A file is refused just when it has a bad line, by the rules in NOTES.md, and the failure lists just those lines. Reading a line's words, and the reasons that are given, are only tested.
+- A file is refused just when it has a bad line, by the rules in NOTES.md, and the failure lists just those lines. Reading the file's words, and the reasons that are given, are only tested.
 - Each good line's refund is charged to that line's item, up to what it earned, or listed once as having no sale in the journals. That item is charged no other refund, and no other item is marked as returned by receipt.
 - A line never has an item charged that was voided, was surely sold later, cost less than the refund or lacks the tag that was keyed. No item in the journals is named for two refunds.
 - The order of a good file's lines doesn't change which sale each refund is tied to. That the printed output is then the same is only tested.

@@ -1,10 +1,10 @@
 # Notes
 
 ## Open questions about the spec
-- **When do two receipts name the same item, if its sale isn't in the journals?** We say so only if both give the same basket and the same `item N`, and then the later line is bad. Without `item N` both are good, since the basket may have had several items. Nobody is charged either way.
+- **Where should a period's summary show a donor's refund that was paid in a different period from the sale?** The donor's row has it in the sale's period, and the takings have it in the refund's. So the summary's usual lines can't add up to net takings in either period, as rule 1 says they must. We keep rule 1 with two more lines under `Unattributed`, each printed only if it isn't zero: `Refunds paid after the period` adds the charge back in the sale's period, and `Refunds for sales before the period` takes it off in the refund's.
 
 ## Rules that must always hold
-1. Donor amounts and unattributed amounts add up exactly to net takings.
+1. Donor amounts and unattributed amounts add up exactly to net takings, for all the journals and for any period.
 2. A voided item earns nothing and takes no share of a discount.
 3. A refund that could still belong to either of two donors, given the receipts, is charged to neither.
 4. No donor is told that an item raised more than its price, or less than nothing.
@@ -12,6 +12,7 @@
 6. A damaged journal is refused, and no till's day is counted twice. The one exception is that whole days that are lost can't be noticed, as when a journal is cut off exactly between two days.
 7. A refund with a line in the receipts is charged to that line's item or to nobody, and no item is charged twice.
 8. The order of a good receipts file's lines never changes the output.
+9. However the calendar is split into periods, each donor's totals for them add up to that donor's total without a period.
 
 ## Other rules
 - The journals' format and the tills' keys are those in legacy/README.md.
@@ -48,5 +49,16 @@
   - the sale's day is there, but the basket or item isn't;
   - its item is voided, or breaks one of the first two rules here;
   - an earlier good line has the same refund or the same item.
+- If a sale isn't in the journals, two lines have the same item only if both give the same basket and `item N`.
 - Every bad line is reported, with the file's name, its number and the first thing that's wrong with it, and then nothing else is printed. An empty file is fine.
 - A comment may hold any bytes, such as a pound sign that isn't in UTF-8.
+
+### Periods
+- `--from` and `--to` give a period's first and last days, and either may be left open. Journals and receipts are checked, and refunds are matched, whatever their dates.
+- A statement lists and totals just the donor's items that were sold in the period. Each row says what it does without a period, even if its refund was paid later. A donor with no such item gets no statement.
+- The unmatched list has just the refunds that were paid in the period.
+- In the summary, `Donors` is the sum of the printed statements, and net takings are those of the period's days.
+- Unattributed money counts on the day that it went through the till. So an untagged item's refund, and the part of any refund that's beyond what its item earned, are in the period that paid them. `Untagged goods` may then be below zero.
+- Each title ends with the options that were given, `from` first.
+- A period with no trading has no statements, an unmatched list of `None` and a summary of zeros.
+- It exits with 2, before it reads any file, if `--from` is later than `--to`, if either is repeated, or if a date isn't a real one written as in `2026-04-06`. A bad date is quoted.

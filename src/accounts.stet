@@ -1,4 +1,5 @@
 // Divides the net takings among the donors, and says where the rest went.
+import time
 import ./account_rules {
   all_refunds, all_sold, are_statements_of, as_sold, follow_receipts, from_outside,
   have_true_reasons, listed_as_outside, listed_otherwise, without_receipts, kept, refunds_from,
@@ -9,6 +10,11 @@ import ./baskets { Basket, Item }
 import ./discounts
 import ./keypad { Donor }
 import ./money { Money }
+import ./period_rules {
+  if_in, is_balanced, is_in, old_takings_in, paid_for, posted_in, sales_in, shortfalls_in,
+  taken_for,
+}
+import ./periods { Period }
 import ./receipts { Receipts }
 import ./refund_proof
 import ./refund_rules {
@@ -20,48 +26,86 @@ pub data Statement { donor: Donor, sales: List<Sale>, raised: Money }
 
 pub data Unmatched { refund: Refund, mismatch: Mismatch }
 
-// Each of these is added up from its own entries, and none is a balancing figure. All but the
-// first are money going out, so they're below zero.
+// Each of these is added up from its own entries, and none is a balancing figure.
 pub data Unattributed {
   untagged_goods: Money = 0,
   unmatched_refunds: Money = 0,
   excess_refunds: Money = 0,  // What matched refunds paid back beyond what their items earned.
   stray_voids: Money = 0,
   excess_discounts: Money = 0,
+  // A donor is charged in the period of the sale, but the till pays in the period of the refund.
+  refunds_paid_later: Money = 0,
+  refunds_for_earlier_sales: Money = 0,
 }
 
 pub fn Unattributed.total(self) -> Money {
-  @untagged_goods + @unmatched_refunds + @excess_refunds + @stray_voids + @excess_discounts
+  @untagged_goods
+    + @unmatched_refunds
+    + @excess_refunds
+    + @stray_voids
+    + @excess_discounts
+    + @refunds_paid_later
+    + @refunds_for_earlier_sales
 }
 
+// What's printed for a period.
 pub data Accounts {
+  period: Period,
   statements: List<Statement>,
   unmatched: List<Unmatched>,
   unattributed: Unattributed,
   net_takings: Money,
-  sales: ProofOnly<List<Sale>>,  // All of them, tagged or not.
-  // Which of those each refund with no receipt was charged to.
-  decisions: ProofOnly<List<Decision>>,
 }
 
 pub fn Accounts.donors_total(self) -> Money { @statements.sum(statement => statement.raised) }
+
+// Money that went through a till on that date. It's below zero if it went out.
+pub data Posting { date: time.Date, amount: Money }
+
+fn post(edit postings: List<Posting>, place: Place, amount: Money) {
+  if amount != 0 { postings.push(Posting { date: place.day.date, amount }) }
+}
+
+fn total_in(postings: [Posting], period: Period) -> Money {
+  postings.sum(posting => if period.has(posting.date) { posting.amount } else { 0 })
+}
+
+// What went out of the tills beyond what any item could bear.
+pub data Shortfalls {
+  excess_refunds: List<Posting> = [],
+  stray_voids: List<Posting> = [],
+  excess_discounts: List<Posting> = [],
+}
+
+// What became of every sale and refund in the journals. No period has a say in it.
+pub data Settled {
+  sales: List<Sale>,  // All of them, tagged or not.
+  unmatched: List<Unmatched>,
+  shortfalls: Shortfalls,
+  takings: List<Posting>,
+  // Which sale each refund with no receipt was charged to.
+  decisions: ProofOnly<List<Decision>>,
+}
 
 // The accounts before any refund is matched.
 type Ledger {
   sales: Sales = Sales.new(),
   refunds: List<Refund> = [],
-  unattributed: Unattributed = Unattributed {},
+  shortfalls: Shortfalls = Shortfalls {},
 }
 
-// All the money in the ledger, in pence.
-spec fn Ledger.balance(self) -> Int {
-  @sales.all.sum(sale => sale.raised().units)
-    - @refunds.sum(refund => refund.goods.price.units)
-    + @unattributed.untagged_goods.units
-    + @unattributed.unmatched_refunds.units
-    + @unattributed.excess_refunds.units
-    + @unattributed.stray_voids.units
-    + @unattributed.excess_discounts.units
+// All the ledger's money that went through the tills in the period, in pence.
+spec fn Ledger.balance(self, period: Period) -> Int {
+  @sales.all.sum(sale => taken_for(sale, period))
+    - @refunds.sum(refund => paid_for(refund, period))
+    + shortfalls_in(@shortfalls, period)
+}
+
+// Whether the ledger has gained just these pence, on just that date.
+spec fn Ledger.has_gained(self, before: Ledger, date: time.Date, pence: Int) -> Bool {
+  every period: Period {
+    @balance(period) == before.balance(period) + if_in(date, period, pence)
+  }
 }
 
 // Voided items are left out, so they can't be on a statement or be charged a refund.
@@ -71,14 +115,14 @@ fn Ledger.add_items(edit self, place: Place, items: [Item], earned: [Money], cov
   proved require every at, item in items { 0 <= earned[at] <= item.due() }
   proved require every at, item in items { covered[at] or earned[at] == item.due() }
   claim @sales.have_no_refunds() and @sales.end_by(place.day.date)
-  claim @balance() == old @balance() + earned.sum().units
+  claim @has_gained(old self, place.day.date, earned.sum().units)
   claim @sales.all.map(sale => sale.goods)
     == (old @sales.all).map(sale => sale.goods)
       + items.filter(item => not item.is_voided).map(item => item.goods)
   claim as_sold(@sales.all) == as_sold(old @sales.all) + kept(place, items, earned, covered)
 
   for at, item in items {
-    invariant @balance() == old @balance() + earned[..at].sum().units
+    invariant @has_gained(old self, place.day.date, earned[..at].sum().units)
 
     if not item.is_voided {
       @sales.add(Sale {
@@ -95,26 +139,30 @@ fn Ledger.add_items(edit self, place: Place, items: [Item], earned: [Money], cov
 fn Ledger.add_basket(edit self, place: Place, basket: Basket) {
   proved require @sales.have_no_refunds() and @sales.end_by(place.day.date)
   claim @sales.have_no_refunds() and @sales.end_by(place.day.date)
-  claim @balance() == old @balance() + basket.exact_takings()
+  claim @has_gained(old self, place.day.date, basket.exact_takings())
   claim as_sold(@sales.all) == as_sold(old @sales.all) + sold_from(place, basket)
   claim @refunds == old @refunds + refunds_from(place, basket)
 
   earnings = discounts.earnings(basket)
   @add_items(place, basket.items, earnings.by_item, discounts.coverage(basket))
   @refunds += List.filled_by(basket.refunds.size, at => returns.refund_at(place, basket, at))
-  @unattributed.stray_voids -= basket.stray_voids.sum(goods => goods.price)
-  @unattributed.excess_discounts -= earnings.unspread
+  post(edit @shortfalls.stray_voids, place, -basket.stray_voids.sum(goods => goods.price))
+  post(edit @shortfalls.excess_discounts, place, -earnings.unspread)
 }
 
 fn Ledger.add_day(edit self, trading: Trading) {
   proved require @sales.have_no_refunds() and @sales.end_by(trading.day.date)
   claim @sales.have_no_refunds() and @sales.end_by(trading.day.date)
-  claim @balance() == old @balance() + trading.exact_takings()
+  claim @has_gained(old self, trading.day.date, trading.exact_takings())
   claim as_sold(@sales.all) == as_sold(old @sales.all) + sold_in(trading, trading.baskets.size)
   claim @refunds == old @refunds + refunds_in(trading, trading.baskets.size)
 
   for at, basket in trading.baskets {
-    invariant @balance() == old @balance() + trading.baskets[..at].sum(each => each.exact_takings())
+    invariant @has_gained(
+      old self,
+      trading.day.date,
+      trading.baskets[..at].sum(each => each.exact_takings()),
+    )
     invariant as_sold(@sales.all) == as_sold(old @sales.all) + sold_in(trading, at)
     invariant @refunds == old @refunds + refunds_in(trading, at)
 
@@ -131,8 +179,7 @@ fn Ledger.charge_receipts(edit self, shown: Receipts) {
   claim without_receipts(@refunds, shown) == without_receipts(old @refunds, shown)
   claim from_outside(@refunds, shown) == from_outside(old @refunds, shown)
   claim every refund in @refunds { shown.origin_of(refund) is not some(:item(_)) }
-  claim @balance() == old @balance()
-  claim @unattributed.unmatched_refunds == old @unattributed.unmatched_refunds
+  claim every period: Period { @balance(period) == (old self).balance(period) }
 
   refunds = replace(edit @refunds, [])
   for at, refund in refunds {
@@ -140,11 +187,14 @@ fn Ledger.charge_receipts(edit self, shown: Receipts) {
     invariant follow_receipts(@sales.all, refunds[..at], shown)
     invariant without_receipts(@refunds, shown) == without_receipts(refunds[..at], shown)
     invariant from_outside(@refunds, shown) == from_outside(refunds[..at], shown)
-    invariant @balance() - refunds[at..].sum(each => each.goods.price.units) == old @balance()
+    invariant every period: Period {
+      @balance(period) - refunds[at..].sum(each => paid_for(each, period))
+        == (old self).balance(period)
+    }
 
     if shown.origin_of(refund) is some(:item(id)) {
       amount = @sales.refund_by_receipt(refund, id)
-      @unattributed.excess_refunds -= refund.goods.price - amount
+      post(edit @shortfalls.excess_refunds, refund.place, amount - refund.goods.price)
     } else {
       @refunds.push(refund)
     }
@@ -167,9 +217,11 @@ fn Ledger.match_refunds(edit self, shown: Receipts) -> List<Unmatched> {
   claim listed_as_outside(result) == from_outside(old @refunds, shown)
   claim listed_otherwise(result) == unmatched_in(@sales.decisions)
   claim have_true_reasons(result, @sales.all)
-  claim @balance() == old @balance() and @refunds == []
-  claim @unattributed.unmatched_refunds
-    == old @unattributed.unmatched_refunds - result.sum(each => each.refund.goods.price)
+  claim @refunds == []
+  claim every period: Period {
+    @balance(period) - result.sum(each => paid_for(each.refund, period))
+      == (old self).balance(period)
+  }
 
   var unmatched = List<Unmatched>()
   refunds = replace(edit @refunds, [])
@@ -187,11 +239,10 @@ fn Ledger.match_refunds(edit self, shown: Receipts) -> List<Unmatched> {
     }
 
     match outcome {
-      :charged(amount) => @unattributed.excess_refunds -= refund.goods.price - amount
-      :unmatched(mismatch) => {
-        @unattributed.unmatched_refunds -= refund.goods.price
-        unmatched.push(Unmatched { refund, mismatch })
+      :charged(amount) => {
+        post(edit @shortfalls.excess_refunds, refund.place, amount - refund.goods.price)
       }
+      :unmatched(mismatch) => unmatched.push(Unmatched { refund, mismatch })
     }
   }
 
@@ -233,13 +284,14 @@ fn by_donor(sales: [Sale]) -> (List<Statement>, Money) {
   (statements, untagged)
 }
 
-pub fn settle(checked: Checked, shown: Receipts) -> Accounts {
-  claim result.donors_total() + result.unattributed.total() == result.net_takings
-  claim result.net_takings == checked.days.sum(trading => trading.old_takings)
+pub fn settle(checked: Checked, shown: Receipts) -> Settled {
+  claim every period: Period { is_balanced(result, period) }
+  claim every period: Period {
+    posted_in(result.takings, period) == old_takings_in(checked.days, period)
+  }
 
-  // The statements list just the items that weren't voided, each with what it earned in its basket.
+  // The sales are just the items that weren't voided, each with what it earned in its basket.
   claim as_sold(result.sales) == all_sold(checked.days)
-  claim are_statements_of(result.statements, result.sales)
 
   // A refund with a receipt is charged to that item, or listed once if it isn't in the journals.
   claim follow_receipts(result.sales, all_refunds(checked.days), shown)
@@ -251,8 +303,6 @@ pub fn settle(checked: Checked, shown: Receipts) -> Accounts {
   claim are_on_sales(result.decisions, result.sales)
   claim listed_otherwise(result.unmatched) == unmatched_in(result.decisions)
   claim have_true_reasons(result.unmatched, result.sales)
-  claim result.unattributed.unmatched_refunds
-    == -result.unmatched.sum(each => each.refund.goods.price)
 
   // One that could be either of two owners' is charged to neither, and the rest are matched.
   claim charge_only_true_owners(result.decisions, result.sales)
@@ -261,7 +311,10 @@ pub fn settle(checked: Checked, shown: Receipts) -> Accounts {
   // Every sale goes in first, since a refund could be for one on a till that's listed later.
   var ledger = Ledger {}
   for at, trading in checked.days {
-    invariant ledger.balance() == checked.days[..at].sum(each => each.exact_takings())
+    invariant every period: Period {
+      ledger.balance(period) == old_takings_in(checked.days[..at], period)
+    }
+
     invariant as_sold(ledger.sales.all) == all_sold(checked.days[..at])
     invariant ledger.refunds == all_refunds(checked.days[..at])
 
@@ -274,14 +327,57 @@ pub fn settle(checked: Checked, shown: Receipts) -> Accounts {
   proof account_rules.rest_are_in_order(all_refunds(checked.days), shown)
   proof refund_proof.caution_is_enough(ledger.sales.decisions, ledger.sales.all)
 
-  (statements, untagged) = by_donor(ledger.sales.all)
-  ledger.unattributed.untagged_goods += untagged
+  Settled {
+    sales: ledger.sales.all,
+    unmatched,
+    shortfalls: ledger.shortfalls,
+    takings: checked.days.map(each => Posting { date: each.day.date, amount: each.takings() }),
+    decisions: ledger.sales.decisions,
+  }
+}
+
+// Enters the charge for a refund that was paid in the period when its sale wasn't, or the other way
+// around. Nobody has a statement of untagged goods, so theirs just falls on the day it was paid.
+fn Unattributed.carry_over(edit self, sale: Sale, period: Period) {
+  back = sale.returned else return
+  charge = sale.earned - sale.raised()
+  match (period.has(sale.place.day.date), period.has(back.date), sale.goods.donor) {
+    (true, false, some(_)) => @refunds_paid_later += charge
+    (false, true, some(_)) => @refunds_for_earlier_sales -= charge
+    (true, false, none) => @untagged_goods += charge
+    (false, true, none) => @untagged_goods -= charge
+    else => {}
+  }
+}
+
+pub fn for_period(settled: Settled, period: Period) -> Accounts {
+  proved require is_balanced(settled, period)
+  claim result.donors_total() + result.unattributed.total() == result.net_takings
+  claim result.net_takings.units == posted_in(settled.takings, period)
+  claim are_statements_of(result.statements, sales_in(settled.sales, period))
+  claim result.unmatched
+    == settled.unmatched.filter(each => is_in(each.refund.place.day.date, period))
+  claim result.unattributed.unmatched_refunds
+    == -result.unmatched.sum(each => each.refund.goods.price)
+
+  (statements, untagged_goods) =
+    by_donor(settled.sales.filter(sale => period.has(sale.place.day.date)))
+  unmatched = settled.unmatched.filter(each => period.has(each.refund.place.day.date))
+  var unattributed = Unattributed {
+    untagged_goods,
+    unmatched_refunds: -unmatched.sum(each => each.refund.goods.price),
+    excess_refunds: total_in(settled.shortfalls.excess_refunds, period),
+    stray_voids: total_in(settled.shortfalls.stray_voids, period),
+    excess_discounts: total_in(settled.shortfalls.excess_discounts, period),
+  }
+
+  for sale in settled.sales { unattributed.carry_over(sale, period) }
+
   Accounts {
+    period,
     statements,
     unmatched,
-    unattributed: ledger.unattributed,
-    net_takings: checked.days.sum(trading => trading.takings()),
-    sales: proof_only(ledger.sales.all),
-    decisions: ledger.sales.decisions,
+    unattributed,
+    net_takings: total_in(settled.takings, period),
   }
 }

@@ -3,9 +3,9 @@ import ./old_till
 import ./receipt_lines
 import ./script
 
-fn settle_script(keyed: Str, lines: Str) -> Accounts {
+fn settle_script(keyed: Str, lines: Str, period: Period = Period {}) -> Accounts {
   checked = audit.check(audit.in_order(audit.read(old_till.record(script.parse(keyed)))))
-  settle(checked, receipts.check(checked, receipt_lines.parse(lines)))
+  for_period(settle(checked, receipts.check(checked, receipt_lines.parse(lines))), period)
 }
 
 fn settled(words: Str, lines: Str = "") -> Accounts {
@@ -118,6 +118,57 @@ test "a refund whose sale isn't in the journals leaves the item that it fits to 
   expect accounts.raised() == [(1, 3.99)]
   expect accounts.unmatched.map(each => each.mismatch) == [:sale_not_in_journals]
   expect accounts.unattributed == Unattributed { unmatched_refunds: -4 }
+}
+
+// Settles what was keyed on three days in a row, and returns each day's own accounts.
+fn day_by_day(first: Str, second: Str, third: Str, lines: Str = "") -> List<Accounts> {
+  keyed = """
+    DAY 2026-03-02 SHOP 1 TILL 1
+    {first}
+    DAY 2026-03-03 SHOP 1 TILL 1
+    {second}
+    DAY 2026-03-04 SHOP 1 TILL 1
+    {third}
+    """
+  dates = ["2026-03-02", "2026-03-03", "2026-03-04"]
+  dates.map(date => settle_script(keyed, lines, periods.parse(date, date)))
+}
+
+test "a donor is charged in the sale's period, and each period still adds up" {
+  days = day_by_day(
+    "1 TAG 1200 TOYS 120 DISCOUNT TOTAL",
+    "",
+    "REFUND 1200 TOYS TOTAL",
+    each("", "2026-03-04 shop 1 till 1 basket 1 from {basket} 1"),
+  )
+  expect days.map(day => day.raised()) == [[(1, 0)], [], []]
+  expect days.map(day => day.net_takings) == [10.80, 0, -12]
+  expect days.map(day => day.unattributed) == [
+    Unattributed { refunds_paid_later: 10.80 },
+    Unattributed {},
+    Unattributed { refunds_for_earlier_sales: -10.80, excess_refunds: -1.20 },
+  ]
+}
+
+test "an untagged item's refund falls on untagged goods in the period that paid it" {
+  days = day_by_day("1200 TOYS 120 DISCOUNT TOTAL", "", "REFUND 1200 TOYS TOTAL")
+  expect days.map(day => day.unattributed) == [
+    Unattributed { untagged_goods: 10.80 },
+    Unattributed {},
+    Unattributed { untagged_goods: -10.80, excess_refunds: -1.20 },
+  ]
+}
+
+test "a sale before the period still makes a refund doubtful" {
+  days = day_by_day("1 TAG 500 TOYS TOTAL", "2 TAG 500 TOYS TOTAL REFUND 500 TOYS TOTAL", "")
+  expect days.map(day => day.raised()) == [[(1, 5)], [(2, 5)], []]
+  expect days.map(day => day.unmatched.map(each => each.mismatch)) == [[], [:two_owners(1, 2)], []]
+}
+
+test "stray voids and excess discounts stay in their own periods" {
+  days = day_by_day("VOID 5 TOYS TOTAL", "100 DISCOUNT TOTAL", "")
+  expect days.map(day => day.unattributed)
+    == [Unattributed { stray_voids: -0.05 }, Unattributed { excess_discounts: -1 }, Unattributed {}]
 }
 
 fn sale_text(sale: Sale) -> Text {

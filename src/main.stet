@@ -5,6 +5,7 @@ import system
 import ./accounts { Accounts }
 import ./audit { Trading }
 import ./old_till
+import ./periods { Period }
 import ./receipt_lines
 import ./receipts { Receipts }
 import ./report
@@ -20,8 +21,12 @@ claim before accounts.settle(checked, shown) {
   any read_receipts(against, _) returned found { against.days == checked.days and found == shown }
 }
 
+claim before accounts.for_period(settled, _) {
+  any accounts.settle(_, _) returned found { found == settled }
+}
+
 claim before report.statement(statement) {
-  any accounts.settle(_, _) returned settled { settled.statements.has(statement) }
+  any accounts.for_period(_, _) returned found { found.statements.has(statement) }
 }
 
 // Works out what each donor's goods raised, from the tills' keystroke journals.
@@ -133,7 +138,8 @@ fn run(command: Command) {
   match command {
     :statements(journals, evidence) => {
       checked = check(read_days(journals))
-      print_accounts(accounts.settle(checked, read_receipts(checked, evidence)))
+      settled = accounts.settle(checked, read_receipts(checked, evidence))
+      print_accounts(accounts.for_period(settled, Period {}))
     }
     :baskets(journals) => for trading in check(read_days(journals)).days {
       print(report.day_of_baskets(trading))

@@ -1,0 +1,53 @@
+// What belongs to a period, as the claims state it. Nothing here runs. It's written from NOTES.md,
+// and calls none of the code that it checks. Amounts are in pence.
+import time
+import ./accounts { Posting, Settled, Shortfalls }
+import ./audit { Trading }
+import ./periods { Period }
+import ./returns { Refund, Sale }
+
+pub spec fn is_in(date: time.Date, period: Period) -> Bool {
+  (period.from else date) <= date and date <= (period.to else date)
+}
+
+pub spec fn if_in(date: time.Date, period: Period, pence: Int) -> Int {
+  if is_in(date, period) { pence } else { 0 }
+}
+
+pub spec fn sales_in(sales: [Sale], period: Period) -> [Sale] {
+  sales.filter(sale => is_in(sale.place.day.date, period))
+}
+
+// What an item brought into the period's takings: what it earned, on the day that it was sold, less
+// its charge, on the day that it came back.
+pub spec fn taken_for(sale: Sale, period: Period) -> Int {
+  earned = if_in(sale.place.day.date, period, sale.earned.units)
+  back = sale.returned else return earned
+  earned - if_in(back.date, period, min(back.amount.units, sale.earned.units))
+}
+
+pub spec fn paid_for(refund: Refund, period: Period) -> Int {
+  if_in(refund.place.day.date, period, refund.goods.price.units)
+}
+
+pub spec fn posted_in(postings: [Posting], period: Period) -> Int {
+  postings.sum(posting => if_in(posting.date, period, posting.amount.units))
+}
+
+pub spec fn shortfalls_in(shortfalls: Shortfalls, period: Period) -> Int {
+  posted_in(shortfalls.excess_refunds, period)
+    + posted_in(shortfalls.stray_voids, period)
+    + posted_in(shortfalls.excess_discounts, period)
+}
+
+pub spec fn old_takings_in(days: [Trading], period: Period) -> Int {
+  days.sum(trading => if_in(trading.day.date, period, trading.old_takings.units))
+}
+
+// Whether every penny that was taken in the period is accounted for.
+pub spec fn is_balanced(settled: Settled, period: Period) -> Bool {
+  settled.sales.sum(sale => taken_for(sale, period))
+      - settled.unmatched.sum(each => paid_for(each.refund, period))
+      + shortfalls_in(settled.shortfalls, period)
+    == posted_in(settled.takings, period)
+}

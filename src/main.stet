@@ -5,7 +5,7 @@ import system
 import ./accounts { Accounts }
 import ./audit { Trading }
 import ./old_till
-import ./periods { Period }
+import ./periods
 import ./receipt_lines
 import ./receipts { Receipts }
 import ./report
@@ -25,32 +25,40 @@ claim before accounts.for_period(settled, _) {
   any accounts.settle(_, _) returned found { found == settled }
 }
 
-claim before report.statement(statement) {
+claim before report.statement(statement, _) {
   any accounts.for_period(_, _) returned found { found.statements.has(statement) }
 }
 
 // Works out what each donor's goods raised, from the tills' keystroke journals.
 type Command =
   // print donor statements, and the refunds that weren't matched
-  | statements(journals: Journals, Evidence)
+  | statements(journals: Journals, StatementOptions)
   | baskets(journals: Journals)            // print each basket, with what its items earned
   | takings(journals: Journals)            // print each day's takings beside the old reader's
   | record(script: cli.File, Destination)  // record written keystrokes as a new journal
 
 type Journals = List<cli.File> where it.size > 0
 
-data Evidence {
+// The dates are text, since cli wouldn't quote a bad one.
+data StatementOptions {
   receipts: cli.File?,  // a file whose lines each tie a refund to its sale
+  from: Text?,          // the first day that the statements are for, as in 2026-04-06
+  to: Text?,            // the last day that they're for
 }
 
 data Destination { out: cli.File }
 
 Command is cli.Cli
-Evidence is cli.Cli { receipts as "--receipts FILE" }
+
+StatementOptions is cli.Cli {
+  receipts as "--receipts FILE", from as "--from DATE", to as "--to DATE"
+}
+
 Destination is cli.Cli { out as "--out JOURNAL" }
 
 table Trouble | exit_code: u8 {
   bad_input   | 1
+  bad_option  | 2
   unreadable  | 2
   lost_output | 3
 }
@@ -105,15 +113,15 @@ fn check(take days: List<Trading>) -> audit.Checked {
   audit.check(days) catch e { fail failure(:bad_input, "{e}") }
 }
 
-fn read_receipts(checked: audit.Checked, evidence: Evidence) -> Receipts {
-  claim if succeeds and evidence.receipts is none { result == Receipts.empty() }
-  claim if succeeds and evidence.receipts is not none {
+fn read_receipts(checked: audit.Checked, options: StatementOptions) -> Receipts {
+  claim if succeeds and options.receipts is none { result == Receipts.empty() }
+  claim if succeeds and options.receipts is not none {
     any receipts.check(against, _) returned found {
       against.days == checked.days and found == result
     }
   }
 
-  file = evidence.receipts else return Receipts.empty()
+  file = options.receipts else return Receipts.empty()
   bytes = io.read(file.path()) catch e { fail failure(:unreadable, e.unquoted()) }
 
   // Bytes that aren't UTF-8 do no harm in a comment, and anywhere else they make a bad line.
@@ -129,17 +137,18 @@ fn print(text: Str) {
 }
 
 fn print_accounts(settled: Accounts) {
-  for statement in settled.statements { print("{report.statement(statement)}\n") }
-  print("{report.unmatched_refunds(settled.unmatched)}\n")
+  for statement in settled.statements { print("{report.statement(statement, settled.period)}\n") }
+  print("{report.unmatched_refunds(settled.unmatched, settled.period)}\n")
   print(report.summary(settled))
 }
 
 fn run(command: Command) {
   match command {
-    :statements(journals, evidence) => {
+    :statements(journals, options) => {
+      period = periods.parse(options.from, options.to) catch e { fail failure(:bad_option, "{e}") }
       checked = check(read_days(journals))
-      settled = accounts.settle(checked, read_receipts(checked, evidence))
-      print_accounts(accounts.for_period(settled, Period {}))
+      settled = accounts.settle(checked, read_receipts(checked, options))
+      print_accounts(accounts.for_period(settled, period))
     }
     :baskets(journals) => for trading in check(read_days(journals)).days {
       print(report.day_of_baskets(trading))
@@ -155,7 +164,7 @@ fn run(command: Command) {
 }
 
 fn main() -> u8 {
-  // A second --receipts would otherwise quietly replace the first.
+  // A repeated option would otherwise quietly replace the first.
   reject_repeats = Env.args().first() is some(word) and word == "statements"
   command = cli.read<Command>("tills", reject_repeats: reject_repeats) catch e {
     return cli.report(e)

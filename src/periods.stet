@@ -8,6 +8,12 @@ pub fn Period.has(self, date: time.Date) -> Bool {
   not (@from is some(first) and date < first) and not (@to is some(last) and date > last)
 }
 
+// What a title ends with, such as " from 2026-04-06". It's empty if both ends are open.
+pub fn Period.suffix(self) -> Text {
+  (if @from is some(first) { " from {first}" } else { "" })
+    + (if @to is some(last) { " to {last}" } else { "" })
+}
+
 pub type Mistake = not_a_date(option: Text, written: Text) | backward(time.Date, time.Date)
 
 pub Mistake is Shown {

@@ -5,6 +5,7 @@ import ./audit { Trading }
 import ./baskets { Basket }
 import ./discounts
 import ./keypad { Donor, Goods }
+import ./periods { Period }
 import ./returns { Mismatch }
 
 pub fn takings(days: [Trading]) -> Text {
@@ -61,7 +62,7 @@ pub fn day_of_baskets(trading: Trading) -> Text {
   text
 }
 
-pub fn statement(account: Statement) -> Text {
+pub fn statement(account: Statement, period: Period) -> Text {
   var rows: List<List<Text>> = [
     ["  Sold", "Shop", "Department", "Price", "Discount", "Refund", "Raised"],
   ]
@@ -82,7 +83,7 @@ pub fn statement(account: Statement) -> Text {
   }
 
   rows.push(["  Total", "", "", "", "", "", "{account.raised}"])
-  "Statement for donor {account.donor}\n"
+  "Statement for donor {account.donor}{period.suffix()}\n"
     + unicode.format_table(rows, [:left, :right, :left, :right, :right, :right, :right])
 }
 
@@ -98,8 +99,9 @@ fn reason(mismatch: Mismatch) -> Text {
   }
 }
 
-pub fn unmatched_refunds(unmatched: [Unmatched]) -> Text {
-  if unmatched.is_empty() { return "Unmatched refunds\n  None\n" }
+pub fn unmatched_refunds(unmatched: [Unmatched], period: Period) -> Text {
+  title = "Unmatched refunds{period.suffix()}\n"
+  if unmatched.is_empty() { return "{title}  None\n" }
 
   var rows: List<List<Text>> = [["  Refunded", "Tag", "Department", "Amount", "Reason"]]
   for entry in unmatched {
@@ -114,12 +116,12 @@ pub fn unmatched_refunds(unmatched: [Unmatched]) -> Text {
     ])
   }
 
-  "Unmatched refunds\n" + unicode.format_table(rows, [:left, :left, :left, :right])
+  title + unicode.format_table(rows, [:left, :left, :left, :right])
 }
 
 pub fn summary(settled: Accounts) -> Text {
   rest = settled.unattributed
-  rows: List<List<Text>> = [
+  var rows: List<List<Text>> = [
     ["  Donors", "", "{settled.donors_total()}"],
     ["  Unattributed", "", "{rest.total()}"],
     ["    Untagged goods", "{rest.untagged_goods}"],
@@ -127,7 +129,15 @@ pub fn summary(settled: Accounts) -> Text {
     ["    Refunds beyond what an item earned", "{rest.excess_refunds}"],
     ["    Voids that canceled no item", "{rest.stray_voids}"],
     ["    Discounts beyond their goods' price", "{rest.excess_discounts}"],
-    ["  Net takings, as the old reader agrees", "", "{settled.net_takings}"],
   ]
-  "Summary\n" + unicode.format_table(rows, [:left, :right, :right])
+  if rest.refunds_paid_later != 0 {
+    rows.push(["    Refunds paid after the period", "{rest.refunds_paid_later}"])
+  }
+
+  if rest.refunds_for_earlier_sales != 0 {
+    rows.push(["    Refunds for sales before the period", "{rest.refunds_for_earlier_sales}"])
+  }
+
+  rows.push(["  Net takings, as the old reader agrees", "", "{settled.net_takings}"])
+  "Summary{settled.period.suffix()}\n" + unicode.format_table(rows, [:left, :right, :right])
 }

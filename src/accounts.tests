@@ -182,7 +182,7 @@ fn sale_text(sale: Sale) -> Text {
 fn expect_truth(seed: u64, keeps_receipts: Bool) -> Int {
   truth = trade(seed, keeps_receipts)
   accounts = settle_script(truth.script, truth.receipts.join("\n"))
-  expect accounts.net_takings.units == truth.takings
+  expect accounts.net_takings.units == truth.days.sum(day => day.takings)
 
   (lines, matched, unmatched) = (truth.lines, truth.matched, truth.unmatched)
   expect accounts.unmatched.map(each => {
@@ -207,8 +207,8 @@ fn expect_truth(seed: u64, keeps_receipts: Bool) -> Int {
     untagged_goods: Money.units(truth.raised(0)),
     unmatched_refunds: Money.units(-truth.unmatched_refunds()),
     excess_refunds: Money.units(-truth.excess_refunds()),
-    stray_voids: Money.units(-truth.stray),
-    excess_discounts: Money.units(-truth.uncovered),
+    stray_voids: Money.units(-truth.days.sum(day => day.stray)),
+    excess_discounts: Money.units(-truth.days.sum(day => day.uncovered)),
   }
 
   matched.count(payback => payback.piece.owner != 0)
@@ -224,6 +224,12 @@ test "that holds for many chains, in which plenty of refunds are charged" {
   var charged = 0
   for seed in 0..5000 { charged += expect_truth(u64(seed), keeps_receipts) }
   expect charged > 5000
+}
+
+test "plenty of the chains have refunds that cross both ends of their middle day" {
+  middle = chain.Span { from: "2026-03-03", to: "2026-03-03" }
+  chains = List.filled_by(200, seed => trade(u64(seed), keeps_receipts: false))
+  expect chains.count(truth => truth.paid_later(middle) > 0 and truth.sold_earlier(middle) > 0) > 10
 }
 
 test "the chains have every kind of event" {

@@ -213,15 +213,15 @@ pub data Line {
   is_ruled_out: Bool = false,
 }
 
+pub data Day { date: Text, takings: Int = 0, stray: Int = 0, uncovered: Int = 0 }
+
 pub data Truth {
   script: Text = "",
   receipts: List<Text> = [],
   lines: List<Line> = [],
   matched: List<Payback> = [],
   unmatched: List<Payback> = [],
-  takings: Int = 0,
-  stray: Int = 0,
-  uncovered: Int = 0,
+  days: List<Day> = [],
   events: List<Event> = [],
 }
 
@@ -275,7 +275,7 @@ pub fn trade(seed: u64, keeps_receipts: Bool) -> Truth {
   var rng = random.new(seed), truth = Truth {}, at_home = List<Line>()
   var paybacks = List<Payback>()
   for date in ["2026-03-02", "2026-03-03", "2026-03-04"] {
-    var baskets = List.filled(tills.size, List<Text>())
+    var baskets = List.filled(tills.size, List<Text>()), day = Day { date }
     for _ in 0..rng.below(8) {
       till = rng.below(tills.size)
       spot = Spot { date, till, basket: baskets[till].size + 1 }
@@ -284,21 +284,21 @@ pub fn trade(seed: u64, keeps_receipts: Bool) -> Truth {
         var payback = bring_back(edit rng, edit at_home, spot)
         if keeps_receipts and rng.below(2) == 0 { payback.show_receipt(edit rng) }
         keyed.add("REFUND {payback.tag} TAG {payback.amount} {payback.department} ")
-        truth.takings -= payback.amount
+        day.takings -= payback.amount
         paybacks.push(payback)
       }
 
       if keyed.is_empty() or rng.below(3) == 0 {
         counter = sell(edit rng)
         keyed.add(counter.keyed)
-        truth.stray += counter.stray
-        truth.uncovered += counter.uncovered
-        truth.takings -= counter.stray + counter.uncovered
+        day.stray += counter.stray
+        day.uncovered += counter.uncovered
+        day.takings -= counter.stray + counter.uncovered
         truth.events += counter.events
         for at, piece in counter.pieces {
           if piece.is_voided { continue }
           line = Line { spot, number: at + 1, piece }
-          truth.takings += piece.paid
+          day.takings += piece.paid
           truth.lines.push(line)
           at_home.push(line)
         }
@@ -307,6 +307,7 @@ pub fn trade(seed: u64, keeps_receipts: Bool) -> Truth {
       baskets[till].push("{keyed}TOTAL\n")
     }
 
+    truth.days.push(day)
     for till, rung in baskets {
       truth.script.add("DAY {date} {tills[till]}\n{rung.join("")}")
     }
@@ -377,12 +378,68 @@ pub fn Line.text(self) -> Text {
   "{@spot.text()} {@piece.department} {@piece.price} {@piece.paid} {@raised()} {back}"
 }
 
-pub fn Truth.raised(self, owner: Int) -> Int {
-  @lines.filter(line => line.piece.owner == owner).sum(line => line.raised())
+// The dates that were given for --from and --to.
+pub data Span { from: Text? = none, to: Text? = none }
+
+pub fn Span.has(self, date: Str) -> Bool {
+  (@from else "0000-01-01") <= date <= (@to else "9999-12-31")
 }
 
-pub fn Truth.excess_refunds(self) -> Int {
-  @lines.sum(line => max((line.charged?.amount else 0) - line.piece.paid, 0))
+// Each word is followed by its date, if that was given.
+pub fn Span.words(self, from: Str, to: Str) -> Text {
+  var text = ""
+  if @from is some(date) { text.add(" {from} {date}") }
+  if @to is some(date) { text.add(" {to} {date}") }
+  text
 }
 
-pub fn Truth.unmatched_refunds(self) -> Int { @unmatched.sum(payback => payback.amount) }
+pub fn Truth.days_in(self, span: Span) -> List<Day> { @days.filter(day => span.has(day.date)) }
+
+pub fn Truth.sold(self, owner: Int, span: Span = Span {}) -> List<Line> {
+  @lines.filter(line => line.piece.owner == owner and span.has(line.spot.date))
+}
+
+pub fn Truth.raised(self, owner: Int, span: Span = Span {}) -> Int {
+  @sold(owner, span).sum(line => line.raised())
+}
+
+fn Line.came_back_in(self, span: Span) -> Bool {
+  @charged is some(payback) and span.has(payback.spot.date)
+}
+
+fn Line.charge(self) -> Int { @piece.paid - @raised() }
+
+pub fn Truth.untagged(self, span: Span) -> Int {
+  @sold(0, span).sum(line => line.piece.paid)
+    - @sold(0).filter(line => line.came_back_in(span)).sum(line => line.charge())
+}
+
+// What the span's statements are charged for refunds that were paid after it.
+pub fn Truth.paid_later(self, span: Span) -> Int {
+  last = span.to else return 0
+  (@sold(1, span) + @sold(2, span))
+    .filter(line => line.charged is some(payback) and payback.spot.date > last)
+    .sum(line => line.charge())
+}
+
+// What earlier statements were charged for refunds that were paid in the span.
+pub fn Truth.sold_earlier(self, span: Span) -> Int {
+  first = span.from else return 0
+  (@sold(1) + @sold(2))
+    .filter(line => line.spot.date < first and line.came_back_in(span))
+    .sum(line => line.charge())
+}
+
+pub fn Truth.excess_refunds(self, span: Span = Span {}) -> Int {
+  @lines
+    .filter(line => line.came_back_in(span))
+    .sum(line => max((line.charged?.amount else 0) - line.piece.paid, 0))
+}
+
+pub fn Truth.unmatched_in(self, span: Span) -> List<Payback> {
+  @unmatched.filter(payback => span.has(payback.spot.date))
+}
+
+pub fn Truth.unmatched_refunds(self, span: Span = Span {}) -> Int {
+  @unmatched_in(span).sum(payback => payback.amount)
+}

@@ -2,7 +2,7 @@
 import server/scenarios {
   CommandResult, check_all_or_nothing, check_concurrent, read_file_bytes, run_command, write_file,
 }
-import ./chain { Line, Payback, Truth }
+import ./chain { Line, Payback, Span, Truth }
 import ./old_till { OldTill }
 
 const march: [u8] = embed "../examples/march.keys"
@@ -702,47 +702,63 @@ fn unmatched_rows(payback: Payback) -> List<Text> {
 }
 
 // Returns what each line may say.
-fn expected_lines(truth: Truth) -> List<List<Text>> {
+fn expected_lines(truth: Truth, span: Span) -> List<List<Text>> {
+  dates = span.words("from", "to")
   var lines = List<List<Text>>()
   for donor in 1..=2 {
-    theirs = truth.lines.filter(line => line.piece.owner == donor)
+    theirs = truth.sold(donor, span)
     if theirs.is_empty() { continue }
-    lines.push(["Statement for donor {donor}"])
+    lines.push(["Statement for donor {donor}{dates}"])
     lines.push(["Sold Shop Department Price Discount Refund Raised"])
     for line in theirs { lines.push([statement_row(line)]) }
-    lines.push(["Total {pounds(truth.raised(donor))}"])
+    lines.push(["Total {pounds(truth.raised(donor, span))}"])
   }
 
-  lines.push(["Unmatched refunds"])
-  heading = if truth.unmatched.is_empty() {
-    "None"
-  } else {
-    "Refunded Tag Department Amount Reason"
-  }
+  lines.push(["Unmatched refunds{dates}"])
+  unmatched = truth.unmatched_in(span)
+  heading = if unmatched.is_empty() { "None" } else { "Refunded Tag Department Amount Reason" }
 
   lines.push([heading])
-  lines += truth.unmatched.map(unmatched_rows)
+  lines += unmatched.map(unmatched_rows)
 
-  donors = truth.raised(1) + truth.raised(2)
-  lines.push(["Summary"])
+  days = truth.days_in(span)
+  (donors, takings) = (truth.raised(1, span) + truth.raised(2, span), days.sum(day => day.takings))
+  lines.push(["Summary{dates}"])
   for (label, pence) in [
     ("Donors", donors),
-    ("Unattributed", truth.takings - donors),
-    ("Untagged goods", truth.raised(0)),
-    ("Unmatched refunds", -truth.unmatched_refunds()),
-    ("Refunds beyond what an item earned", -truth.excess_refunds()),
-    ("Voids that canceled no item", -truth.stray),
-    ("Discounts beyond their goods' price", -truth.uncovered),
-    ("Net takings, as the old reader agrees", truth.takings),
+    ("Unattributed", takings - donors),
+    ("Untagged goods", truth.untagged(span)),
+    ("Unmatched refunds", -truth.unmatched_refunds(span)),
+    ("Refunds beyond what an item earned", -truth.excess_refunds(span)),
+    ("Voids that canceled no item", -days.sum(day => day.stray)),
+    ("Discounts beyond their goods' price", -days.sum(day => day.uncovered)),
   ] {
     lines.push(["{label} {pounds(pence)}"])
   }
 
+  (later, earlier) = (truth.paid_later(span), truth.sold_earlier(span))
+  if later > 0 {
+    lines.push(["Refunds paid after the period {pounds(later)}"])
+  }
+
+  if earlier > 0 {
+    lines.push(["Refunds for sales before the period {pounds(-earlier)}"])
+  }
+
+  lines.push(["Net takings, as the old reader agrees {pounds(takings)}"])
   lines
 }
 
 test "statements prints just what the model says, however the days are filed" with scenarios {
+  set_time_limit(120s)
   keeps_receipts = each(false, true)
+  span = each(
+    Span {},
+    Span { to: "2026-03-02" },
+    Span { from: "2026-03-03", to: "2026-03-03" },
+    Span { from: "2026-03-03" },
+  )
+  options = span.words("--from", "--to") + if keeps_receipts { " --receipts r.txt" } else { "" }
   with_tool(
     () => for seed in 0..200 {
       truth = chain.trade(u64(seed), keeps_receipts)
@@ -752,13 +768,47 @@ test "statements prints just what the model says, however the days are filed" wi
       write_file("b.tj", old_till.record(records[split..]))
       write_file("r.txt", truth.receipts.join("\n"))
 
-      outcome =
-        run_command("statements a.tj b.tj{if keeps_receipts { " --receipts r.txt" } else { "" }}")
+      outcome = run_command("statements a.tj b.tj{options}")
       expect outcome == CommandResult { stdout: outcome.stdout }
       printed = outcome.stdout.lines().filter(line => not line.is_empty())
-      expected = expected_lines(truth)
+      expected = expected_lines(truth, span)
       expect printed.size == expected.size
       for at, line in printed { expect expected[at].has(line.words().list().join(" ")) }
+    }
+  )
+}
+
+// Returns the rows of a donor's printed statement, and its total in pence.
+fn printed_for(donor: Int, output: Str) -> (List<Text>, Int) {
+  for block in output.split_text("\n\n") {
+    lines = block.lines().map(line => line.words().list().join(" "))
+    if not lines[0].starts_with("Statement for donor {donor}") { continue }
+    total = lines[lines.size - 1].trim_prefix("Total ").replace(".", "").to_int()
+    return (copy lines[2..lines.size - 1], total else panic("a statement ends with its total"))
+  }
+
+  ([], 0)
+}
+
+test "wherever the calendar is split, a donor's statements make up their whole one" with scenarios {
+  parts = each(
+    "--to 2026-03-02,--from 2026-03-03",
+    "--to 2026-03-03,--from 2026-03-04",
+    "--to 2026-03-01,--from 2026-03-02 --to 2026-03-02,--from 2026-03-03 --to 2026-03-03,--from 2026-03-04",
+  )
+  with_tool(
+    () => for seed in 0..50 {
+      truth = chain.trade(u64(seed), keeps_receipts: seed % 2 == 0)
+      save_journal("j", truth.script)
+      whole = with_receipts(truth.receipts.join("\n")).stdout
+      outputs =
+        parts.split(',').map(part => run_command("statements j --receipts r.txt {part}").stdout)
+      for donor in 1..=2 {
+        found = outputs.map(output => printed_for(donor, output))
+        expect (found.flat_map(each => each.0), found.sum(each => each.1))
+          == printed_for(donor, whole)
+        expect found.sum(each => each.1) == truth.raised(donor)
+      }
     }
   )
 }

@@ -57,6 +57,17 @@ def total(lines, label):
     return sum(int(line.split()[-1].replace(".", "")) for line in lines if line.startswith(label))
 
 
+def by_donor(lines):
+    """Adds up each donor's totals, in pence."""
+    totals = {}
+    for line in lines:
+        if line.startswith("Statement for donor"):
+            donor = line.split()[3]
+        elif line.startswith("  Total"):
+            totals[donor] = totals.get(donor, 0) + total([line], "  Total")
+    return totals
+
+
 takings, sold, receipts = 0, [], []
 with open("year.keys", "w") as script:
     for day in range(365):
@@ -69,7 +80,8 @@ with open("year.keys", "w") as script:
                 takings += due
 
 run("record", "year.keys", "--out", "year.tj")
-assert total(run("takings", "year.tj")[0], "Total") == takings
+days, _ = run("takings", "year.tj")
+assert total(days, "Total") == takings
 assert total(run("baskets", "year.tj")[0], "  Takings") == takings
 
 shown = rng.sample(receipts, 500 * SHOPS)
@@ -78,11 +90,21 @@ with open("year.receipts", "w") as file:
 
 plain, plain_seconds = run("statements", "year.tj")
 settled, settled_seconds = run("statements", "year.tj", "--receipts", "year.receipts")
-for lines in plain, settled:
-    assert total(lines, "  Net takings") == takings
+parts = []
+for period, first, last in [
+    ("--to 2026-04-05", "2026-01-01", "2026-04-05"),
+    ("--from 2026-04-06 --to 2026-09-30", "2026-04-06", "2026-09-30"),
+    ("--from 2026-10-01", "2026-10-01", "2026-12-31"),
+]:
+    lines, _ = run("statements", "year.tj", "--receipts", "year.receipts", *period.split())
+    parts.append((lines, total([day for day in days if first <= day[:10] <= last], "2026")))
+
+for lines, taken in [(plain, takings), (settled, takings), *parts]:
+    assert total(lines, "  Net takings") == taken
     assert total(lines, "  Total") == total(lines, "  Donors")
-    assert total(lines, "  Total") + total(lines, "    ") == takings
+    assert total(lines, "  Total") + total(lines, "    ") == taken
     assert total(lines, "    ") == total(lines, "  Unattributed")
 
+assert by_donor(line for lines, _ in parts for line in lines) == by_donor(settled)
 assert sum(line.endswith("by receipt") for line in settled) == sum(donor > 0 for _, donor in shown)
 assert settled_seconds < 2 * plain_seconds + 0.1

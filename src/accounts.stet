@@ -11,8 +11,8 @@ import ./discounts
 import ./keypad { Donor }
 import ./money { Money }
 import ./period_rules {
-  if_in, is_balanced, is_in, old_takings_in, paid_for, posted_in, sales_in, shortfalls_in,
-  taken_for,
+  raised_by, charged_not_paid, paid_not_charged, if_in, is_balanced, is_in, old_takings_in,
+  paid_for, posted_in, sales_in, shortfalls_in, taken_for,
 }
 import ./periods { Period }
 import ./receipts { Receipts }
@@ -36,6 +36,16 @@ pub data Unattributed {
   // A donor is charged in the period of the sale, but the till pays in the period of the refund.
   refunds_paid_later: Money = 0,
   refunds_for_earlier_sales: Money = 0,
+}
+
+spec fn Unattributed.pence(self) -> Int {
+  @untagged_goods.units
+    + @unmatched_refunds.units
+    + @excess_refunds.units
+    + @stray_voids.units
+    + @excess_discounts.units
+    + @refunds_paid_later.units
+    + @refunds_for_earlier_sales.units
 }
 
 pub fn Unattributed.total(self) -> Money {
@@ -67,6 +77,8 @@ fn post(edit postings: List<Posting>, place: Place, amount: Money) {
 }
 
 fn total_in(postings: [Posting], period: Period) -> Money {
+  claim result.units == posted_in(postings, period)
+
   postings.sum(posting => if period.has(posting.date) { posting.amount } else { 0 })
 }
 
@@ -231,7 +243,14 @@ fn Ledger.match_refunds(edit self, shown: Receipts) -> List<Unmatched> {
     invariant listed_as_outside(unmatched) == from_outside(refunds[..at], shown)
     invariant listed_otherwise(unmatched) == unmatched_in(@sales.decisions)
     invariant have_true_reasons(unmatched, @sales.all)
+    invariant every period: Period {
+      @balance(period)
+          - unmatched.sum(each => paid_for(each.refund, period))
+          - refunds[at..].sum(each => paid_for(each, period))
+        == (old self).balance(period)
+    }
 
+    spec before = self
     outcome: Outcome = if shown.origin_of(refund) is some(:not_in_journals(_)) {
       :unmatched(:sale_not_in_journals)
     } else {
@@ -243,6 +262,12 @@ fn Ledger.match_refunds(edit self, shown: Receipts) -> List<Unmatched> {
         post(edit @shortfalls.excess_refunds, refund.place, amount - refund.goods.price)
       }
       :unmatched(mismatch) => unmatched.push(Unmatched { refund, mismatch })
+    }
+
+    prove if outcome is :charged(_) {
+      @has_gained(before, refund.place.day.date, -refund.goods.price.units)
+    } else {
+      @has_gained(before, refund.place.day.date, 0)
     }
   }
 
@@ -336,17 +361,31 @@ pub fn settle(checked: Checked, shown: Receipts) -> Settled {
   }
 }
 
-// Enters the charge for a refund that was paid in the period when its sale wasn't, or the other way
-// around. Nobody has a statement of untagged goods, so theirs just falls on the day it was paid.
-fn Unattributed.carry_over(edit self, sale: Sale, period: Period) {
-  back = sale.returned else return
-  charge = sale.earned - sale.raised()
-  match (period.has(sale.place.day.date), period.has(back.date), sale.goods.donor) {
-    (true, false, some(_)) => @refunds_paid_later += charge
-    (false, true, some(_)) => @refunds_for_earlier_sales -= charge
-    (true, false, none) => @untagged_goods += charge
-    (false, true, none) => @untagged_goods -= charge
-    else => {}
+// Enters the charges for refunds that were paid in the period when their sales weren't, or the
+// other way around. Nobody has a statement of untagged goods, so theirs just fall on the day
+// they're paid.
+fn Unattributed.carry_over(edit self, sales: [Sale], period: Period) {
+  claim @pence() - (old self).pence()
+    == sales.sum(sale => taken_for(sale, period)) - sales.sum(sale => raised_by(sale, period))
+  claim @refunds_paid_later.units
+    == old @refunds_paid_later.units + sales.sum(sale => charged_not_paid(sale, period))
+  claim @refunds_for_earlier_sales.units
+    == old @refunds_for_earlier_sales.units - sales.sum(sale => paid_not_charged(sale, period))
+
+  for at, sale in sales {
+    invariant @pence() - (old self).pence()
+      == sales[..at].sum(each => taken_for(each, period))
+        - sales[..at].sum(each => raised_by(each, period))
+
+    back = sale.returned else continue
+    charge = sale.earned - sale.raised()
+    match (period.has(sale.place.day.date), period.has(back.date), sale.goods.donor) {
+      (true, false, some(_)) => @refunds_paid_later += charge
+      (false, true, some(_)) => @refunds_for_earlier_sales -= charge
+      (true, false, none) => @untagged_goods += charge
+      (false, true, none) => @untagged_goods -= charge
+      else => {}
+    }
   }
 }
 
@@ -360,6 +399,12 @@ pub fn for_period(settled: Settled, period: Period) -> Accounts {
   claim result.unattributed.unmatched_refunds
     == -result.unmatched.sum(each => each.refund.goods.price)
 
+  // Neither of these is a balancing figure.
+  claim result.unattributed.refunds_paid_later.units
+    == settled.sales.sum(sale => charged_not_paid(sale, period))
+  claim result.unattributed.refunds_for_earlier_sales.units
+    == -settled.sales.sum(sale => paid_not_charged(sale, period))
+
   (statements, untagged_goods) =
     by_donor(settled.sales.filter(sale => period.has(sale.place.day.date)))
   unmatched = settled.unmatched.filter(each => period.has(each.refund.place.day.date))
@@ -371,7 +416,11 @@ pub fn for_period(settled: Settled, period: Period) -> Accounts {
     excess_discounts: total_in(settled.shortfalls.excess_discounts, period),
   }
 
-  for sale in settled.sales { unattributed.carry_over(sale, period) }
+  unattributed.carry_over(settled.sales, period)
+  prove sales_in(settled.sales, period).sum(sale => sale.raised().units)
+    == settled.sales.sum(sale => raised_by(sale, period))
+  prove unmatched.sum(each => each.refund.goods.price.units)
+    == settled.unmatched.sum(each => paid_for(each.refund, period))
 
   Accounts {
     period,

@@ -26,6 +26,24 @@ pub spec fn taken_for(sale: Sale, period: Period) -> Int {
   earned - if_in(back.date, period, min(back.amount.units, sale.earned.units))
 }
 
+pub spec fn raised_by(sale: Sale, period: Period) -> Int {
+  if_in(sale.place.day.date, period, sale.raised().units)
+}
+
+// What a donor is charged for an item that was sold in the period, and came back outside it.
+pub spec fn charged_not_paid(sale: Sale, period: Period) -> Int {
+  back = sale.returned else return 0
+  if sale.goods.donor is none or is_in(back.date, period) { return 0 }
+  if_in(sale.place.day.date, period, min(back.amount.units, sale.earned.units))
+}
+
+// What a donor is charged for an item that came back in the period, and was sold outside it.
+pub spec fn paid_not_charged(sale: Sale, period: Period) -> Int {
+  back = sale.returned else return 0
+  if sale.goods.donor is none or is_in(sale.place.day.date, period) { return 0 }
+  if_in(back.date, period, min(back.amount.units, sale.earned.units))
+}
+
 pub spec fn paid_for(refund: Refund, period: Period) -> Int {
   if_in(refund.place.day.date, period, refund.goods.price.units)
 }

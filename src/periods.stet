@@ -1,10 +1,13 @@
 // The stretch of days that statements are for.
 import time
+import ./period_rules { is_in }
 
 // It includes both of its ends, and either may be left open. So `Period {}` has every date.
 pub data Period { from: time.Date? = none, to: time.Date? = none }
 
 pub fn Period.has(self, date: time.Date) -> Bool {
+  claim result == is_in(date, self)
+
   not (@from is some(first) and date < first) and not (@to is some(last) and date > last)
 }
 

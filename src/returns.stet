@@ -4,6 +4,8 @@ import ./baskets { Basket }
 import ./journal { TillDay }
 import ./keypad { Donor, Goods }
 import ./money { Amount, Money }
+import ./period_rules { if_in, taken_for }
+import ./periods { Period }
 import ./refund_proof { are_cautious }
 import ./refund_rules {
   Decision, are_on_sales, fits, is_surely_back, is_twin, match_all_they_can, shows,
@@ -288,12 +290,22 @@ pub fn Sales.refund(edit self, refund: Refund) -> Outcome {
       and @all.sum(sale => sale.raised()) == (old @all).sum(sale => sale.raised()) - amount
   }
 
-  // The charge is the whole refund, or else all that the item earned.
+  // The charge falls on one sale, and is the whole refund, or else all that the item earned.
   claim if result is :charged(amount) {
     any at, sale in old @all {
       sale.returned is none
-        and @all[at].returned is not none
+        and @all == (old @all).with_item_at(at, Sale { ..sale, returned: @all[at].returned })
+        and shows(@all[at], refund)
         and amount == min(refund.goods.price, sale.earned)
+    }
+  }
+
+  // It comes out of the takings of the refund's day, whenever the item was sold.
+  claim if result is :charged(amount) {
+    every period: Period {
+      @all.sum(sale => taken_for(sale, period))
+        == (old @all).sum(sale => taken_for(sale, period))
+          - if_in(refund.place.day.date, period, amount.units)
     }
   }
 

@@ -393,11 +393,22 @@ pub fn for_period(settled: Settled, period: Period) -> Accounts {
   proved require is_balanced(settled, period)
   claim result.donors_total() + result.unattributed.total() == result.net_takings
   claim result.net_takings.units == posted_in(settled.takings, period)
+
+  // The period's sales and unmatched refunds are listed just as they were settled, and no others.
+  claim result.period == period
   claim are_statements_of(result.statements, sales_in(settled.sales, period))
   claim result.unmatched
     == settled.unmatched.filter(each => is_in(each.refund.place.day.date, period))
   claim result.unattributed.unmatched_refunds
     == -result.unmatched.sum(each => each.refund.goods.price)
+
+  // With both ends open, nothing is left out or carried over.
+  claim if period == Period {} {
+    are_statements_of(result.statements, settled.sales)
+      and result.unmatched == settled.unmatched
+      and result.unattributed.refunds_paid_later == 0
+      and result.unattributed.refunds_for_earlier_sales == 0
+  }
 
   // Neither of these is a balancing figure.
   claim result.unattributed.refunds_paid_later.units

@@ -21,12 +21,16 @@ claim before accounts.settle(checked, shown) {
   any read_receipts(against, _) returned found { against.days == checked.days and found == shown }
 }
 
-claim before accounts.for_period(settled, _) {
-  any accounts.settle(_, _) returned found { found == settled }
+// A period only chooses among what was settled, and it's the one that was asked for.
+claim before accounts.for_period(settled, period) {
+  (any accounts.settle(_, _) returned found { found == settled })
+    and any periods.parse(_, _) returned asked { asked == period }
 }
 
-claim before report.statement(statement, _) {
-  any accounts.for_period(_, _) returned found { found.statements.has(statement) }
+claim before report.statement(statement, period) {
+  any accounts.for_period(_, _) returned found {
+    found.statements.has(statement) and found.period == period
+  }
 }
 
 // Works out what each donor's goods raised, from the tills' keystroke journals.

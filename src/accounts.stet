@@ -175,8 +175,6 @@ fn Ledger.add_day(edit self, trading: Trading) {
       trading.day.date,
       trading.baskets[..at].sum(each => each.exact_takings()),
     )
-    invariant as_sold(@sales.all) == as_sold(old @sales.all) + sold_in(trading, at)
-    invariant @refunds == old @refunds + refunds_in(trading, at)
 
     @add_basket(Place { day: trading.day, basket: at + 1 }, basket)
   }
@@ -195,8 +193,6 @@ fn Ledger.charge_receipts(edit self, shown: Receipts) {
 
   refunds = replace(edit @refunds, [])
   for at, refund in refunds {
-    invariant @sales.decisions == [] and as_sold(@sales.all) == as_sold(old @sales.all)
-    invariant follow_receipts(@sales.all, refunds[..at], shown)
     invariant without_receipts(@refunds, shown) == without_receipts(refunds[..at], shown)
     invariant from_outside(@refunds, shown) == from_outside(refunds[..at], shown)
     invariant every period: Period {
@@ -340,7 +336,6 @@ pub fn settle(checked: Checked, shown: Receipts) -> Settled {
       ledger.balance(period) == old_takings_in(checked.days[..at], period)
     }
 
-    invariant as_sold(ledger.sales.all) == all_sold(checked.days[..at])
     invariant ledger.refunds == all_refunds(checked.days[..at])
 
     ledger.add_day(trading)

@@ -75,6 +75,8 @@ pub proof fn totals_add_up(parts: [Accounts], whole: Accounts, sales: [Sale], do
   claim parts.sum(part => total_for(part.statements, donor)) == total_for(whole.statements, donor)
 
   total_is_raised(whole, sales, donor)
+
+  // Each part's total is a sum over all the sales too, and each sale counts in just one of them.
   prove every part in parts {
     total_for(part.statements, donor) == raised_for(sales, donor, part.period)
   } by {

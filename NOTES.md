@@ -2,6 +2,7 @@
 
 ## Open questions about the spec
 - **Where should a period's summary show a donor's refund that was paid in a different period from the sale?** The donor's row has it in the sale's period, and the takings have it in the refund's. So the summary's usual lines can't add up to net takings in either period, as rule 1 says they must. We keep rule 1 with two more lines under `Unattributed`, each printed only if it isn't zero: `Refunds paid after the period` adds the charge back in the sale's period, and `Refunds for sales before the period` takes it off in the refund's.
+- **Should a donor hear of a refund that's paid after their year's letter was sent?** The item is only on the statement for the year that it was sold, so no later statement mentions it. Running that year again, with the later journals, gives the lower total.
 
 ## Rules that must always hold
 1. Donor amounts and unattributed amounts add up exactly to net takings, for all the journals and for any period.

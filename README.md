@@ -12,16 +12,49 @@ Build it with `stet build`, which needs a C compiler. The program is tmp/main, a
 
 | Command | What it does |
 |-|-|
-| `statements JOURNAL... [--receipts FILE]` | Prints a statement for each donor, a list of the refunds that it couldn't match, and a summary. [examples/march.txt](examples/march.txt) is the output above, without receipts. |
+| `statements JOURNAL... [--receipts FILE] [--from DATE] [--to DATE]` | Prints a statement for each donor, a list of the refunds that it couldn't match, and a summary. [examples/march.txt](examples/march.txt) is the output above, without receipts. |
 | `baskets JOURNAL...` | Prints each basket, with what was voided and what each item earned. |
 | `takings JOURNAL...` | Prints each day's takings beside the old reader's, and marks any that differ. |
 | `record SCRIPT --out JOURNAL` | Has the C module record written keystrokes, such as [examples/march.keys](examples/march.keys). It never replaces a file. |
 
-Give it all the shops' journals at once, in any order, since a refund can only be matched among the sales that it's given. [legacy/README.md](legacy/README.md) describes the keys and the format, and [NOTES.md](NOTES.md) the rules for voids, discounts, refunds and receipts.
+Give it all the shops' journals at once, in any order, since a refund can only be matched among the sales that it's given. [legacy/README.md](legacy/README.md) describes the keys and the format, and [NOTES.md](NOTES.md) the rules for voids, discounts, refunds, receipts and periods.
 
 It exits with 1 if the input is damaged or repeats a day, if the readers disagree or if a receipt's line is bad; with 2 for a wrong command line or a file that can't be read; and with 3 if output can't be written. A closed pipe, as with `| head`, ends it quietly with 141.
 
-Everything is held in memory. Statements for a year in 20 shops, with a million items, take about 2 seconds and 700 MB, with 10,000 receipts or with none. A refund's time depends on how many different prices and discounts its department has, and not on how many sales. A void looks at every item in its basket, and so does a receipt without `item N`.
+Everything is held in memory. Statements for a year in 20 shops, with a million items, take about 2 seconds and 600 MB, with 10,000 receipts or with none. A period takes nearly as much, since all the journals are still settled. A refund's time depends on how many different prices and discounts its department has, and not on how many sales. A void looks at every item in its basket, and so does a receipt without `item N`.
+
+## A tax year
+`--from` and `--to` give the first and last days that the statements are for. Either may be left out, and both work with `--receipts`. Still give it the journals from before and after, since refunds are matched among them all.
+
+    tmp/main record examples/years.keys --out tmp/years.tj
+    tmp/main statements tmp/years.tj --from 2026-04-06 --to 2027-04-05
+
+That prints:
+
+    Statement for donor 17 from 2026-04-06 to 2027-04-05
+      Sold        Shop  Department  Price  Discount  Refund  Raised
+      2026-04-06     1  clothes     12.00      0.00    0.00   12.00
+      2027-04-05     1  shoes        8.00      0.00   -8.00    0.00  returned 2027-04-06
+      Total                                                   12.00
+
+    Unmatched refunds from 2026-04-06 to 2027-04-05
+      None
+
+    Summary from 2026-04-06 to 2027-04-05
+      Donors                                        12.00
+      Unattributed                                   5.50
+        Untagged goods                        2.00
+        Unmatched refunds                     0.00
+        Refunds beyond what an item earned    0.00
+        Voids that canceled no item           0.00
+        Discounts beyond their goods' price   0.00
+        Refunds paid after the period         8.00
+        Refunds for sales before the period  -4.50
+      Net takings, as the old reader agrees         17.50
+
+A statement has the items that were sold in the period, with their refunds, whenever those were paid. The unmatched list, the unattributed money and the takings go by the day that the money went through the till. So where a donor's sale and its refund are in different periods, the summary needs another line to add up, which is only printed if it isn't zero:
+- `Refunds paid after the period` came off these statements, but not out of these takings.
+- `Refunds for sales before the period` came out of these takings, but off an earlier period's statements.
 
 ## Receipts
 Each line of a receipts file ties a refund to its sale:
@@ -44,14 +77,22 @@ If any line is bad, each such line is reported with its number and why, and no s
 - A refund isn't reconsidered. If two of a donor's items come back, the first refund may take the item that the second needed, and the donor is told too much. Receipts are the remedy.
 - A refund for an item that was sold before the journals begin is charged to a donor if just their goods fit it. A receipt is the remedy.
 - A receipt whose sale's day isn't in the journals is taken on trust. So a slip in that date, shop or till can show only as `its sale isn't in the journals`, among the unmatched refunds.
+- A period's statements can change when later journals or receipts are added. If an item comes back after its year's letter was sent, the next year's statement doesn't mention it, and only running the earlier year again shows the donor's lower total.
 
 ## What's proved
-The proofs run from a day's entries (its sales, voids, refunds and so on), and from the receipts' lines once their words are read, to the accounts that are handed over for printing. The rules that they use are in src/basket_rules.stet, src/refund_rules.stet, src/receipt_rules.stet and src/account_rules.stet, and most of the results are claims on `settle` in src/accounts.stet.
+The proofs run from a day's entries (its sales, voids, refunds and so on), and from the receipts' lines once their words are read, to the accounts that are handed over for printing. The rules that they use are in src/basket_rules.stet, src/refund_rules.stet, src/receipt_rules.stet, src/account_rules.stet and src/period_rules.stet, and most of the results are claims on `settle` and `for_period` in src/accounts.stet.
 
 **Totals**
-- The donors' totals and the unattributed amounts add up exactly to net takings, and those equal the sum of the old reader's totals.
+- The donors' totals and the unattributed amounts add up exactly to net takings, and those equal the sum of the old reader's totals. That holds for all the journals, and for any period and its days.
 - No item raises more than its price, or less than nothing.
 - Accounts are only settled for days that each agree with the old reader, with no till's day there twice. No day that was read is left out, no other day is added, nothing is settled once a reader has refused a journal, and every printed statement comes from those accounts. Whether the readers notice damage is only tested.
+
+**Periods**
+- Sales and refunds are settled without regard to the period. Its statements have just the donors' items that were sold in it, each as it was settled, and its unmatched list has just the unmatched refunds that were paid in it. With no period, nothing is left out. Reading the dates is only tested.
+- However the calendar is split into periods, each donor's totals for them add up to that donor's total without one.
+- The two lines for refunds in another period are just the charges on donors' items that were sold in the period and came back outside it, and the other way around.
+
+What follows is about all the journals, before a period's part is picked out.
 
 **Voids and discounts**
 - Each paid basket holds just what its entries rang up. A CORRECT undoes the sale, refund or discount before it. A VOID cancels the one item that NOTES.md says, and is a stray only if no item of its price is left. The voided items and strays come to exactly what the till took back.
@@ -76,10 +117,10 @@ The proofs say nothing of a run that panics or runs out of memory.
 
 ## What's only tested
 - The C module, reading journals and printing.
-- Which heading each unattributed amount goes under, apart from unmatched refunds.
+- Which heading each unattributed amount goes under, apart from unmatched refunds and the two lines for refunds in another period.
 - Both readers refuse a journal with a flipped bit or a record that's cut short. They agree on random keystrokes, and on every run of five entries from a list of ten.
-- src/chain.tests is a model of a chain, which knows whose goods really came back. Its cashiers key voids with the wrong tag or department, voids after a bundle's price, stray voids and discounts beyond their goods. It runs without receipts, and with them for half of its refunds, some keyed with the wrong department or amount. For 5,000 chains of each kind, every sale, charge, unmatched refund and heading has to match the model's. For 200, so does every line that `statements` prints.
-- test/year.py checks that the printed figures add up, for that year in 20 shops, and that 10,000 receipts take less than twice as long as none.
+- src/chain.tests is a model of a chain, which knows whose goods really came back. Its cashiers key voids with the wrong tag or department, voids after a bundle's price, stray voids and discounts beyond their goods. It runs without receipts, and with them for half of its refunds, some keyed with the wrong department or amount. For 5,000 chains of each kind, every sale, charge, unmatched refund and heading has to match the model's. For 200, so does every line that `statements` prints, with no period and with three different ones.
+- test/year.py checks that the printed figures add up, for that year in 20 shops and for three periods that split it, and that 10,000 receipts take less than twice as long as none.
 - test/many_refunds.py checks that refunds are matched quickly, for 54 mixes of owners, discounts, refunds and up to 50 prices, with and without receipts.
 
 ## What's checked on every run

@@ -10,6 +10,11 @@ diff "$examples/march.txt" out
 "$PROGRAM" statements march.tj --receipts "$examples/march.receipts" > out
 test "$(grep -c 'returned 2026-03-05, by receipt$' out)" = 2
 
+# README.md shows this run.
+"$PROGRAM" record "$examples/years.keys" --out years.tj
+"$PROGRAM" statements years.tj --from 2026-04-06 --to 2027-04-05 > out
+sed -n '/^    Statement for donor/,/Net takings/{s/^    //;p;}' "$examples/../README.md" | diff - out
+
 expect_failure() {
   expected=$1
   shift

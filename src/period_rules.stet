@@ -1,5 +1,5 @@
 // What belongs to a period, as the claims state it. Nothing here runs. It's written from NOTES.md,
-// and calls none of the code that it checks. Amounts are in pence.
+// and calls none of the code for periods. Amounts are in pence.
 import time
 import ./accounts { Posting, Settled, Shortfalls }
 import ./audit { Trading }

@@ -80,40 +80,43 @@ If any line is bad, each such line is reported with its number and why, and no s
 - A period's statements can change when later journals or receipts are added. If an item comes back after its year's letter was sent, the next year's statement doesn't mention it, and only running the earlier year again shows the donor's lower total.
 
 ## What's proved
-The proofs run from a day's entries (its sales, voids, refunds and so on), and from the receipts' lines once their words are read, to the accounts that are handed over for printing. The rules that they use are in src/basket_rules.stet, src/refund_rules.stet, src/receipt_rules.stet, src/account_rules.stet and src/period_rules.stet, and most of the results are claims on `settle` and `for_period` in src/accounts.stet.
+The proofs start from each day's sales, voids, refunds and discounts, and from the receipts' lines, once those have been read. They end at the accounts, before those are printed. Reading the journals, the receipts' words and the dates is only tested, and so is all the printing. The proofs say nothing of a run that crashes or runs out of memory.
 
 **Totals**
-- The donors' totals and the unattributed amounts add up exactly to net takings, and those equal the sum of the old reader's totals. That holds for all the journals, and for any period and its days.
+- The donors' totals and the unattributed amounts add up exactly to net takings, which equal the sum of the old reader's totals. That holds for all the journals, and for any period.
 - No item raises more than its price, or less than nothing.
-- Accounts are only settled for days that each agree with the old reader, with no till's day there twice. No day that was read is left out, no other day is added, nothing is settled once a reader has refused a journal, and every printed statement comes from those accounts. Whether the readers notice damage is only tested.
-
-**Periods**
-- Sales and refunds are settled without regard to the period. Its statements have just the donors' items that were sold in it, each as it was settled, and its unmatched list has just the unmatched refunds that were paid in it. With no period, nothing is left out. Reading the dates is only tested.
-- However the calendar is split into periods, each donor's totals for them add up to that donor's total without one.
-- The two lines for refunds in another period are just the charges on donors' items that were sold in the period and came back outside it, and the other way around.
-
-What follows is about all the journals, before a period's part is picked out.
+- The accounts cover every day that was read, and no other day.
+- There are no accounts if a reader refuses a journal, if a till's day is there twice, or if a day's takings differ from the old reader's.
 
 **Voids and discounts**
-- Each paid basket holds just what its entries rang up. A CORRECT undoes the sale, refund or discount before it. A VOID cancels the one item that NOTES.md says, and is a stray only if no item of its price is left. The voided items and strays come to exactly what the till took back.
+- Each paid basket holds just what was rung up in it. A CORRECT undoes the sale, refund or discount just before it.
+- A VOID cancels one item of its price, chosen as NOTES.md says, or none if no such item is left. That may not be the item that the cashier meant. The voided items, and the voids that canceled none, come to exactly what the till took back.
 - A voided item earns nothing, takes no share of a discount and is on no statement. Every other tagged item is on its donor's one statement, with what it earned in its basket.
-- A bundle's saving falls only on the items rung up between its two keys, and discounts then fall on the whole basket. At each of those steps, a share is less than a penny from its exact proportion, and nothing is left over unless the goods can't cover it. Who gets an odd penny is only tested.
-- At each keystroke, goods get the last tag keyed for them, and no tag outlasts its entry. The rest of turning keystrokes into entries is only tested.
+- A bundle's saving falls only on the bundle's items, and discounts then fall on the whole basket. At each step, an item's share is less than a penny from its exact proportion, and nothing is left over unless the goods can't cover it. Who gets an odd penny is only tested.
+- On the keypad, goods get the number that was on the display when TAG was last pressed for them, and a tag never carries over to the next item. That the digits make the right donor's number is only tested.
 
 **Receipts**
-- A file is refused just when it has a bad line, by the rules in NOTES.md, and the failure lists just those lines. Reading the file's words, and the reasons that are given, are only tested.
-- Each good line's refund is charged to that line's item, up to what it earned, or listed once as having no sale in the journals. That item is charged no other refund, and no other item is marked as returned by receipt.
-- A line never has an item charged that was voided, was surely sold later, cost less than the refund or lacks the tag that was keyed. No item in the journals is named for two refunds.
+- A file is refused if it has a line that NOTES.md calls bad, and all such lines are listed. No other line is called bad. The reasons that are given are only tested.
+- Each good line's refund is charged to that line's item, up to what it earned, or is listed once as having no sale in the journals. That the item is found is checked on every run.
+- That item is charged no other refund, and no other item is marked as returned by receipt.
+- A receipt never charges an item that was voided, that the journals show was sold later, that cost less than the refund, or that lacks the tag keyed with the refund.
 - The order of a good file's lines doesn't change which sale each refund is tied to. That the printed output is then the same is only tested.
 
 **Refunds without a receipt**
 
-These count only the items that no receipt names, and so suppose that the receipts are right.
-- Each refund is either charged to one sale that it fits, by the rules in NOTES.md, or listed once as unmatched, with a true reason. No sale is charged twice. The charge is the whole refund, or all that the item earned if that's less.
-- Whichever items really came back, no owner is charged for another's. This supposes that each refund that's charged was for an item that it fits, in the journals, and that no item came back twice. It takes the voids as they were decided. What a refund fits depends on which items were under a discount, and not on how its pennies were shared.
-- A refund is only left unmatched if it fits two owners' goods, or if every item that it fits was charged already. So it may be unmatched when a different choice for an earlier refund would have left it an item. Which of one owner's items is charged is only tested, and so is that an item which has surely come back stops making other refunds doubtful.
+An item's *owner* is its donor, or the shop if it has no tag. A refund *fits* an item that could have been sold before it, and that has its department, its price and its tag, if one was keyed. If the item was discounted, the refund may be for less. An item that a receipt names fits no other refund.
+- Each refund is either charged to one item that it fits, or listed once as unmatched, with a true reason. No item is charged twice. The charge is the whole refund, or all that the item earned if that's less.
+- No owner is charged for another's goods, so long as each charged refund fits the item that really came back, and that sale is in the journals and was refunded only once. The receipts, and the items chosen for voids, have to be right too. So the wrong donor can still be charged for a refund that was keyed wrongly, or for a part refund of a full-price item.
+- A refund is only left unmatched if it fits two owners' goods, or if every item that it fits was charged already.
+- Which of one owner's items is charged is only tested. That choice can change the donor's total, and which period bears the refund. It's also only tested that an item which has surely come back stops making other refunds doubtful.
 
-The proofs say nothing of a run that panics or runs out of memory.
+**Periods**
+- The period makes no difference to what an item earned, or to how a refund is matched.
+- A period's statements have just the donors' items that were sold in it, and its unmatched list has just the unmatched refunds that were paid in it. With no period, nothing is left out.
+- However the calendar is split into periods, each donor's totals for them add up to that donor's total without one. That's for runs with the same journals and receipts, so letters that were sent in different years may not add up.
+- `Refunds paid after the period` is exactly what donors were charged for items that were sold in the period and came back outside it. `Refunds for sales before the period` is the same for items that were sold outside it and came back in it.
+
+The rules that the proofs use are in src/*_rules.stet, and most of the results are claims on `settle` and `for_period` in src/accounts.stet.
 
 ## What's only tested
 - The C module, reading journals and printing.

@@ -1,8 +1,7 @@
 # Notes
 
 ## Open questions about the spec
-- **Where should a period's summary show a donor's refund that was paid in a different period from the sale?** The donor's row has it in the sale's period, and the takings have it in the refund's. So the summary's usual lines can't add up to net takings in either period, as rule 1 says they must. We keep rule 1 with two more lines under `Unattributed`, each printed only if it isn't zero: `Refunds paid after the period` adds the charge back in the sale's period, and `Refunds for sales before the period` takes it off in the refund's.
-- **Should a donor hear of a refund that's paid after their year's letter was sent?** The item is only on the statement for the year that it was sold, so no later statement mentions it. Running that year again, with the later journals, gives the lower total.
+None.
 
 ## Rules that must always hold
 1. Donor amounts and unattributed amounts add up exactly to net takings, for all the journals and for any period.
@@ -57,8 +56,10 @@
 ### Periods
 - `--from` and `--to` give a period's first and last days, and either may be left open. Journals and receipts are checked, and refunds are matched, whatever their dates.
 - A statement lists and totals just the donor's items that were sold in the period. Each row says what it does without a period, even if its refund was paid later. A donor with no such item gets no statement.
+- A late refund shows only in its sale's period, so no later statement mentions it. Running that period again, with the later journals, gives the lower total.
 - The unmatched list has just the refunds that were paid in the period.
 - In the summary, `Donors` is the sum of the printed statements, and net takings are those of the period's days.
+- Where a donor's sale and its refund are in different periods, the summary has two more lines under `Unattributed`, each printed only if it isn't zero. `Refunds paid after the period` adds the charge back in the sale's period, and `Refunds for sales before the period` takes it off in the refund's.
 - Unattributed money counts on the day that it went through the till. So an untagged item's refund, and the part of any refund that's beyond what its item earned, are in the period that paid them. `Untagged goods` may then be below zero.
 - Each title ends with the options that were given, `from` first.
 - A period with no trading has no statements, an unmatched list of `None` and a summary of zeros.

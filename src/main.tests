@@ -668,6 +668,72 @@ test "the readers have to agree outside the period too" with scenarios {
   })
 }
 
+const faults_script = """
+  DAY 2026-05-01 SHOP 1 TILL 1
+  17 TAG 800 CLOTHES  9 TAG 450 MUSIC  TOTAL
+  BUNDLE  1 TAG 200 BOOKS  1 TAG 200 BOOKS  3 TAG 200 BOOKS  500 BUNDLE  TOTAL
+  2 TAG 500 BOOKS  TOTAL
+  4 TAG 600 TOYS  4 TAG 100 OTHER  300 TOYS  TOTAL
+  23 TAG 900 SHOES  TOTAL
+  32 TAG 900 SHOES  TOTAL
+  6 TAG 400 HOMEWARE  7 TAG 400 HOMEWARE  100 DISCOUNT  TOTAL
+
+  DAY 2026-05-08 SHOP 1 TILL 1
+  REFUND 500 BOOKS  TOTAL
+  REFUND 32 TAG 900 SHOES  TOTAL
+  REFUND 500 TOYS  TOTAL
+  REFUND 800 HOMEWARE  TOTAL
+
+  DAY 2027-11-01 SHOP 1 TILL 1
+  17 TAG 800 CLOTHES  TOTAL
+
+  DAY 2027-11-03 SHOP 1 TILL 1
+  REFUND 17 TAG 800 CLOTHES  TOTAL
+  REFUND 450 MUSIC  TOTAL
+
+  DAY 2027-11-03 SHOP 1 TILL 2
+  9 TAG 450 MUSIC  TOTAL
+  """
+
+fn with_faults(scene: fn()) {
+  with_tool(() => {
+    write_file("faults.keys", faults_script)
+    expect run_command("record faults.keys --out j") == CommandResult {}
+    scene()
+  })
+}
+
+test "a refund falls on the latest of like items, even another till's that day" with scenarios {
+  with_faults(() => {
+    expected = """
+      Statement for donor 9 from 2027-04-06
+        Sold        Shop  Department  Price  Discount  Refund  Raised
+        2027-11-03     1  music        4.50      0.00   -4.50    0.00  returned 2027-11-03
+        Total                                                    0.00
+
+      Statement for donor 17 from 2027-04-06
+        Sold        Shop  Department  Price  Discount  Refund  Raised
+        2027-11-01     1  clothes      8.00      0.00   -8.00    0.00  returned 2027-11-03
+        Total                                                    0.00
+
+      Unmatched refunds from 2027-04-06
+        None
+
+      Summary from 2027-04-06
+        Donors                                       0.00
+        Unattributed                                 0.00
+          Untagged goods                       0.00
+          Unmatched refunds                    0.00
+          Refunds beyond what an item earned   0.00
+          Voids that canceled no item          0.00
+          Discounts beyond their goods' price  0.00
+        Net takings, as the old reader agrees        0.00
+
+      """
+    expect run_command("statements j --from 2027-04-06") == CommandResult { stdout: expected }
+  })
+}
+
 // The rest compares what's printed with the model of a chain, ignoring the spaces between columns.
 
 fn pounds(pence: Int) -> Text {

@@ -18,7 +18,8 @@ import ./periods { Period }
 import ./receipts { Receipts }
 import ./refund_proof
 import ./refund_rules {
-  Decision, are_on_sales, charge_only_true_owners, is_by_receipt, match_all_they_can, unmatched_in,
+  Decision, are_on_sales, charge_only_true_owners, charge_the_likeliest, is_by_receipt,
+  match_all_they_can, unmatched_in,
 }
 import ./returns { Mismatch, Outcome, Place, Refund, Sale, Sales }
 
@@ -328,6 +329,9 @@ pub fn settle(checked: Checked, shown: Receipts) -> Settled {
   // One that could be either of two owners' is charged to neither, and the rest are matched.
   claim charge_only_true_owners(result.decisions, result.sales)
   claim match_all_they_can(result.decisions, result.sales)
+
+  // Of one owner's items, it takes the one that earned closest to it, and then the latest.
+  claim charge_the_likeliest(result.decisions, result.sales)
 
   // Every sale goes in first, since a refund could be for one on a till that's listed later.
   var ledger = Ledger {}

@@ -171,6 +171,43 @@ test "stray voids and excess discounts stay in their own periods" {
     == [Unattributed { stray_voids: -0.05 }, Unattributed { excess_discounts: -1 }, Unattributed {}]
 }
 
+data Coat { is_first_donors: Bool, is_cheap: Bool }
+
+fn Coat.keys(self, with_tag: Bool = true) -> Text {
+  tag = if not with_tag { 0 } else if @is_first_donors { 1 } else { 2 }
+  "{tag} TAG {if @is_cheap { 500 } else { 800 }} CLOTHES TOTAL "
+}
+
+type Visit = buy(Coat) | bring_back(which: u8, with_tag: Bool)
+
+// Only what was bought in these visits comes back.
+fn visit_keys(visits: [Visit]) -> Text {
+  var keyed = "", at_home = List<Coat>()
+  for visit in visits {
+    match visit {
+      :buy(coat) => {
+        keyed.add(coat.keys())
+        at_home.push(coat)
+      }
+      :bring_back(which, with_tag) => if not at_home.is_empty() {
+        keyed.add("REFUND {at_home.remove(Int(which) % at_home.size).keys(with_tag)}")
+      }
+    }
+  }
+
+  keyed
+}
+
+test "a year's letters stay true, if just the next year's goods come back in it" (
+  first: List<Visit>,
+  second: List<Visit>,
+) {
+  year = periods.parse(none, "2027-04-05")
+  keyed = "DAY 2026-05-01 SHOP 1 TILL 1\n{visit_keys(first)}\n"
+  later = "DAY 2027-11-01 SHOP 1 TILL 1\n{visit_keys(second)}\n"
+  expect settle_script(keyed + later, "", year) == settle_script(keyed, "", year)
+}
+
 fn sale_text(sale: Sale) -> Text {
   (place, goods) = (sale.place, sale.goods)
   back = if sale.returned is some(made) { "{made.date} {made.amount.units}" } else { "kept" }

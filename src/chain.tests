@@ -361,7 +361,7 @@ fn charge(edit lines: [Line], edit payback: Payback) -> Bool {
   if payback.owners.size != 1 { return false }
 
   free = rivals.filter(at => lines[at].charged is none)
-  chosen = free.min_by(at => ((lines[at].piece.paid - payback.amount).abs(), at)) else return false
+  chosen = free.min_by(at => ((lines[at].piece.paid - payback.amount).abs(), -at)) else return false
   lines[chosen].charged = payback
   lines[chosen].is_ruled_out = rivals.all(at => {
     at == chosen

@@ -97,6 +97,35 @@ pub spec fn match_all_they_can(decisions: [Decision], sales: [Sale]) -> Bool {
   }
 }
 
+// By date, shop, till, basket and item.
+spec fn is_listed_later(one: Sale, other: Sale) -> Bool {
+  (ours, theirs) = (one.place.day, other.place.day)
+  (ours.date, ours.shop, ours.till, one.place.basket, one.number)
+    > (theirs.date, theirs.shop, theirs.till, other.place.basket, other.number)
+}
+
+// Whether the first sale earned closer to the refund, or as close and is the later one.
+pub spec fn is_likelier(one: Sale, other: Sale, refund: Refund) -> Bool {
+  gap = (one.earned.units - refund.goods.price.units).abs()
+  other_gap = (other.earned.units - refund.goods.price.units).abs()
+  gap < other_gap or (gap == other_gap and is_listed_later(one, other))
+}
+
+// A refund is charged to the likeliest of the items that it fits, and that weren't charged yet.
+pub spec fn charge_the_likeliest(decisions: [Decision], sales: [Sale]) -> Bool {
+  opaque
+
+  every turn, decision in decisions {
+    if decision.charged is some(chosen) {
+      chosen < sales.size and every at, rival in sales {
+        if at != chosen and fits(decision.refund, rival) and not is_charged(decisions[..turn], at) {
+          is_likelier(sales[chosen], rival, decision.refund)
+        }
+      }
+    }
+  }
+}
+
 pub spec fn is_true_reason(mismatch: Mismatch, refund: Refund, sales: [Sale]) -> Bool {
   match mismatch {
     :no_sale => every sale in sales { not fits(refund, sale) or sale.returned is not none }

@@ -8,7 +8,8 @@ import ./period_rules { if_in, taken_for }
 import ./periods { Period }
 import ./refund_proof { are_cautious }
 import ./refund_rules {
-  Decision, are_on_sales, fits, is_surely_back, is_twin, match_all_they_can, shows,
+  Decision, are_on_sales, charge_the_likeliest, fits, is_surely_back, is_twin, match_all_they_can,
+  shows,
 }
 import ./shelves { Lot, Shelves, are_by_date }
 
@@ -103,6 +104,7 @@ pub type Sales {
 }
   claim are_on_sales(@decisions, @all)
   claim match_all_they_can(@decisions, @all)
+  claim charge_the_likeliest(@decisions, @all)
   claim are_cautious(@decisions, @all)
   claim are_by_date(@all) and @shelves.hold(@all)
 

@@ -33,7 +33,7 @@ None.
 - Only sales in the journals count. So the refund for an earlier sale is charged to a donor if just their goods fit it. A receipt is the remedy.
 - Untagged goods count as one more owner. So a refund that could be a donor's or untagged is charged to nobody, and one that could only be untagged isn't listed as unmatched.
 - If more than two owners fit a refund, the list names just two.
-- Of one owner's items, a refund is charged to the one that earned closest to it, and then the earliest.
+- Of one owner's items, a refund is charged to the one that earned closest to it, and then the latest, by date, shop, till, basket and item. Another till's sale on the refund's own day counts like any other.
 - An item that has come back no longer makes other refunds doubtful, unless its refund could have been for a different item of that owner's.
 - Refunds are decided in order of date, shop and till. None is reconsidered, whether it was charged or unmatched, whatever later refunds suggest. A receipt is the remedy.
 

@@ -74,6 +74,7 @@ If any line is bad, each such line is reported with its number and why, and no s
 - Untagged goods take their share of a discount, like any others.
 - An item is charged at most what it earned, and the rest of its refund is unattributed.
 - There's no time or shop limit on returns. So in a long run of journals, few refunds are matched without a tag or a receipt.
+- Without a receipt, which of a donor's items came back is a guess: the one that earned closest to the refund, and then the latest. So a refund can still land in the wrong tax year, as when last year's item earned closer to it. A receipt is the remedy.
 - A refund isn't reconsidered. If two of a donor's items come back, the first refund may take the item that the second needed, and the donor is told too much. Receipts are the remedy.
 - A refund for an item that was sold before the journals begin is charged to a donor if just their goods fit it. A receipt is the remedy.
 - A receipt whose sale's day isn't in the journals is taken on trust. So a slip in that date, shop or till can show only as `its sale isn't in the journals`, among the unmatched refunds.
@@ -108,7 +109,8 @@ An item's *owner* is its donor, or the shop if it has no tag. A refund *fits* an
 - Each refund is either charged to one item that it fits, or listed once as unmatched, with a true reason. No item is charged twice. The charge is the whole refund, or all that the item earned if that's less.
 - No owner is charged for another's goods, so long as each charged refund fits the item that really came back, and that sale is in the journals and was refunded only once. The receipts, and the items chosen for voids, have to be right too. So the wrong donor can still be charged for a refund that was keyed wrongly, or for a part refund of a full-price item.
 - A refund is only left unmatched if it fits two owners' goods, or if every item that it fits was charged already.
-- Which of one owner's items is charged is only tested. That choice can change the donor's total, and which period bears the refund. It's also only tested that an item which has surely come back stops making other refunds doubtful.
+- Of the items that a refund fits and that haven't been charged yet, it takes the one that earned closest to it, and then the latest. That may not be the one that came back, which can change the donor's total, and which period bears the refund.
+- It's only tested that an item which has surely come back stops making other refunds doubtful.
 
 **Periods**
 - The period makes no difference to what an item earned, or to how a refund is matched.
@@ -129,4 +131,5 @@ The rules that the proofs use are in src/*_rules.stet, and most of the results a
 ## What's checked on every run
 - That the two readers agree on each day's takings. It's proved that no accounts are settled otherwise, but not that they always will agree.
 - That a receipt's item is found among the sales, and hasn't been charged yet.
+- That the item chosen for any other refund is where it was filed.
 - That no sum overflows.

@@ -123,11 +123,11 @@ spec fn Ledger.has_gained(self, before: Ledger, date: time.Date, pence: Int) -> 
 
 // Voided items are left out, so they can't be on a statement or be charged a refund.
 fn Ledger.add_items(edit self, place: Place, items: [Item], earned: [Money], covered: [Bool]) {
-  proved require @sales.have_no_refunds() and @sales.end_by(place.day.date)
+  proved require @sales.have_no_refunds(), every sale in @sales.all { sale.place < place }
   proved require earned.size == items.size, covered.size == items.size
   proved require every at, item in items { 0 <= earned[at] <= item.due() }
   proved require every at, item in items { covered[at] or earned[at] == item.due() }
-  claim @sales.have_no_refunds() and @sales.end_by(place.day.date)
+  claim @sales.have_no_refunds() and every sale in @sales.all { sale.place <= place }
   claim @has_gained(old self, place.day.date, earned.sum().units)
   claim @sales.all.map(sale => sale.goods)
     == (old @sales.all).map(sale => sale.goods)
@@ -136,6 +136,9 @@ fn Ledger.add_items(edit self, place: Place, items: [Item], earned: [Money], cov
 
   for at, item in items {
     invariant @has_gained(old self, place.day.date, earned[..at].sum().units)
+    invariant every sale in @sales.all {
+      sale.place < place or (sale.place == place and sale.number <= at)
+    }
 
     if not item.is_voided {
       @sales.add(Sale {
@@ -150,8 +153,8 @@ fn Ledger.add_items(edit self, place: Place, items: [Item], earned: [Money], cov
 }
 
 fn Ledger.add_basket(edit self, place: Place, basket: Basket) {
-  proved require @sales.have_no_refunds() and @sales.end_by(place.day.date)
-  claim @sales.have_no_refunds() and @sales.end_by(place.day.date)
+  proved require @sales.have_no_refunds(), every sale in @sales.all { sale.place < place }
+  claim @sales.have_no_refunds() and every sale in @sales.all { sale.place <= place }
   claim @has_gained(old self, place.day.date, basket.exact_takings())
   claim as_sold(@sales.all) == as_sold(old @sales.all) + sold_from(place, basket)
   claim @refunds == old @refunds + refunds_from(place, basket)
@@ -164,8 +167,8 @@ fn Ledger.add_basket(edit self, place: Place, basket: Basket) {
 }
 
 fn Ledger.add_day(edit self, trading: Trading) {
-  proved require @sales.have_no_refunds() and @sales.end_by(trading.day.date)
-  claim @sales.have_no_refunds() and @sales.end_by(trading.day.date)
+  proved require @sales.have_no_refunds(), every sale in @sales.all { sale.place.day < trading.day }
+  claim @sales.have_no_refunds() and every sale in @sales.all { sale.place.day <= trading.day }
   claim @has_gained(old self, trading.day.date, trading.exact_takings())
   claim as_sold(@sales.all) == as_sold(old @sales.all) + sold_in(trading, trading.baskets.size)
   claim @refunds == old @refunds + refunds_in(trading, trading.baskets.size)
@@ -176,6 +179,8 @@ fn Ledger.add_day(edit self, trading: Trading) {
       trading.day.date,
       trading.baskets[..at].sum(each => each.exact_takings()),
     )
+
+    invariant every sale in @sales.all { sale.place <= Place { day: trading.day, basket: at } }
 
     @add_basket(Place { day: trading.day, basket: at + 1 }, basket)
   }
@@ -341,6 +346,9 @@ pub fn settle(checked: Checked, shown: Receipts) -> Settled {
     }
 
     invariant ledger.refunds == all_refunds(checked.days[..at])
+    invariant every sale in ledger.sales.all {
+      at > 0 and sale.place.day <= checked.days[at - 1].day
+    }
 
     ledger.add_day(trading)
   }

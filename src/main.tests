@@ -244,25 +244,24 @@ test "no receipts, or an empty file, leave refunds to be matched as usual" with 
 
       Statement for donor 31
         Sold        Shop  Department  Price  Discount  Refund  Raised
-        2026-03-02     1  books        6.00     -1.00   -5.00    0.00  returned 2026-03-05
-        2026-03-02     1  books        5.00      0.00    0.00    5.00
-        Total                                                    5.00
+        2026-03-02     1  books        6.00     -1.00   -5.00    0.00  returned 2026-03-06
+        2026-03-02     1  books        5.00      0.00   -5.00    0.00  returned 2026-03-05
+        Total                                                    0.00
 
       Unmatched refunds
-        Refunded                                    Tag       Department  Amount  Reason
-        2026-03-05 shop 1 till 1 basket 1           no tag    shoes         8.00  could be donor 17's or donor 23's
-        2026-03-05 shop 1 till 1 basket 3 refund 1  no tag    toys          3.00  could be donor 17's or donor 23's
-        2026-03-05 shop 1 till 1 basket 3 refund 2  no tag    other        10.00  no sale is left that fits
-        2026-03-06 shop 2 till 1 basket 1           no tag    shoes         8.00  could be donor 17's or donor 23's
-        2026-03-06 shop 2 till 1 basket 2           donor 31  books         6.00  no sale is left that fits
-        2026-03-06 shop 2 till 1 basket 4           no tag    clothes       2.00  no sale is left that fits
+        Refunded                                    Tag     Department  Amount  Reason
+        2026-03-05 shop 1 till 1 basket 1           no tag  shoes         8.00  could be donor 17's or donor 23's
+        2026-03-05 shop 1 till 1 basket 3 refund 1  no tag  toys          3.00  could be donor 17's or donor 23's
+        2026-03-05 shop 1 till 1 basket 3 refund 2  no tag  other        10.00  no sale is left that fits
+        2026-03-06 shop 2 till 1 basket 1           no tag  shoes         8.00  could be donor 17's or donor 23's
+        2026-03-06 shop 2 till 1 basket 4           no tag  clothes       2.00  no sale is left that fits
 
       Summary
-        Donors                                          67.00
-        Unattributed                                   -30.00
+        Donors                                          62.00
+        Unattributed                                   -25.00
           Untagged goods                         7.00
-          Unmatched refunds                    -37.00
-          Refunds beyond what an item earned     0.00
+          Unmatched refunds                    -31.00
+          Refunds beyond what an item earned    -1.00
           Voids that canceled no item            0.00
           Discounts beyond their goods' price    0.00
         Net takings, as the old reader agrees           37.00
@@ -348,23 +347,22 @@ test "a receipt may name an item, or a sale that isn't in the journals" with sce
 
       Statement for donor 31
         Sold        Shop  Department  Price  Discount  Refund  Raised
-        2026-03-02     1  books        6.00     -1.00   -5.00    0.00  returned 2026-03-05
-        2026-03-02     1  books        5.00      0.00    0.00    5.00
-        Total                                                    5.00
+        2026-03-02     1  books        6.00     -1.00   -5.00    0.00  returned 2026-03-06
+        2026-03-02     1  books        5.00      0.00   -5.00    0.00  returned 2026-03-05
+        Total                                                    0.00
 
       Unmatched refunds
-        Refunded                           Tag       Department  Amount  Reason
-        2026-03-05 shop 1 till 1 basket 1  no tag    shoes         8.00  could be donor 17's or donor 23's
-        2026-03-06 shop 2 till 1 basket 1  no tag    shoes         8.00  could be donor 17's or donor 23's
-        2026-03-06 shop 2 till 1 basket 2  donor 31  books         6.00  no sale is left that fits
-        2026-03-06 shop 2 till 1 basket 3  no tag    homeware     15.00  its sale isn't in the journals
+        Refunded                           Tag     Department  Amount  Reason
+        2026-03-05 shop 1 till 1 basket 1  no tag  shoes         8.00  could be donor 17's or donor 23's
+        2026-03-06 shop 2 till 1 basket 1  no tag  shoes         8.00  could be donor 17's or donor 23's
+        2026-03-06 shop 2 till 1 basket 3  no tag  homeware     15.00  its sale isn't in the journals
 
       Summary
-        Donors                                          69.00
-        Unattributed                                   -32.00
+        Donors                                          64.00
+        Unattributed                                   -27.00
           Untagged goods                         5.00
-          Unmatched refunds                    -37.00
-          Refunds beyond what an item earned     0.00
+          Unmatched refunds                    -31.00
+          Refunds beyond what an item earned    -1.00
           Voids that canceled no item            0.00
           Discounts beyond their goods' price    0.00
         Net takings, as the old reader agrees           37.00

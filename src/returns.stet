@@ -8,10 +8,10 @@ import ./period_rules { if_in, taken_for }
 import ./periods { Period }
 import ./refund_proof { are_cautious }
 import ./refund_rules {
-  Decision, are_on_sales, charge_the_likeliest, fits, is_surely_back, is_twin, match_all_they_can,
-  shows,
+  Decision, are_on_sales, charge_the_likeliest, fits, is_likelier, is_surely_back, is_twin,
+  match_all_they_can, shows,
 }
-import ./shelves { Lot, Shelves, are_by_date }
+import ./shelves { Lot, Shelves, are_sorted }
 
 // A till's baskets are numbered from 1 each day.
 pub data Place { day: TillDay, basket: Size }
@@ -106,7 +106,7 @@ pub type Sales {
   claim match_all_they_can(@decisions, @all)
   claim charge_the_likeliest(@decisions, @all)
   claim are_cautious(@decisions, @all)
-  claim are_by_date(@all) and @shelves.hold(@all)
+  claim are_sorted(@all) and @shelves.hold(@all)
 
 pub fn Sales.new() -> Sales { Sales {} }
 
@@ -114,15 +114,11 @@ pub spec fn Sales.have_no_refunds(self) -> Bool {
   @decisions == [] and every sale in @all { sale.returned is none }
 }
 
-pub spec fn Sales.end_by(self, date: time.Date) -> Bool {
-  every sale in @all { sale.place.day.date <= date }
-}
-
 // Every sale has to be in before the first refund, since a late one could have made that doubtful.
 // They have to come in order of place and number.
 pub fn Sales.add(edit self, sale: Sale) {
   proved require @decisions == [] and sale.returned is none
-  proved require @end_by(sale.place.day.date)
+  proved require every earlier in @all { earlier.id() < sale.id() }
   claim @all == old @all + [sale] and @decisions == []
 
   @all.push(sale)
@@ -176,30 +172,41 @@ pub spec fn can_be_charged(refund: Refund, sale: Sale) -> Bool {
 }
 
 // Of the lots' sales that can be charged, returns the one that earned closest to the refund, and
-// then the earliest.
+// then the latest.
 fn closest(refund: Refund, sales: [Sale], lots: [read Lot]) -> Size? {
-  proved require every lot in lots { lot.is_sound(sales) }
-  claim if result is some(at) {
-    at < sales.size
-      and can_be_charged(refund, sales[at])
-      and any lot in lots { lot.positions.has(at) }
-  }
-
-  claim if result is none {
-    every lot in lots {
-      every at in lot.positions { not can_be_charged(refund, sales[at]) }
+  proved require are_sorted(sales), every lot in lots { lot.is_sound(sales) }
+  claim if result is some(at) { at < sales.size and can_be_charged(refund, sales[at]) }
+  claim every lot in lots {
+    every other in lot.uncharged {
+      if can_be_charged(refund, sales[other]) {
+        result is some(at) and (at == other or is_likelier(sales[at], sales[other], refund))
+      }
     }
   }
 
   var best: (Money, Size)? = none
-  for lot in lots {
+  for done, lot in lots {
+    invariant if best is some((least, at)) {
+      at < sales.size
+        and can_be_charged(refund, sales[at])
+        and least.units == (sales[at].earned.units - refund.goods.price.units).abs()
+    }
+
+    invariant every each in lots[..done] {
+      every other in each.uncharged {
+        if can_be_charged(refund, sales[other]) {
+          best is some((_, at)) and (at == other or is_likelier(sales[at], sales[other], refund))
+        }
+      }
+    }
+
     gap = (lot.earned - refund.goods.price).abs()
     if best is some((least, _)) and least < gap { continue }
-    at = lot.positions[lot.charged..].first_where(each => {
+    at = lot.uncharged.last_where(each => {
       could_be_for(refund, sales[each]) and sales[each].returned is none
     }) else continue
 
-    if not (best is some(least) and least < (gap, at)) { best = (gap, at) }
+    if not (best is some((least, later)) and least == gap and later > at) { best = (gap, at) }
   }
 
   (try best).1
@@ -225,7 +232,7 @@ fn can_stand_in(other: Sale, chosen: Sale, refund: Refund) -> Bool {
 
 // Whether each of the lot's other sales that the refund could be for can stand in for `chosen`.
 fn has_only_twins(lot: Lot, chosen: Size, refund: Refund, sales: [Sale]) -> Bool {
-  proved require lot.is_alike(sales) and are_by_date(sales) and chosen < sales.size
+  proved require lot.is_alike(sales) and are_sorted(sales) and chosen < sales.size
   claim result == every at in lot.positions {
     if at != chosen and could_be_for(refund, sales[at]) {
       is_twin(sales[at], sales[chosen], refund.place)
@@ -256,6 +263,14 @@ fn Sales.choose(self, refund: Refund) -> (Size, Bool) {
       and is_certain == every other, sale in @all {
         if other != at and could_be_for(refund, sale) { is_twin(sale, @all[at], refund.place) }
       }
+  }
+
+  claim if succeeds {
+    every other, sale in @all {
+      if other != result.0 and can_be_charged(refund, sale) {
+        is_likelier(@all[result.0], sale, refund)
+      }
+    }
   }
 
   claim never fails Mismatch.sale_not_in_journals
@@ -334,6 +349,6 @@ pub fn Sales.refund(edit self, refund: Refund) -> Outcome {
 
   @all[at].returned = Return { date: refund.place.day.date, amount: refund.goods.price, is_certain }
   @decisions = proof_only(@decisions + [Decision { refund, charged: at }])
-  @shelves.skip_charged(@all[at], @all)
+  @shelves.note_charged(at, @all)
   :charged(min(refund.goods.price, @all[at].earned))
 }

@@ -34,7 +34,7 @@ test "a refund that fits one donor is charged once for each of their items" {
     sold(2, 6),
     Sale { ..sold(3, 5), goods: Goods { donor: 3, department: :toys, price: 5 } },
   ])
-  expect sales.pay_back(none, 5) == :charged(5) and sales.raised() == [0, 5, 6, 5]
+  expect sales.pay_back(none, 5) == :charged(5) and sales.raised() == [5, 0, 6, 5]
   expect sales.pay_back(none, 5) == :charged(5)
   expect sales.pay_back(none, 5) == :unmatched(:no_sale) and sales.raised() == [0, 0, 6, 5]
 }
@@ -55,8 +55,8 @@ test "an item that has come back is out of the running" {
 
 test "an item that may not have been the one that came back is still in the running" {
   // The first refund may have been for the 5.00 book, and then the second could be for either.
-  var sales = sales_of([sold(1, 6, discount: 1), sold(1, 5), sold(2, 6)])
-  expect sales.pay_back(1, 5) == :charged(5) and sales.raised() == [0, 5, 6]
+  var sales = sales_of([sold(1, 5), sold(1, 6, discount: 1), sold(2, 6)])
+  expect sales.pay_back(1, 5) == :charged(5) and sales.raised() == [5, 0, 6]
   expect sales.pay_back(none, 6) == :unmatched(:two_owners(1, 2))
 }
 
@@ -69,8 +69,8 @@ test "so is one whose twin wasn't discounted" {
 }
 
 test "and so is one whose twin earned the same, but was in no discounted basket" {
-  var sales = sales_of([Sale { ..sold(1, 5), was_discounted: true }, sold(1, 5), sold(2, 4)])
-  expect sales.pay_back(1, 5) == :charged(5) and sales.raised() == [0, 5, 4]
+  var sales = sales_of([sold(1, 5), Sale { ..sold(1, 5), was_discounted: true }, sold(2, 4)])
+  expect sales.pay_back(1, 5) == :charged(5) and sales.raised() == [5, 0, 4]
   expect sales.pay_back(none, 4) == :unmatched(:two_owners(1, 2))
 }
 
@@ -97,9 +97,9 @@ test "a refund is for an earlier basket, or one on another till that day" {
   }
 }
 
-test "of one donor's items, a refund takes the one that earned closest to it" {
-  var sales = sales_of([sold(1, 9, discount: 1), sold(1, 9, discount: 5), sold(1, 9, discount: 3)])
-  expect sales.pay_back(1, 5) == :charged(4) and sales.raised() == [8, 0, 6]
+test "of one donor's items, a refund takes the one that earned closest, and then the latest" {
+  var sales = sales_of([sold(1, 9, discount: 3), sold(1, 9, discount: 5), sold(1, 9, discount: 1)])
+  expect sales.pay_back(1, 5) == :charged(4) and sales.raised() == [6, 0, 8]
 }
 
 fn Sales.show_receipt(edit self, number: Size, amount: Amount) -> Money {

@@ -2,11 +2,16 @@
 import ./keypad { Donor }
 import ./keys { Department }
 import ./money { Amount, Money }
+import ./refund_rules { is_surely_back }
 import ./returns { Mismatch, Refund, Sale, could_be_for, could_be_owners }
 
-// The positions of sales that differ only in when and where they were made, earliest first. The
-// first few have been charged a refund already, and `charged` says how many.
-pub data Lot { earned: Money, positions: List<Size> = [], charged: Size = 0 }
+// Sales that differ only in when and where they were made. Each list has their positions, earliest
+// first, and loses those that a refund would otherwise have to pass over.
+pub data Lot {
+  earned: Money,
+  positions: List<Size> = [],  // Those that haven't surely come back.
+  uncharged: List<Size> = [],  // Those of them that no refund has been charged to.
+}
 
 // What decides which amounts an item may come back for.
 data Ticket { price: Amount, was_discounted: Bool }
@@ -31,19 +36,27 @@ pub type Shelves { departments: Map<Department, Shelf> = Map(), pub readonly fil
 
 pub fn Shelves.new() -> Shelves { Shelves {} }
 
-pub spec fn are_by_date(sales: [Sale]) -> Bool {
+pub spec fn are_sorted(sales: [Sale]) -> Bool {
   every later, sale in sales {
-    every earlier in 0..later { sales[earlier].place.day.date <= sale.place.day.date }
+    every earlier in 0..later { sales[earlier].id() < sale.id() }
+  }
+}
+
+spec fn is_rising(positions: [Size]) -> Bool {
+  every later, at in positions {
+    every earlier in 0..later { positions[earlier] < at }
   }
 }
 
 pub spec fn Lot.is_sound(self, sales: [Sale]) -> Bool {
-  @charged <= @positions.size and every index, at in @positions {
-    at < sales.size
-      and sales[at].earned == @earned
-      and (index >= @charged or sales[at].returned is not none)
-      and every earlier in 0..index { @positions[earlier] < at }
-  }
+  is_rising(@positions)
+    and is_rising(@uncharged)
+    and (every at in @uncharged { at < sales.size and sales[at].earned == @earned })
+    and every at in @positions {
+      at < sales.size
+        and sales[at].earned == @earned
+        and (sales[at].returned is not none or @uncharged.has(at))
+    }
 }
 
 spec fn Shelves.lot(self, label: Label) -> Lot {
@@ -57,17 +70,19 @@ spec fn Shelves.lot(self, label: Label) -> Lot {
   }
 }
 
-// Each sale that's been filed is where it belongs, unless it has a receipt, and nowhere else.
+// Each sale that's been filed is where it belongs, unless it has surely come back, and nowhere
+// else.
 pub spec fn Shelves.hold(self, sales: [Sale]) -> Bool {
   @filed <= sales.size
     and (every at in 0..@filed {
-      sales[at].has_receipt() or @lot(label_of(sales[at])).positions.has(at)
+      is_surely_back(sales[at]) or @lot(label_of(sales[at])).positions.has(at)
     })
     and every label: Label {
       lot = @lot(label)
       lot.earned == label.earned
         and lot.is_sound(sales)
-        and every at in lot.positions { at < @filed and label_of(sales[at]) == label }
+        and (every at in lot.positions { at < @filed and label_of(sales[at]) == label })
+        and every at in lot.uncharged { at < @filed and label_of(sales[at]) == label }
     }
 }
 
@@ -93,15 +108,18 @@ fn Shelves.file_next(edit self, sales: [Sale]) {
   // No other refund can be for an item with a receipt, so none should have to pass over it.
   if sales[at].has_receipt() { return }
 
-  @edit_lot(label).positions.push(at)
+  edit lot = @edit_lot(label)
+  lot.positions.push(at)
+  lot.uncharged.push(at)
   prove every other: Label { other == label or @lot(other) == (old self).lot(other) }
-  prove @lot(label)
-    == Lot { ..(old self).lot(label), positions: (old self).lot(label).positions + [at] }
+  prove @lot(label).earned == label.earned
+  prove @lot(label).positions == (old self).lot(label).positions + [at]
+  prove @lot(label).uncharged == (old self).lot(label).uncharged + [at]
 }
 
 // Later sales are left out, or an early refund would have to pass over them all.
 pub fn Shelves.file_for(edit self, refund: Refund, sales: [Sale]) {
-  proved require @hold(sales) and are_by_date(sales)
+  proved require @hold(sales) and are_sorted(sales)
   claim @are_ready_for(refund, sales)
 
   while @filed < sales.size and sales[@filed].place.day.date <= refund.place.day.date {
@@ -109,17 +127,35 @@ pub fn Shelves.file_for(edit self, refund: Refund, sales: [Sale]) {
   }
 }
 
+fn take_out(edit positions: List<Size>, at: Size) {
+  proved require is_rising(positions)
+  claim is_rising(positions)
+  claim every each in positions { (old positions).has(each) }
+  claim every each in old positions { each == at or positions.has(each) }
+
+  index = positions.partition_point(each => each < at)
+  if positions.get(index) != at { panic("a sale stays in its lot until it's charged") }
+  positions.remove(index)
+}
+
 // Call this once a sale has been charged, so that the next refund needn't pass over it.
-pub fn Shelves.skip_charged(edit self, sale: Sale, sales: [Sale]) {
-  proved require @hold(sales)
+pub fn Shelves.note_charged(edit self, at: Size, sales: [Sale]) {
+  proved require @hold(sales) and at < sales.size and sales[at].returned is not none
   claim @hold(sales)
 
-  label = label_of(sale)
+  label = label_of(sales[at])
   edit lot = @edit_lot(label)
-  left = lot.positions[lot.charged..]
-  lot.charged += left.find_where(at => sales[at].returned is none) else left.size
+  take_out(edit lot.uncharged, at)
+  if sales[at].returned is some(back) and back.is_certain { take_out(edit lot.positions, at) }
   prove every other: Label { other == label or @lot(other) == (old self).lot(other) }
-  prove @lot(label) == Lot { ..(old self).lot(label), charged: @lot(label).charged }
+  spec before = (old self).lot(label)
+  spec after = @lot(label)
+  prove after.earned == before.earned and is_rising(after.positions) and is_rising(after.uncharged)
+  prove every each in after.positions { before.positions.has(each) }
+  prove every each in after.uncharged { before.uncharged.has(each) }
+  prove every each in before.uncharged { each == at or after.uncharged.has(each) }
+  prove every each in before.positions { is_surely_back(sales[each]) or after.positions.has(each) }
+  prove after.is_sound(sales)
 }
 
 // Returns the only owner whose goods could fit the refund.
@@ -179,7 +215,6 @@ pub fn Shelves.sole_owner(self, refund: Refund, sales: [Sale]) -> Donor? {
   sales[found else fail Mismatch.no_sale].goods.donor
 }
 
-// This starts from each lot's end, since its earliest sales are the ones that have come back.
 fn find_fit(refund: Refund, sales: [Sale], lots: Map<Money, Lot>) -> Size? {
   proved require every _, lot in lots { lot.is_sound(sales) }
   claim if result is some(at) {
@@ -195,7 +230,7 @@ fn find_fit(refund: Refund, sales: [Sale], lots: Map<Money, Lot>) -> Size? {
   }
 
   for _, lot in lots {
-    if lot.positions.last_where(at => could_be_for(refund, sales[at])) is some(at) { return at }
+    if lot.positions.first_where(at => could_be_for(refund, sales[at])) is some(at) { return at }
   }
 
   none

@@ -92,6 +92,14 @@ test "a receipt settles a doubtful refund, and so an earlier one too" {
   expect accounts.raised() == [(1, 3), (2, 0)] and accounts.unmatched == []
 }
 
+test "a mistyped tag costs its donor nothing, once the receipt names the item" {
+  accounts = settled(
+    "23 TAG 900 SHOES TOTAL 32 TAG 900 SHOES TOTAL REFUND 32 TAG 900 SHOES TOTAL",
+    "{basket} 3 from {basket} 1 item 1",
+  )
+  expect accounts.raised() == [(23, 0), (32, 9)] and accounts.unmatched == []
+}
+
 test "two like refunds in one basket are told apart" {
   accounts = settled(
     "1 TAG 500 TOYS 2 TAG 500 TOYS 3 TAG 500 TOYS TOTAL REFUND 500 TOYS REFUND 500 TOYS TOTAL",

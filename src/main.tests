@@ -372,6 +372,55 @@ test "a receipt may name an item, or a sale that isn't in the journals" with sce
   })
 }
 
+test "a line with an item outweighs the tag that was keyed" with scenarios {
+  with_refunds(() => {
+    lines = """
+      # The refund was keyed with tag 31.
+      2026-03-05 shop 1 till 1 basket 2 from 2026-03-02 shop 1 till 1 basket 1 item 1
+      """
+    expected = """
+      Statement for donor 17
+        Sold        Shop  Department  Price  Discount  Refund  Raised
+        2026-03-02     1  shoes        8.00      0.00   -5.00    3.00  returned 2026-03-05, by receipt
+        2026-03-02     1  toys         3.00      0.00    0.00    3.00
+        2026-03-02     1  homeware    15.00      0.00  -15.00    0.00  returned 2026-03-06
+        Total                                                    6.00
+
+      Statement for donor 23
+        Sold        Shop  Department  Price  Discount  Refund  Raised
+        2026-03-02     1  shoes        8.00      0.00   -8.00    0.00  returned 2026-03-05
+        2026-03-02     1  toys         3.00      0.00    0.00    3.00
+        2026-03-02     1  furniture   40.00      0.00    0.00   40.00
+        Total                                                   43.00
+
+      Statement for donor 31
+        Sold        Shop  Department  Price  Discount  Refund  Raised
+        2026-03-02     1  books        6.00     -1.00   -5.00    0.00  returned 2026-03-06
+        2026-03-02     1  books        5.00      0.00    0.00    5.00
+        Total                                                    5.00
+
+      Unmatched refunds
+        Refunded                                    Tag     Department  Amount  Reason
+        2026-03-05 shop 1 till 1 basket 3 refund 1  no tag  toys          3.00  could be donor 17's or donor 23's
+        2026-03-05 shop 1 till 1 basket 3 refund 2  no tag  other        10.00  no sale is left that fits
+        2026-03-06 shop 2 till 1 basket 1           no tag  shoes         8.00  no sale is left that fits
+        2026-03-06 shop 2 till 1 basket 4           no tag  clothes       2.00  no sale is left that fits
+
+      Summary
+        Donors                                          54.00
+        Unattributed                                   -17.00
+          Untagged goods                         7.00
+          Unmatched refunds                    -23.00
+          Refunds beyond what an item earned    -1.00
+          Voids that canceled no item            0.00
+          Discounts beyond their goods' price    0.00
+        Net takings, as the old reader agrees           37.00
+
+      """
+    expect with_receipts(lines) == CommandResult { stdout: expected }
+  })
+}
+
 test "a bad line is refused, and nothing is printed" with scenarios {
   sold = "2026-03-02 shop 1 till 1 basket"
   (lines, reason) = each(
@@ -387,13 +436,6 @@ test "a bad line is refused, and nothing is printed" with scenarios {
         2026-03-05 shop 1 till 1 basket 3 refund 1 from {sold} 5 item 1
         """,
       "line 1: {sold} 5 item 1 was voided, and voided items count when items are numbered",
-    ),
-    (
-      """
-        # The refund was keyed with tag 31.
-        2026-03-05 shop 1 till 1 basket 2 from {sold} 1 item 1
-        """,
-      "line 2: the refund was keyed with donor 31's tag, which {sold} 1 item 1 didn't have",
     ),
     (
       """
@@ -729,6 +771,17 @@ test "a refund falls on the latest of like items, even another till's that day" 
 
       """
     expect run_command("statements j --from 2027-04-06") == CommandResult { stdout: expected }
+  })
+}
+
+test "a line without an item still needs the tag to fit" with scenarios {
+  with_faults(() => {
+    sold = "2026-05-01 shop 1 till 1 basket 5"
+    expect with_receipts("2026-05-08 shop 1 till 1 basket 2 from {sold}\n") == refusal(
+      1,
+      "r.txt: line 1: no unvoided item in {sold} fits the refund (donor 32, shoes, 9.00), "
+        + "so check the basket or add `item N`",
+    )
   })
 }
 

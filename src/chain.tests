@@ -56,6 +56,7 @@ pub type Event =
   | receipt_with_item
   | receipt_without_item
   | receipt_with_wrong_keys
+  | receipt_with_wrong_tag
   | receipt_from_outside
 
 data Offer { first: Int, end: Int, saving: Int }
@@ -240,6 +241,7 @@ fn bring_back(edit rng: random.Rng, edit at_home: List<Line>, spot: Spot) -> Pay
 // With a receipt, the right owner is charged even if the refund is keyed like another's goods.
 fn Payback.show_receipt(edit self, edit rng: random.Rng) {
   @has_receipt = true
+  if rng.below(3) == 0 { @tag = any_piece(edit rng).owner }
   if rng.below(3) == 0 { @department = any_piece(edit rng).department }
   if rng.below(3) == 0 { @amount = min(any_piece(edit rng).price, @piece.price) }
 }
@@ -261,6 +263,10 @@ fn Truth.write_receipt(edit self, edit rng: random.Rng, payback: Payback) {
   fitting =
     @lines.filter(line => line.spot == spot and payback.suits(line)).map(line => line.number)
   if not fitting.has(number) { @events.push(:receipt_with_wrong_keys) }
+  if payback.tag != 0 and payback.tag != payback.piece.owner {
+    @events.push(:receipt_with_wrong_tag)
+  }
+
   if fitting == [number] and rng.below(2) == 0 {
     @receipts.push("{refund} from {spot.text()}")
     @events.push(:receipt_without_item)

@@ -46,7 +46,8 @@ proof fn basket_is_in_days(days: [Trading], place: Place) {
 }
 
 // A good line is never ignored, since its refund is one that's settled. Nor can it have a donor pay
-// for a voided item, a later sale, another's tag or more than the price.
+// for a voided item, a later sale or more than the price, or for another's tag unless it has
+// `item`.
 pub proof fn no_line_does_harm(days: [Trading], line: Line) {
   claim if tie_of(days, line) is some(tie) { all_refunds(days).has(tie.refund) }
   claim if tie_of(days, line) is some(tie) and tie.origin is :item(id) {
@@ -55,7 +56,9 @@ pub proof fn no_line_does_harm(days: [Trading], line: Line) {
         and sold.number == id.number
         and could_follow(tie.refund.place, sold.place)
         and tie.refund.goods.price <= sold.goods.price
-        and (tie.refund.goods.donor is none or tie.refund.goods.donor == sold.goods.donor)
+        and (line.item is not none
+          or tie.refund.goods.donor is none
+          or tie.refund.goods.donor == sold.goods.donor)
     }
   }
 

@@ -28,9 +28,7 @@ pub spec fn fits_item(refund: Refund, basket: Basket, at: Int) -> Bool {
 
 pub spec fn may_be_named(refund: Refund, basket: Basket, at: Int) -> Bool {
   item = basket.items.get(at) else return false
-  not item.is_voided
-    and refund.goods.price <= item.goods.price
-    and (refund.goods.donor is none or refund.goods.donor == item.goods.donor)
+  not item.is_voided and refund.goods.price <= item.goods.price
 }
 
 pub spec fn sole_fit_in(basket: Basket, refund: Refund) -> Size? {

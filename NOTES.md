@@ -39,7 +39,7 @@ None.
 
 ### Receipts
 - A line without `item N` needs exactly one unvoided item in its basket to fit the refund's department, tag and amount, as above, whatever other lines say.
-- With `item N`, the department may differ, and the refund may be any amount up to the item's price. A tag keyed with the refund must still be the item's.
+- With `item N`, the line settles whose goods came back, whatever department or tag was keyed. The refund may be any amount up to the item's price.
 - The item's row ends `returned DATE, by receipt`, with the refund's date. An untagged item's refund falls on untagged goods, and isn't listed.
 - That item is charged no other refund, and makes none doubtful, whether earlier or later. Refunds without a line are decided among the other items.
 - If the sale's day on that till isn't in the journals, the refund is charged to nobody and makes no difference to other refunds. It's listed with the reason `its sale isn't in the journals`.

@@ -63,7 +63,7 @@ Each line of a receipts file ties a refund to its sale:
     2026-03-05 shop 1 till 1 basket 2 from 2026-03-02 shop 2 till 1 basket 1
     2026-03-06 shop 1 till 1 basket 3 refund 2 from 2026-03-02 shop 1 till 1 basket 6 item 1  # boots
 
-The part before `from` can be copied from the list of unmatched refunds. A basket's refunds and its items are each counted from 1, as `baskets` prints them, voided items included. `refund N` may be left out if the basket has just one, and `item N` if just one item fits the refund's department, tag and amount. Words may be in either case, with any spaces between, and lines in any order. Blank lines, and anything after `#`, are ignored.
+The part before `from` can be copied from the list of unmatched refunds. A basket's refunds and its items are each counted from 1, as `baskets` prints them, voided items included. `refund N` may be left out if the basket has just one, and `item N` if just one item fits the refund's department, tag and amount. A line with `item` settles whose goods came back, whatever tag or department was keyed. Words may be in either case, with any spaces between, and lines in any order. Blank lines, and anything after `#`, are ignored.
 
 If any line is bad, each such line is reported with its number and why, and no statements are printed. `--receipts` can only be given once, so join the shops' files first.
 
@@ -100,7 +100,7 @@ The proofs start from each day's sales, voids, refunds and discounts, and from t
 - A file is refused if it has a line that NOTES.md calls bad, and all such lines are listed. No other line is called bad. The reasons that are given are only tested.
 - Each good line's refund is charged to that line's item, up to what it earned, or is listed once as having no sale in the journals. That the item is found is checked on every run.
 - That item is charged no other refund, and no other item is marked as returned by receipt.
-- A receipt never charges an item that was voided, that the journals show was sold later, that cost less than the refund, or that lacks the tag keyed with the refund.
+- A receipt never charges an item that was voided, that the journals show was sold later, or that cost less than the refund. A line without `item` never charges one that lacks the tag keyed with the refund.
 - The order of a good file's lines doesn't change which sale each refund is tied to. That the printed output is then the same is only tested.
 
 **Refunds without a receipt**
@@ -124,7 +124,7 @@ The rules that the proofs use are in src/*_rules.stet, and most of the results a
 - The C module, reading journals and printing.
 - Which heading each unattributed amount goes under, apart from unmatched refunds and the two lines for refunds in another period.
 - Both readers refuse a journal with a flipped bit or a record that's cut short. They agree on random keystrokes, and on every run of five entries from a list of ten.
-- src/chain.tests is a model of a chain, which knows whose goods really came back. Its cashiers key voids with the wrong tag or department, voids after a bundle's price, stray voids and discounts beyond their goods. It runs without receipts, and with them for half of its refunds, some keyed with the wrong department or amount. For 5,000 chains of each kind, every sale, charge, unmatched refund and heading has to match the model's. For 200, so does every line that `statements` prints, with no period and with three different ones.
+- src/chain.tests is a model of a chain, which knows whose goods really came back. Its cashiers key voids with the wrong tag or department, voids after a bundle's price, stray voids and discounts beyond their goods. It runs without receipts, and with them for half of its refunds, some keyed with the wrong tag, department or amount. For 5,000 chains of each kind, every sale, charge, unmatched refund and heading has to match the model's. For 200, so does every line that `statements` prints, with no period and with three different ones.
 - test/year.py checks that the printed figures add up, for that year in 20 shops and for three periods that split it, and that 10,000 receipts take less than twice as long as none.
 - test/many_refunds.py checks that refunds are matched quickly, for 54 mixes of owners, discounts, refunds and up to 50 prices, with and without receipts.
 

@@ -54,7 +54,7 @@ test "another line doesn't narrow down which item fits" {
 test "every bad line is reported, and takes neither its refund nor its item" {
   expect complaints([
     "boots",
-    "{tagged} from {sold} item 2",
+    "{tagged} from {sold} item 3",
     "{tagged} from {sold} item 1",
     "{tagged} from {outside} item 1",
     "{untagged} from {sold} item 1",
@@ -62,7 +62,7 @@ test "every bad line is reported, and takes neither its refund nor its item" {
   ])
     == [
       "line 1: expected `{example}` or the like, where the refund and item are optional",
-      "line 2: the refund was keyed with donor 1's tag, which {sold} item 2 didn't have",
+      "line 2: {sold} has 2 items, so there's no item 3",
       "line 4: line 3 already has this refund, so mend or remove one",
       "line 5: line 3 already has {sold} item 1, which can only come back once",
     ]

@@ -3,7 +3,6 @@ import ./audit { Checked, Trading }
 import ./baskets { Basket }
 import ./discounts
 import ./journal { TillDay }
-import ./keypad { Donor }
 import ./money { Amount }
 import ./receipt_lines { Line, Number }
 import ./receipt_rules { fits_item, may_be_named, named_origin, sole_fit_in, tie_of }
@@ -33,7 +32,6 @@ pub type Problem =
   | several_fit(Place, numbers: List<Size>)
   | no_such_item(ItemId, count: Size)
   | voided(ItemId)
-  | other_tag(ItemId, keyed: Donor)
   | above_price(ItemId, price: Amount, refunded: Amount)
 
 pub Problem is Shown {
@@ -62,8 +60,6 @@ pub Problem is Shown {
         "{id.place} has {count.with_noun("item", "items")}, so there's no item {id.number}"
       }
       :voided(id) => "{id} was voided, and voided items count when items are numbered"
-      :other_tag(id, keyed) =>
-        "the refund was keyed with donor {keyed}'s tag, which {id} didn't have"
       :above_price(id, price, refunded) => {
         "the refund of {refunded} is more than the price of {id}, which was {price}"
       }
@@ -128,10 +124,6 @@ fn sole_fit(basket: Basket, place: Place, refund: Refund) -> ItemId {
 fn check_named(basket: Basket, id: ItemId, refund: Refund) {
   item = basket.items.get(id.number - 1) else fail Problem.no_such_item(id, basket.items.size)
   if item.is_voided { fail Problem.voided(id) }
-  if refund.goods.donor is some(keyed) and item.goods.donor != keyed {
-    fail Problem.other_tag(id, keyed)
-  }
-
   if refund.goods.price > item.goods.price {
     fail Problem.above_price(id, item.goods.price, refund.goods.price)
   }

@@ -64,19 +64,19 @@ test "a numbered item may be in any department, and come back for any part of it
   expect outcome(book, item) == item
 }
 
-test "but it has to be there, unvoided, with the refund's tag and at least its price" {
+test "it may have any tag or none, whatever the refund was keyed with" {
+  item = "{monday} basket 1 item {each(2, 3, 4)}"
+  expect outcome(tagged_toy, item) == item
+}
+
+test "but it has to be there, unvoided, and to have cost at least the refund" {
   sold = "{monday} basket 1"
-  expect outcome(tagged_toy, "{sold} item 2") == "{sold} item 2"
   expect outcome(book, "{monday} basket 3") == "{monday} has 2 baskets, so there's no basket 3"
   expect outcome(book, "{sold} item 5") == "{sold} has 4 items, so there's no item 5"
   expect outcome(tagged_toy, "{sold} item 1")
     == "{sold} item 1 was voided, and voided items count when items are numbered"
   expect outcome(book, "{sold} item 2")
     == "the refund of 3.01 is more than the price of {sold} item 2, which was 3.00"
-  for item in ["{sold} item 3", "{sold} item 4"] {
-    expect outcome(tagged_toy, item)
-      == "the refund was keyed with donor 1's tag, which {item} didn't have"
-  }
 }
 
 test "the sale has to be earlier, or on another till that day" {

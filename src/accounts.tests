@@ -100,6 +100,17 @@ test "a mistyped tag costs its donor nothing, once the receipt names the item" {
   expect accounts.raised() == [(23, 0), (32, 9)] and accounts.unmatched == []
 }
 
+test "a returned bundle is charged to its own donor" {
+  accounts = settled(
+    """
+      BUNDLE 1 TAG 200 BOOKS 1 TAG 200 BOOKS 1 TAG 200 BOOKS 500 BUNDLE TOTAL
+      2 TAG 500 BOOKS TOTAL REFUND 500 BOOKS TOTAL
+      """,
+    "{basket} 3 from {basket} 1 item 1 2 3",
+  )
+  expect accounts.raised() == [(1, 0), (2, 5)] and accounts.unattributed == Unattributed {}
+}
+
 test "two like refunds in one basket are told apart" {
   accounts = settled(
     "1 TAG 500 TOYS 2 TAG 500 TOYS 3 TAG 500 TOYS TOTAL REFUND 500 TOYS REFUND 500 TOYS TOTAL",

@@ -785,6 +785,101 @@ test "a line without an item still needs the tag to fit" with scenarios {
   })
 }
 
+test "a line may name several items, which share its refund" with scenarios {
+  with_faults(() => {
+    lines = """
+      2026-05-08 shop 1 till 1 basket 1 from 2026-05-01 shop 1 till 1 basket 2 item 1 2 3
+      2026-05-08 shop 1 till 1 basket 2 from 2026-05-01 shop 1 till 1 basket 5 item 1  # keyed as 32
+      2026-05-08 shop 1 till 1 basket 3 from 2026-05-01 shop 1 till 1 basket 4 item 3 1
+      2026-05-08 shop 1 till 1 basket 4 from 2026-05-01 shop 1 till 1 basket 7 item 1 2
+      """
+    expected = """
+      Statement for donor 1
+        Sold        Shop  Department  Price  Discount  Refund  Raised
+        2026-05-01     1  books        2.00     -0.34   -1.66    0.00  returned 2026-05-08, by receipt
+        2026-05-01     1  books        2.00     -0.33   -1.67    0.00  returned 2026-05-08, by receipt
+        Total                                                    0.00
+
+      Statement for donor 2
+        Sold        Shop  Department  Price  Discount  Refund  Raised
+        2026-05-01     1  books        5.00      0.00    0.00    5.00
+        Total                                                    5.00
+
+      Statement for donor 3
+        Sold        Shop  Department  Price  Discount  Refund  Raised
+        2026-05-01     1  books        2.00     -0.33   -1.67    0.00  returned 2026-05-08, by receipt
+        Total                                                    0.00
+
+      Statement for donor 4
+        Sold        Shop  Department  Price  Discount  Refund  Raised
+        2026-05-01     1  toys         6.00      0.00   -3.33    2.67  returned 2026-05-08, by receipt
+        2026-05-01     1  other        1.00      0.00    0.00    1.00
+        Total                                                    3.67
+
+      Statement for donor 6
+        Sold        Shop  Department  Price  Discount  Refund  Raised
+        2026-05-01     1  homeware     4.00     -0.50   -3.50    0.00  returned 2026-05-08, by receipt
+        Total                                                    0.00
+
+      Statement for donor 7
+        Sold        Shop  Department  Price  Discount  Refund  Raised
+        2026-05-01     1  homeware     4.00     -0.50   -3.50    0.00  returned 2026-05-08, by receipt
+        Total                                                    0.00
+
+      Statement for donor 9
+        Sold        Shop  Department  Price  Discount  Refund  Raised
+        2026-05-01     1  music        4.50      0.00    0.00    4.50
+        2027-11-03     1  music        4.50      0.00   -4.50    0.00  returned 2027-11-03
+        Total                                                    4.50
+
+      Statement for donor 17
+        Sold        Shop  Department  Price  Discount  Refund  Raised
+        2026-05-01     1  clothes      8.00      0.00    0.00    8.00
+        2027-11-01     1  clothes      8.00      0.00   -8.00    0.00  returned 2027-11-03
+        Total                                                    8.00
+
+      Statement for donor 23
+        Sold        Shop  Department  Price  Discount  Refund  Raised
+        2026-05-01     1  shoes        9.00      0.00   -9.00    0.00  returned 2026-05-08, by receipt
+        Total                                                    0.00
+
+      Statement for donor 32
+        Sold        Shop  Department  Price  Discount  Refund  Raised
+        2026-05-01     1  shoes        9.00      0.00    0.00    9.00
+        Total                                                    9.00
+
+      Unmatched refunds
+        None
+
+      Summary
+        Donors                                        30.17
+        Unattributed                                   0.33
+          Untagged goods                        1.33
+          Unmatched refunds                     0.00
+          Refunds beyond what an item earned   -1.00
+          Voids that canceled no item           0.00
+          Discounts beyond their goods' price   0.00
+        Net takings, as the old reader agrees         30.50
+
+      """
+    expect with_receipts(lines) == CommandResult { stdout: expected }
+  })
+}
+
+test "two lines can't have an item in common" with scenarios {
+  with_faults(() => {
+    sold = "2026-05-01 shop 1 till 1 basket 4"
+    lines = """
+      2026-05-08 shop 1 till 1 basket 3 from {sold} item 1 3
+      2026-05-08 shop 1 till 1 basket 1 from {sold} item 2 1
+      """
+    expect with_receipts(lines) == refusal(
+      1,
+      "r.txt: line 2: line 1 already has {sold} item 1, which can only come back once",
+    )
+  })
+}
+
 // The rest compares what's printed with the model of a chain, ignoring the spaces between columns.
 
 fn pounds(pence: Int) -> Text {

@@ -254,9 +254,20 @@ fn expect_truth(seed: u64, keeps_receipts: Bool) -> Int {
     expect statements.sum(each => each.raised).units == truth.raised(donor)
 
     // Whatever the rules say, the refunds on a statement are ones that were really that donor's.
-    real = matched.filter(payback => payback.piece.owner == donor)
-    expect sales.filter_map(sale => sale.returned).map(back => back.amount.units).sorted()
+    real = matched.filter(payback => not payback.has_receipt and payback.piece.owner == donor)
+    guessed = sales.filter_map(sale => sale.returned).filter(back => not back.is_by_receipt)
+    expect guessed.map(back => back.amount.units).sorted()
       == real.map(payback => payback.amount).sorted()
+
+    // And the items returned by receipt are just those that a customer handed over with one.
+    handed_over = theirs.map(line => matched.any(payback => {
+      payback.has_receipt
+        and payback.sale is some((spot, numbers))
+        and spot == line.spot
+        and numbers.has(line.number)
+    }))
+
+    expect sales.map(sale => sale.has_receipt()) == handed_over
   }
 
   expect accounts.unattributed == Unattributed {

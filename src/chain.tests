@@ -58,6 +58,10 @@ pub type Event =
   | receipt_with_wrong_keys
   | receipt_with_wrong_tag
   | receipt_from_outside
+  | receipt_for_several
+  | refund_shared_by_owners
+  | share_of_nothing
+  | refund_beyond_several
 
 data Offer { first: Int, end: Int, saving: Int }
 
@@ -191,15 +195,16 @@ fn Spot.precedes(self, other: Spot) -> Bool {
 
 pub data Payback {
   spot: Spot,
-  piece: Piece,        // What really came back.
-  sale: (Spot, Int)?,  // Its basket and its number there, if it's in the journals.
-  tag: Int,            // This is 0 if none was keyed.
+  piece: Piece,              // What really came back, or the first piece if several did.
+  sale: (Spot, List<Int>)?,  // Its basket and their numbers there, if it's in the journals.
+  tag: Int,                  // This is 0 if none was keyed.
   department: Text,
   amount: Int,
   has_receipt: Bool = false,
   number: Int = 1,  // Its place among its basket's refunds.
   is_alone: Bool = true,
   owners: List<Int> = [],  // Whose goods it suited, when its turn came.
+  excess: Int = 0,  // What it paid back beyond what the pieces that it was charged to had earned.
 }
 
 pub fn Payback.text(self) -> Text {
@@ -211,6 +216,7 @@ pub data Line {
   number: Int,
   piece: Piece,
   charged: Payback? = none,
+  refunded: Int = 0,  // That refund, or this piece's share of it if there was a receipt.
   is_ruled_out: Bool = false,
 }
 
@@ -230,7 +236,7 @@ pub data Truth {
 fn bring_back(edit rng: random.Rng, edit at_home: List<Line>, spot: Spot) -> Payback {
   line = if rng.below(20) == 0 { none } else { some(at_home.remove(rng.below(at_home.size))) }
   piece = line?.piece else Piece { ..any_piece(edit rng), department: "MUSIC" }
-  sale = line.map(each => (each.spot, each.number))
+  sale: (Spot, List<Int>)? = if line is some(each) { (each.spot, [each.number]) } else { none }
 
   guess = if piece.is_on_offer { 1 + rng.below(piece.price) } else { piece.price }
   amount = [piece.price, max(piece.paid, 1), guess][rng.below(3)]
@@ -246,6 +252,39 @@ fn Payback.show_receipt(edit self, edit rng: random.Rng) {
   if rng.below(3) == 0 { @amount = min(any_piece(edit rng).price, @piece.price) }
 }
 
+// The customer brings back more of the same basket, and gets one refund for it all.
+fn Payback.add_more(edit self, edit rng: random.Rng, edit at_home: List<Line>) {
+  (spot, first) = @sale else return
+  var more = at_home.filter(line => line.spot == spot).filter(_ => rng.below(3) > 0)
+  rng.shuffle(edit more)
+  at_home.retain(line => not more.has(line))
+  @sale = (spot, first + more.map(line => line.number))
+
+  price = @piece.price + more.sum(line => line.piece.price)
+  paid = @piece.paid + more.sum(line => line.piece.paid)
+  @amount = [price, max(paid, 1), 1 + rng.below(price), 1 + rng.below(3)][rng.below(4)]
+}
+
+// A refund comes off its receipt's pieces just as a discount would.
+fn Truth.share(edit self, edit payback: Payback) {
+  (spot, numbers) = payback.sale else return
+  named = List
+    .filled_by(@lines.size, at => at)
+    .filter(at => @lines[at].spot == spot and numbers.has(@lines[at].number))
+  var pieces = named.map(at => @lines[at].piece)
+  payback.excess = take_off(edit pieces, payback.amount)
+  for index, at in named {
+    @lines[at].charged = payback
+    @lines[at].refunded = @lines[at].piece.paid - pieces[index].paid
+    @lines[at].is_ruled_out = true
+  }
+
+  if named.size == 1 { return }
+  if pieces.any(piece => piece.owner != pieces[0].owner) { @events.push(:refund_shared_by_owners) }
+  if named.any(at => @lines[at].refunded == 0) { @events.push(:share_of_nothing) }
+  if payback.excess > 0 { @events.push(:refund_beyond_several) }
+}
+
 // Staff may leave out whichever numbers aren't needed.
 fn Truth.write_receipt(edit self, edit rng: random.Rng, payback: Payback) {
   refund = if rng.below(2) == 0 {
@@ -254,9 +293,15 @@ fn Truth.write_receipt(edit self, edit rng: random.Rng, payback: Payback) {
     "{payback.spot.text()} refund {payback.number}"
   }
 
-  (spot, number) = payback.sale else {
+  (spot, numbers) = payback.sale else {
     @receipts.push("{refund} from 2026-03-01 shop 1 till 1 basket 1")
     @events.push(:receipt_from_outside)
+    return
+  }
+
+  [number] = numbers else {
+    @receipts.push("{refund} from {spot.text()} item {numbers.map(each => "{each}").join(" ")}")
+    @events.push(:receipt_for_several)
     return
   }
 
@@ -289,6 +334,7 @@ pub fn trade(seed: u64, keeps_receipts: Bool) -> Truth {
       while not at_home.is_empty() and rng.below(5) < 2 {
         var payback = bring_back(edit rng, edit at_home, spot)
         if keeps_receipts and rng.below(2) == 0 { payback.show_receipt(edit rng) }
+        if payback.has_receipt and rng.below(3) == 0 { payback.add_more(edit rng, edit at_home) }
         keyed.add("REFUND {payback.tag} TAG {payback.amount} {payback.department} ")
         day.takings -= payback.amount
         paybacks.push(payback)
@@ -329,12 +375,8 @@ pub fn trade(seed: u64, keeps_receipts: Bool) -> Truth {
   }
 
   rng.shuffle(edit truth.receipts)
-  for payback in paybacks.filter(each => each.has_receipt) {
-    if edit truth.lines.first_where(each => payback.sale == (each.spot, each.number))
-        is some(line) {
-      line.charged = payback
-      line.is_ruled_out = true
-    }
+  for edit payback in paybacks {
+    if payback.has_receipt { truth.share(edit payback) }
   }
 
   for edit payback in paybacks {
@@ -368,7 +410,9 @@ fn charge(edit lines: [Line], edit payback: Payback) -> Bool {
 
   free = rivals.filter(at => lines[at].charged is none)
   chosen = free.min_by(at => ((lines[at].piece.paid - payback.amount).abs(), -at)) else return false
+  payback.excess = max(payback.amount - lines[chosen].piece.paid, 0)
   lines[chosen].charged = payback
+  lines[chosen].refunded = payback.amount
   lines[chosen].is_ruled_out = rivals.all(at => {
     at == chosen
       or (lines[at].piece == lines[chosen].piece and lines[at].spot.precedes(payback.spot))
@@ -377,10 +421,10 @@ fn charge(edit lines: [Line], edit payback: Payback) -> Bool {
   true
 }
 
-pub fn Line.raised(self) -> Int { max(@piece.paid - (@charged?.amount else 0), 0) }
+pub fn Line.raised(self) -> Int { max(@piece.paid - @refunded, 0) }
 
 pub fn Line.text(self) -> Text {
-  back = if @charged is some(payback) { "{payback.spot.date} {payback.amount}" } else { "kept" }
+  back = if @charged is some(payback) { "{payback.spot.date} {@refunded}" } else { "kept" }
   "{@spot.text()} {@piece.department} {@piece.price} {@piece.paid} {@raised()} {back}"
 }
 
@@ -437,9 +481,7 @@ pub fn Truth.sold_earlier(self, span: Span) -> Int {
 }
 
 pub fn Truth.excess_refunds(self, span: Span = Span {}) -> Int {
-  @lines
-    .filter(line => line.came_back_in(span))
-    .sum(line => max((line.charged?.amount else 0) - line.piece.paid, 0))
+  @matched.filter(payback => span.has(payback.spot.date)).sum(payback => payback.excess)
 }
 
 pub fn Truth.unmatched_in(self, span: Span) -> List<Payback> {

@@ -10,7 +10,7 @@ None.
 4. No donor is told that an item raised more than its price, or less than nothing.
 5. No statement is printed unless every day's takings agree with the old reader's.
 6. A damaged journal is refused, and no till's day is counted twice. The one exception is that whole days that are lost can't be noticed, as when a journal is cut off exactly between two days.
-7. A refund with a line in the receipts is charged to that line's item or to nobody, and no item is charged twice.
+7. A refund with a line in the receipts is charged to that line's items or to nobody, and no item is charged twice.
 8. The order of a good receipts file's lines never changes the output.
 9. However the calendar is split into periods, each donor's totals for them add up to that donor's total without a period.
 
@@ -39,17 +39,21 @@ None.
 
 ### Receipts
 - A line without `item N` needs exactly one unvoided item in its basket to fit the refund's department, tag and amount, as above, whatever other lines say.
-- With `item N`, the line settles whose goods came back, whatever department or tag was keyed. The refund may be any amount up to the item's price.
-- The item's row ends `returned DATE, by receipt`, with the refund's date. An untagged item's refund falls on untagged goods, and isn't listed.
-- That item is charged no other refund, and makes none doubtful, whether earlier or later. Refunds without a line are decided among the other items.
-- If the sale's day on that till isn't in the journals, the refund is charged to nobody and makes no difference to other refunds. It's listed with the reason `its sale isn't in the journals`.
+- `item` may have several numbers from the sale's basket, in any order. They needn't be a bundle, or one owner's.
+- With `item`, the line settles whose goods came back, whatever department or tag was keyed. The refund may be any amount up to the sum of the items' prices.
+- It's shared in proportion to what each item earned. Odd pennies fall on the largest remainders, and then on the basket's earliest items. No item is charged more than it earned, and the rest goes under `Refunds beyond what an item earned`.
+- Each item's row ends `returned DATE, by receipt`, with the refund's date, even if its share is nothing. An untagged item's refund falls on untagged goods, and isn't listed.
+- Those items are charged no other refund, and make none doubtful, whether earlier or later. Refunds without a line are decided among the other items.
+- If the sale's day on that till isn't in the journals, the refund is charged to nobody and makes no difference to other refunds. It's listed once, with the reason `its sale isn't in the journals`.
 - A line is bad if:
   - it isn't in README.md's form, or its refund isn't in the journals. The form has no basket, refund or item 0, no shop above 65535 and no till above 255;
   - its sale is on a later date, or in the same or a later basket of that till's day;
-  - the sale's day is there, but the basket or item isn't;
-  - its item is voided, or breaks one of the first two rules here;
-  - an earlier good line has the same refund or the same item.
-- If a sale isn't in the journals, two lines have the same item only if both give the same basket and `item N`.
+  - it repeats an item's number, whether or not the sale's day is there;
+  - the sale's day is there, but the basket or one of the items isn't;
+  - one of its items is voided, or the refund is more than the sum of their prices;
+  - it has no `item`, and there isn't exactly one that fits;
+  - an earlier good line has the same refund, or any of its items.
+- If a sale isn't in the journals, two lines have the same item only if both give the same basket and that item's number.
 - Every bad line is reported, with the file's name, its number and the first thing that's wrong with it, and then nothing else is printed. An empty file is fine.
 - A comment may hold any bytes, such as a pound sign that isn't in UTF-8.
 

@@ -62,8 +62,11 @@ Each line of a receipts file ties a refund to its sale:
     # The refund's basket, and then the sale's, from the customer's receipt.
     2026-03-05 shop 1 till 1 basket 2 from 2026-03-02 shop 2 till 1 basket 1
     2026-03-06 shop 1 till 1 basket 3 refund 2 from 2026-03-02 shop 1 till 1 basket 6 item 1  # boots
+    2026-03-06 shop 1 till 1 basket 4 from 2026-03-02 shop 1 till 1 basket 1 item 1 2 3  # a bundle
 
-The part before `from` can be copied from the list of unmatched refunds. A basket's refunds and its items are each counted from 1, as `baskets` prints them, voided items included. `refund N` may be left out if the basket has just one, and `item N` if just one item fits the refund's department, tag and amount. A line with `item` settles whose goods came back, whatever tag or department was keyed. Words may be in either case, with any spaces between, and lines in any order. Blank lines, and anything after `#`, are ignored.
+The part before `from` can be copied from the list of unmatched refunds. A basket's refunds and its items are each counted from 1, as `baskets` prints them, voided items included. `refund N` may be left out if the basket has just one, and `item N` if just one item fits the refund's department, tag and amount. Words may be in either case, with any spaces between, and lines in any order. Blank lines, and anything after `#`, are ignored.
+
+A line with `item` settles whose goods came back, whatever tag or department was keyed. If one refund was for several of a basket's items, give all their numbers, in any order. The refund may be any amount up to the sum of their prices, and is shared in proportion to what each earned.
 
 If any line is bad, each such line is reported with its number and why, and no statements are printed. `--receipts` can only be given once, so join the shops' files first.
 
@@ -76,6 +79,7 @@ If any line is bad, each such line is reported with its number and why, and no s
 - There's no time or shop limit on returns. So in a long run of journals, few refunds are matched without a tag or a receipt.
 - Without a receipt, which of a donor's items came back is a guess: the one that earned closest to the refund, and then the latest. So a refund can still land in the wrong tax year, as when last year's item earned closer to it. A receipt is the remedy.
 - A refund isn't reconsidered. If two of a donor's items come back, the first refund may take the item that the second needed, and the donor is told too much. Receipts are the remedy.
+- Without a receipt, one refund for several items is taken to be for one, and is charged to another donor if just their goods fit it. A receipt is the remedy, so long as the items were in one basket.
 - A refund for an item that was sold before the journals begin is charged to a donor if just their goods fit it. A receipt is the remedy.
 - A receipt whose sale's day isn't in the journals is taken on trust. So a slip in that date, shop or till can show only as `its sale isn't in the journals`, among the unmatched refunds.
 - A period's statements can change when later journals or receipts are added. If an item comes back after its year's letter was sent, the next year's statement doesn't mention it, and only running the earlier year again shows the donor's lower total.
@@ -98,9 +102,10 @@ The proofs start from each day's sales, voids, refunds and discounts, and from t
 
 **Receipts**
 - A file is refused if it has a line that NOTES.md calls bad, and all such lines are listed. No other line is called bad. The reasons that are given are only tested.
-- Each good line's refund is charged to that line's item, up to what it earned, or is listed once as having no sale in the journals. That the item is found is checked on every run.
-- That item is charged no other refund, and no other item is marked as returned by receipt.
-- A receipt never charges an item that was voided, that the journals show was sold later, or that cost less than the refund. A line without `item` never charges one that lacks the tag keyed with the refund.
+- Each good line's refund is shared among that line's items, or is listed once as having no sale in the journals. That the items are found is checked on every run.
+- The shares add up to the refund, or to all that the items earned if that's less, and each is less than a penny from its exact proportion. Who gets an odd penny is only tested.
+- Those items are charged no other refund, and no other item is marked as returned by receipt.
+- A receipt never charges an item that was voided or that the journals show was sold later, or items that together cost less than the refund. A line without `item` never charges one that lacks the tag keyed with the refund.
 - The order of a good file's lines doesn't change which sale each refund is tied to. That the printed output is then the same is only tested.
 
 **Refunds without a receipt**
@@ -124,12 +129,12 @@ The rules that the proofs use are in src/*_rules.stet, and most of the results a
 - The C module, reading journals and printing.
 - Which heading each unattributed amount goes under, apart from unmatched refunds and the two lines for refunds in another period.
 - Both readers refuse a journal with a flipped bit or a record that's cut short. They agree on random keystrokes, and on every run of five entries from a list of ten.
-- src/chain.tests is a model of a chain, which knows whose goods really came back. Its cashiers key voids with the wrong tag or department, voids after a bundle's price, stray voids and discounts beyond their goods. It runs without receipts, and with them for half of its refunds, some keyed with the wrong tag, department or amount. For 5,000 chains of each kind, every sale, charge, unmatched refund and heading has to match the model's. For 200, so does every line that `statements` prints, with no period and with three different ones.
+- src/chain.tests is a model of a chain, which knows whose goods really came back. Its cashiers key voids with the wrong tag or department, voids after a bundle's price, stray voids and discounts beyond their goods. It runs without receipts, and with them for half of its refunds, some for several items and some keyed with the wrong tag, department or amount. For 5,000 chains of each kind, every sale, charge, unmatched refund and heading has to match the model's. For 200, so does every line that `statements` prints, with no period and with three different ones.
 - test/year.py checks that the printed figures add up, for that year in 20 shops and for three periods that split it, and that 10,000 receipts take less than twice as long as none.
 - test/many_refunds.py checks that refunds are matched quickly, for 54 mixes of owners, discounts, refunds and up to 50 prices, with and without receipts.
 
 ## What's checked on every run
 - That the two readers agree on each day's takings. It's proved that no accounts are settled otherwise, but not that they always will agree.
-- That a receipt's item is found among the sales, and hasn't been charged yet.
+- That a receipt's items are found among the sales, and haven't been charged yet.
 - That the item chosen for any other refund is where it was filed.
 - That no sum overflows.

@@ -6,7 +6,7 @@ import ./discounts
 import ./keypad { Goods }
 import ./money { Money }
 import ./receipts { Receipts }
-import ./refund_rules { are_in_order, is_by_receipt, shows, is_true_reason }
+import ./refund_rules { are_in_order, is_by_receipt, is_shared, is_true_reason }
 import ./returns { Place, Refund, Sale }
 
 // A sale, apart from any refund.
@@ -111,24 +111,16 @@ pub spec fn from_outside(refunds: [Refund], shown: Receipts) -> [Refund] {
   refunds.filter(refund => shown.origin_of(refund) is some(:not_in_journals(_)))
 }
 
-pub spec fn is_receipt_for(shown: Receipts, refund: Refund, sale: Sale) -> Bool {
-  shown.origin_of(refund) is some(:item(id))
-    and id.place == sale.place
-    and id.number == sale.number
-    and is_by_receipt(sale)
-    and shows(sale, refund)
-}
-
-// Each refund whose receipt names an item shows on that item. No other says that it had a receipt.
+// Each refund whose receipt names items is shared among them. No other says that it had a receipt.
 pub spec fn follow_receipts(sales: [Sale], refunds: [Refund], shown: Receipts) -> Bool {
   (every refund in refunds {
-    if shown.origin_of(refund) is some(:item(_)) {
-      any sale in sales { is_receipt_for(shown, refund, sale) }
-    }
+    if shown.origin_of(refund) is some(:items(named)) { is_shared(refund, named, sales) }
   })
     and every sale in sales {
       if is_by_receipt(sale) {
-        any refund in refunds { is_receipt_for(shown, refund, sale) }
+        any refund in refunds {
+          shown.origin_of(refund) is some(:items(named)) and named.has(sale.id())
+        }
       }
     }
 }

@@ -186,7 +186,7 @@ fn Ledger.add_day(edit self, trading: Trading) {
   }
 }
 
-// Settles the refunds whose receipts name an item in the journals, and leaves the rest.
+// Settles the refunds whose receipts name items in the journals, and leaves the rest.
 fn Ledger.charge_receipts(edit self, shown: Receipts) {
   proved require @sales.have_no_refunds()
   claim @sales.decisions == []
@@ -194,7 +194,7 @@ fn Ledger.charge_receipts(edit self, shown: Receipts) {
   claim follow_receipts(@sales.all, old @refunds, shown)
   claim without_receipts(@refunds, shown) == without_receipts(old @refunds, shown)
   claim from_outside(@refunds, shown) == from_outside(old @refunds, shown)
-  claim every refund in @refunds { shown.origin_of(refund) is not some(:item(_)) }
+  claim every refund in @refunds { shown.origin_of(refund) is not some(:items(_)) }
   claim every period: Period { @balance(period) == (old self).balance(period) }
 
   refunds = replace(edit @refunds, [])
@@ -206,8 +206,8 @@ fn Ledger.charge_receipts(edit self, shown: Receipts) {
         == (old self).balance(period)
     }
 
-    if shown.origin_of(refund) is some(:item(id)) {
-      amount = @sales.refund_by_receipt(refund, id)
+    if shown.origin_of(refund) is some(:items(named)) {
+      amount = @sales.refund_by_receipt(refund, named)
       post(edit @shortfalls.excess_refunds, refund.place, amount - refund.goods.price)
     } else {
       @refunds.push(refund)
@@ -224,7 +224,7 @@ spec fn keeps_receipts(before: [Sale], after: [Sale]) -> Bool {
 // Settles every refund that's left, and returns those that no sale was charged for.
 fn Ledger.match_refunds(edit self, shown: Receipts) -> List<Unmatched> {
   proved require @sales.decisions == []
-  proved require every refund in @refunds { shown.origin_of(refund) is not some(:item(_)) }
+  proved require every refund in @refunds { shown.origin_of(refund) is not some(:items(_)) }
   claim as_sold(@sales.all) == as_sold(old @sales.all)
   claim keeps_receipts(old @sales.all, @sales.all)
   claim @sales.decisions.map(each => each.refund) == without_receipts(old @refunds, shown)
@@ -320,7 +320,8 @@ pub fn settle(checked: Checked, shown: Receipts) -> Settled {
   // The sales are just the items that weren't voided, each with what it earned in its basket.
   claim as_sold(result.sales) == all_sold(checked.days)
 
-  // A refund with a receipt is charged to that item, or listed once if it isn't in the journals.
+  // A refund with a receipt is shared among its items, or listed once if they aren't in the
+  // journals.
   claim follow_receipts(result.sales, all_refunds(checked.days), shown)
   claim listed_as_outside(result.unmatched) == from_outside(all_refunds(checked.days), shown)
 

@@ -111,6 +111,30 @@ test "a returned bundle is charged to its own donor" {
   expect accounts.raised() == [(1, 0), (2, 5)] and accounts.unattributed == Unattributed {}
 }
 
+test "an odd penny falls on the largest remainder, and then on the basket's earliest item" {
+  accounts = settled(
+    "1 TAG 100 TOYS 2 TAG 100 TOYS 3 TAG 150 TOYS TOTAL REFUND 2 TOYS TOTAL",
+    "{basket} 2 from {basket} 1 item {each("1 2 3", "3 2 1", "2 3 1")}",
+  )
+  expect accounts.raised() == [(1, 0.99), (2, 1), (3, 1.49)]
+}
+
+test "an item whose share is nothing has still come back" {
+  accounts = settled(
+    "1 TAG 500 TOYS 2 TAG 500 TOYS 3 TAG 500 TOYS TOTAL REFUND 1 TOYS TOTAL REFUND 500 TOYS TOTAL",
+    "{basket} 2 from {basket} 1 item 1 2",
+  )
+  expect accounts.raised() == [(1, 4.99), (2, 5), (3, 0)]
+  expect accounts.statements[1].sales[0].has_receipt()
+}
+
+test "a refund for several items that aren't in the journals is listed once" {
+  accounts =
+    settled("REFUND 500 TOYS TOTAL", "{basket} 1 from 2026-03-01 shop 1 till 1 basket 1 item 1 2")
+  expect accounts.unmatched.map(each => each.mismatch) == [:sale_not_in_journals]
+  expect accounts.unattributed == Unattributed { unmatched_refunds: -5 }
+}
+
 test "two like refunds in one basket are told apart" {
   accounts = settled(
     "1 TAG 500 TOYS 2 TAG 500 TOYS 3 TAG 500 TOYS TOTAL REFUND 500 TOYS REFUND 500 TOYS TOTAL",

@@ -29,7 +29,7 @@ pub spec fn is_bundled(prices: [Money], bundles: [Bundle], after: [Money]) -> Bo
 }
 
 // Takes a discount off the amounts in proportion to them, and returns what they couldn't cover.
-fn spread(edit amounts: [Money], discount: Money) -> Money {
+pub fn spread(edit amounts: [Money], discount: Money) -> Money {
   proved require discount >= 0, every amount in amounts { amount >= 0 }
   claim result == max(discount - (old amounts).sum(), 0)
   claim amounts.sum() - result == (old amounts).sum() - discount

@@ -6,30 +6,37 @@ import ./returns { Place }
 // Baskets, refunds and items are counted from 1.
 pub type Number = Size where it >= 1
 
-// A refund's basket and its sale's, each with a number in that basket if the line gives one.
-pub data Line { refunded: Place, refund: Number?, sold: Place, item: Number? }
+// A refund's basket and its sale's, each with any numbers in that basket that the line gives.
+pub data Line { refunded: Place, refund: Number?, sold: Place, items: List<Number> }
+  where items.is_sorted()
 
 // `line` is none if the words aren't in the right form.
 pub data Written { line_number: Size, line: Line? }
 
 fn parse_number(word: Str) -> Number? { Number.of(try word.parse_digits(10)) }
 
-// Reads one side of `from`, which may end with the label and a number.
-fn parse_side(words: [Str], label: Str) -> (Place, Number?)? {
+// Reads one side of `from`, which may end with the label and some numbers.
+fn parse_side(words: [Str], label: Str) -> (Place, List<Number>)? {
   [date, "shop", shop, "till", till, "basket", basket, ..] = words else return none
   place = Place { day: try TillDay.parse(date, shop, till), basket: try parse_number(basket) }
+  var numbers = List<Number>()
   match words[7..] {
-    [] => (place, none)
-    [word, number] if word == label => (place, some(try parse_number(number)))
-    else => none
+    [] => {}
+    [word, _, ..] if word == label => for each in words[8..] {
+      numbers.push(try parse_number(each))
+    }
+    else => return none
   }
+
+  (place, numbers)
 }
 
 fn parse_line(words: [Str]) -> Line? {
   middle = try words.find("from")
-  (refunded, refund) = try parse_side(words[..middle], "refund")
-  (sold, item) = try parse_side(words[middle + 1..], "item")
-  Line { refunded, refund, sold, item }
+  (refunded, refunds) = try parse_side(words[..middle], "refund")
+  (sold, items) = try parse_side(words[middle + 1..], "item")
+  if refunds.size > 1 { return none }
+  Line { refunded, refund: refunds.first(), sold, items: items.sorted() }
 }
 
 // Leaves out blank lines, and anything after #.

@@ -8,10 +8,11 @@ fn place(day: Int, shop: u16, till: u8, basket: Size) -> Place {
 const refunded = "2026-03-05 shop 1 till 2 basket 3"
 const sold = "2026-03-02 shop 65535 till 0 basket 6"
 
-test "a line names two baskets, and maybe a refund and an item" {
+test "a line names two baskets, and maybe a refund and items" {
   (refund_words, refund) = each(("", none), ("refund 4", Number.of(4)))
-  (item_words, item) = each(("", none), ("item 7", Number.of(7)))
-  line = Line { refunded: place(5, 1, 2, 3), refund, sold: place(2, 65535, 0, 6), item }
+  (item_words, items): (Str, List<Number>) =
+    each(("", []), ("item 7", [7]), ("item 10 2 7", [2, 7, 10]))
+  line = Line { refunded: place(5, 1, 2, 3), refund, sold: place(2, 65535, 0, 6), items }
   expect parse("{refunded} {refund_words} from {sold} {item_words}")
     == [Written { line_number: 1, line }]
 }
@@ -44,6 +45,11 @@ test "any other form is refused" {
     "{refunded} from {sold} refund 1",
     "{refunded} refund from {sold}",
     "{refunded} refund 0 from {sold}",
+    "{refunded} refund 1 2 from {sold}",
+    "{refunded} from {sold} item",
+    "{refunded} from {sold} item 1 0",
+    "{refunded} from {sold} item 1, 2",
+    "{refunded} from {sold} item 1 item 2",
     "{refunded} from {sold} item 0",
     "{refunded} from {sold} item -1",
     "{refunded} from {sold} item 99999999999999999999",

@@ -5,7 +5,7 @@ import ./baskets { Item }
 import ./discounts
 import ./money { Money }
 import ./receipt_lines { Line, Written }
-import ./receipt_rules { bad_line_numbers, good_ties, tie_of }
+import ./receipt_rules { bad_line_numbers, good_ties, price_of, tie_of }
 import ./receipts
 import ./refund_rules { could_follow }
 import ./returns { Place, Refund }
@@ -45,36 +45,47 @@ proof fn basket_is_in_days(days: [Trading], place: Place) {
   basket_is_in_day(days[at], place, days[at].baskets.size)
 }
 
-// A good line is never ignored, since its refund is one that's settled. Nor can it have a donor pay
-// for a voided item, a later sale or more than the price, or for another's tag unless it has
+// A good line is never ignored, since its refund is one that's settled. Nor can it have donors pay
+// for a voided item, a later sale or more than the prices, or for another's tag unless it has
 // `item`.
 pub proof fn no_line_does_harm(days: [Trading], line: Line) {
   claim if tie_of(days, line) is some(tie) { all_refunds(days).has(tie.refund) }
-  claim if tie_of(days, line) is some(tie) and tie.origin is :item(id) {
-    any sold in all_sold(days) {
-      sold.place == id.place
-        and sold.number == id.number
-        and could_follow(tie.refund.place, sold.place)
-        and tie.refund.goods.price <= sold.goods.price
-        and (line.item is not none
-          or tie.refund.goods.donor is none
-          or tie.refund.goods.donor == sold.goods.donor)
-    }
+  claim if tie_of(days, line) is some(tie) and tie.origin is :items(named) {
+    could_follow(tie.refund.place, named.place)
+      and named.numbers.all_distinct(number => number)
+      and receipt_rules.basket_in(days, named.place) is some(basket)
+      and tie.refund.goods.price.units <= named.numbers.sum(each => price_of(basket, each) else 0)
+      and every number in named.numbers {
+        any sold in all_sold(days) {
+          sold.place == named.place
+            and sold.number == number
+            and price_of(basket, number) == sold.goods.price.units
+            and (line.items != []
+              or tie.refund.goods.donor is none
+              or tie.refund.goods.donor == sold.goods.donor)
+        }
+      }
   }
 
   // Both of the line's baskets are among those that are settled.
   basket_is_in_days(days, line.refunded)
   basket_is_in_days(days, line.sold)
-  tie = tie_of(days, line) else return
-  :item(id) = tie.origin else return
   basket = receipt_rules.basket_in(days, line.sold) else return
-  item_is_kept(
-    line.sold,
-    basket.items,
-    discounts.earnings(basket).by_item,
-    discounts.coverage(basket),
-    id.number - 1,
-  )
+  prove every at, item in basket.items {
+    if not item.is_voided {
+      any sold in sold_from(line.sold, basket) {
+        sold.place == line.sold and sold.number == at + 1 and sold.goods == item.goods
+      }
+    }
+  } by {
+    item_is_kept(
+      line.sold,
+      basket.items,
+      discounts.earnings(basket).by_item,
+      discounts.coverage(basket),
+      at,
+    )
+  }
 }
 
 proof fn good_file_keeps_every_line(days: [Trading], lines: [Written]) {

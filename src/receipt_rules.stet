@@ -6,7 +6,7 @@ import ./baskets { Basket }
 import ./discounts
 import ./receipt_lines { Line, Written }
 import ./refund_rules { could_follow, is_keyed_like }
-import ./returns { ItemId, Place, Refund }
+import ./returns { Items, Place, Refund }
 import ./ties { Origin, Tie }
 
 pub spec fn basket_in(days: [Trading], place: Place) -> Basket? {
@@ -26,9 +26,15 @@ pub spec fn fits_item(refund: Refund, basket: Basket, at: Int) -> Bool {
     and is_keyed_like(refund, item.goods, discounts.coverage(basket).get(at) else false)
 }
 
-pub spec fn may_be_named(refund: Refund, basket: Basket, at: Int) -> Bool {
-  item = basket.items.get(at) else return false
-  not item.is_voided and refund.goods.price <= item.goods.price
+// In pence, or none if the item is missing or voided.
+pub spec fn price_of(basket: Basket, number: Int) -> Int? {
+  item = try basket.items.get(number - 1)
+  if item.is_voided { none } else { item.goods.price.units }
+}
+
+pub spec fn may_be_named(refund: Refund, basket: Basket, numbers: [Size]) -> Bool {
+  (every number in numbers { price_of(basket, number) is not none })
+    and refund.goods.price.units <= numbers.sum(number => price_of(basket, number) else 0)
 }
 
 pub spec fn sole_fit_in(basket: Basket, refund: Refund) -> Size? {
@@ -43,14 +49,17 @@ pub spec fn sole_fit_in(basket: Basket, refund: Refund) -> Size? {
 pub spec fn named_origin(days: [Trading], line: Line, refund: Refund) -> Origin? {
   place = line.sold
   if not could_follow(line.refunded, place) { return none }
-  if not days.any(trading => trading.day == place.day) {
-    number = line.item else return :not_in_journals(none)
-    return :not_in_journals(ItemId { place, number })
-  }
+  if not line.items.all_distinct(number => number) { return none }
+
+  named = Items { place, numbers: line.items }
+  if not days.any(trading => trading.day == place.day) { return :not_in_journals(named) }
 
   basket = try basket_in(days, place)
-  number = line.item else return :item(ItemId { place, number: try sole_fit_in(basket, refund) })
-  if may_be_named(refund, basket, number - 1) { :item(ItemId { place, number }) } else { none }
+  if line.items == [] {
+    return :items(Items { place, numbers: [try sole_fit_in(basket, refund)] })
+  }
+
+  if may_be_named(refund, basket, line.items) { :items(named) } else { none }
 }
 
 // What a line says, or none if it's bad whatever the other lines say.
@@ -60,13 +69,12 @@ pub spec fn tie_of(days: [Trading], given: Line?) -> Tie? {
   Tie { refund, origin: try named_origin(days, line, refund) }
 }
 
-pub spec fn names_item(origin: Origin, id: ItemId) -> Bool {
-  origin == :item(id) or origin == :not_in_journals(id)
+pub spec fn overlap(one: Items, other: Items) -> Bool {
+  one.place == other.place and any number in one.numbers { other.numbers.has(number) }
 }
 
 pub spec fn clash(one: Tie, other: Tie) -> Bool {
-  one.refund == other.refund
-    or (one.origin is :item(id) | :not_in_journals(some(id)) and names_item(other.origin, id))
+  one.refund == other.refund or overlap(one.origin.named(), other.origin.named())
 }
 
 // What a line says, if it's good after those that said these.

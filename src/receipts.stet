@@ -1,7 +1,7 @@
 // Checks a whole receipts file against the journals.
 import ./audit { Checked }
 import ./receipt_lines { Written }
-import ./receipt_rules { bad_line_numbers, good_ties, names_item, next_tie }
+import ./receipt_rules { bad_line_numbers, good_ties, next_tie, overlap }
 import ./returns { ItemId, Refund }
 import ./ties { Origin, Tie }
 
@@ -9,7 +9,7 @@ import ./ties { Origin, Tie }
 pub type Receipts { origins: Map<Refund, Origin> = Map() }
   // No item is named for two refunds.
   claim every one, origin in @origins {
-    every other, again in @origins { one == other or origin != again or origin is not :item(_) }
+    every other, again in @origins { one == other or not overlap(origin.named(), again.named()) }
   }
 
 pub fn Receipts.empty() -> Receipts {
@@ -63,7 +63,7 @@ spec fn Book.holds(self, said: [Tie]) -> Bool {
   @receipts.are_just(said)
     and (every refund: Refund { @refund_lines.has(refund) == @receipts.origins.has(refund) })
     and every id: ItemId {
-      @item_lines.has(id) == any tie in said { names_item(tie.origin, id) }
+      @item_lines.has(id) == any tie in said { tie.origin.named().has(id) }
     }
 }
 
@@ -78,11 +78,23 @@ fn Book.add(edit self, checked: Checked, written: Written, said: ProofOnly<List<
   line = written.line else fail Fault.wrong_form
   tie = ties.find(checked, line) catch problem { fail Fault.no_tie(problem) }
   if @refund_lines.get(tie.refund) is some(earlier) { fail Fault.same_refund(earlier) }
-  if tie.origin.item_id() is some(id) {
+
+  // A bad line takes none of its items, so they're all checked first.
+  named = tie.origin.named()
+  ids = named.numbers.map(number => ItemId { place: named.place, number })
+  for id in ids {
     if @item_lines.get(id) is some(earlier) { fail Fault.same_item(id, earlier) }
+  }
+
+  for done, id in ids {
+    invariant every each: ItemId {
+      @item_lines.has(each) == ((old @item_lines).has(each) or ids[..done].has(each))
+    }
+
     @item_lines[id] = written.line_number
   }
 
+  prove every id: ItemId { ids.has(id) == named.has(id) }
   @refund_lines[tie.refund] = written.line_number
   @receipts.origins[tie.refund] = tie.origin
 }

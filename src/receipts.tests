@@ -46,6 +46,20 @@ test "an item outside the journals is only the same if both lines number it" {
   expect complaints(["{tagged} from {outside}", "{untagged} from {outside}"]) == []
 }
 
+test "each of a line's numbers counts, whether or not its sale is in the journals" {
+  basket = each(sold, outside)
+  expect complaints(["{tagged} from {basket} item 1 2", "{untagged} from {basket} item 2"])
+    == ["line 2: line 1 already has {basket} item 2, which can only come back once"]
+}
+
+test "a line that's bad for one of its items takes none of the others" {
+  expect complaints([
+    "{tagged} from {outside} item 2",
+    "{untagged} from {outside} item 1 2 3",
+    "{untagged} from {outside} item 1 3",
+  ]) == ["line 2: line 1 already has {outside} item 2, which can only come back once"]
+}
+
 test "another line doesn't narrow down which item fits" {
   expect complaints(["{tagged} from {sold}", "{untagged} from {sold}"])
     == ["line 2: the refund could be for item 1 or 2 in {sold}, so add `item N` to say which"]

@@ -1,7 +1,9 @@
 // The rules for refunds, as the claims state them. Nothing here runs. It's written from NOTES.md,
 // and calls none of the code that it checks.
+import time
+import ./discounts { is_spread }
 import ./keypad { Goods }
-import ./returns { Mismatch, Place, Refund, Sale }
+import ./returns { Items, Mismatch, Place, Refund, Sale }
 
 pub spec fn is_earlier(one: Place, other: Place) -> Bool {
   if one.day == other.day { one.basket < other.basket } else { one.day.date < other.day.date }
@@ -20,6 +22,32 @@ pub spec fn is_keyed_like(refund: Refund, sold: Goods, was_discounted: Bool) -> 
 }
 
 pub spec fn is_by_receipt(sale: Sale) -> Bool { sale.returned is some(back) and back.is_by_receipt }
+
+pub spec fn is_by_receipt_on(sale: Sale, date: time.Date) -> Bool {
+  sale.returned is some(back) and back.is_by_receipt and back.date == date
+}
+
+// Whether these are the named items, and the refund came off them as far as they earned it, with
+// each share less than a penny from its exact proportion.
+pub spec fn bear(found: [Sale], refund: Refund, named: Items) -> Bool {
+  found.size == named.numbers.size
+    and (every at, sale in found {
+      sale.place == named.place
+        and sale.number == named.numbers[at]
+        and is_by_receipt_on(sale, refund.place.day.date)
+    })
+    and is_spread(
+      found.map(sale => sale.earned),
+      found.map(sale => sale.raised()),
+      refund.goods.price.units,
+    )
+}
+
+pub spec fn is_shared(refund: Refund, named: Items, sales: [Sale]) -> Bool {
+  any found: List<Sale> {
+    bear(found, refund, named) and every sale in found { sales.has(sale) }
+  }
+}
 
 // Whether a customer with no receipt could have brought this item back, if it was still at home.
 pub spec fn fits(refund: Refund, sale: Sale) -> Bool {

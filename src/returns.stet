@@ -1,15 +1,16 @@
 // Matches refunds to earlier sales, without ever guessing between two owners.
 import time
 import ./baskets { Basket }
+import ./discounts
 import ./journal { TillDay }
 import ./keypad { Donor, Goods }
-import ./money { Amount, Money }
+import ./money { Money }
 import ./period_rules { if_in, taken_for }
 import ./periods { Period }
 import ./refund_proof { are_cautious }
 import ./refund_rules {
-  Decision, are_on_sales, charge_the_likeliest, fits, is_likelier, is_surely_back, is_twin,
-  match_all_they_can, shows,
+  Decision, are_on_sales, bear, charge_the_likeliest, fits, is_by_receipt_on, is_likelier,
+  is_shared, is_surely_back, is_twin, match_all_they_can, shows,
 }
 import ./shelves { Lot, Shelves, are_sorted }
 
@@ -47,10 +48,16 @@ pub ItemId is Shown {
   fn text(self) -> Text { "{@place} item {@number}" }
 }
 
-// The refund that was charged to a sale. It isn't certain if it could have been for a different
-// item of the same owner's, in which case this one may yet come back.
-pub data Return { date: time.Date, amount: Amount, is_certain: Bool, is_by_receipt: Bool = false }
-  where is_certain or not is_by_receipt
+// The items of one basket that a receipt names, earliest first.
+pub data Items { place: Place, numbers: List<Size> }
+
+pub spec fn Items.has(self, id: ItemId) -> Bool { id.place == @place and @numbers.has(id.number) }
+
+// The refund that was charged to a sale, or with a receipt, the sale's share of it, which may be
+// nothing. It isn't certain if it could have been for a different item of the same owner's, in
+// which case this one may yet come back.
+pub data Return { date: time.Date, amount: Money, is_certain: Bool, is_by_receipt: Bool = false }
+  where amount >= 0 and (is_certain or not is_by_receipt)
 
 // An item that was discounted may still have earned its whole price, once its share was rounded.
 pub data Sale {
@@ -124,33 +131,81 @@ pub fn Sales.add(edit self, sale: Sale) {
   @all.push(sale)
 }
 
-// Charges a refund to the item that its receipt names, and returns the charge. Receipts have to
-// come before the other refunds, so that their items make none of those doubtful.
-pub fn Sales.refund_by_receipt(edit self, refund: Refund, item: ItemId) -> Money {
+fn position_of(sales: [Sale], item: ItemId) -> Size {
+  claim result < sales.size and sales[result].id() == item
+
+  at = sales.partition_point(sale => sale.id() < item)
+  if at == sales.size or sales[at].id() != item { panic("a receipt's item was sold") }
+  at
+}
+
+fn Sales.charge_share(edit self, at: Size, date: time.Date, amount: Money) {
+  proved require @decisions == [] and at < @all.size and 0 <= amount <= @all[at].earned
+  claim @decisions == [] and (old @all)[at].returned is none
+
+  spec back = Return { date, amount, is_certain: true, is_by_receipt: true }
+  claim @all == (old @all).with_item_at(at, Sale { ..(old @all)[at], returned: back })
+  claim every period: Period {
+    @all.sum(sale => taken_for(sale, period))
+      == (old @all).sum(sale => taken_for(sale, period)) - if_in(date, period, amount.units)
+  }
+
+  if @all[at].returned is not none { panic("no other receipt has this item") }
+  @all[at].returned = Return { date, amount, is_certain: true, is_by_receipt: true }
+}
+
+// Whether just these items have changed, and only by coming back with a receipt on this date.
+pub spec fn only_returns(before: [Sale], after: [Sale], named: Items, date: time.Date) -> Bool {
+  after.size == before.size and every at, sale in before {
+    after[at] == sale
+      or (named.has(sale.id())
+        and sale.returned is none
+        and after[at] == Sale { ..sale, returned: after[at].returned }
+        and is_by_receipt_on(after[at], date))
+  }
+}
+
+// Shares a refund among the items that its receipt names, and returns what they were charged.
+// Receipts have to come before the other refunds, so that their items make none of those doubtful.
+pub fn Sales.refund_by_receipt(edit self, refund: Refund, named: Items) -> Money {
   proved require @decisions == []
   claim @decisions == []
+  claim only_returns(old @all, @all, named, refund.place.day.date)
+  claim is_shared(refund, named, @all)
 
-  // It changes nothing but the return of that item, which had none.
-  claim any at, sale in old @all {
-    sale.id() == item
-      and sale.returned is none
-      and at < @all.size
-      and @all == (old @all).with_item_at(at, Sale { ..sale, returned: @all[at].returned })
-      and @all[at].has_receipt()
-      and shows(@all[at], refund)
-      and result == min(refund.goods.price, sale.earned)
+  // It comes out of the takings of the refund's day, whenever the items were sold.
+  claim every period: Period {
+    @all.sum(sale => taken_for(sale, period))
+      == (old @all).sum(sale => taken_for(sale, period))
+        - if_in(refund.place.day.date, period, result.units)
   }
 
-  claim @all.sum(sale => sale.raised()) == (old @all).sum(sale => sale.raised()) - result
+  date = refund.place.day.date
+  positions = named.numbers.map(number => position_of(@all, ItemId { place: named.place, number }))
+  earned = positions.map(at => @all[at].earned)
+  var left = copy earned
+  excess = discounts.spread(edit left, refund.goods.price)
+  for done, at in positions {
+    invariant @decisions == [] and only_returns(old @all, @all, named, date)
+    invariant every each in 0..done {
+      is_by_receipt_on(@all[positions[each]], date) and @all[positions[each]].raised() == left[each]
+    }
 
-  at = @all.partition_point(sale => sale.id() < item)
-  if at == @all.size or @all[at].id() != item or @all[at].returned is not none {
-    panic("a receipt's item was sold, and no other receipt has it")
+    invariant every period: Period {
+      @all.sum(sale => taken_for(sale, period))
+        == (old @all).sum(sale => taken_for(sale, period))
+          - if_in(date, period, earned[..done].sum().units - left[..done].sum().units)
+    }
+
+    @charge_share(at, date, earned[done] - left[done])
   }
 
-  (date, amount) = (refund.place.day.date, refund.goods.price)
-  @all[at].returned = Return { date, amount, is_certain: true, is_by_receipt: true }
-  min(amount, @all[at].earned)
+  spec found = positions.map(at => @all[at])
+  prove found.map(sale => sale.earned) == earned
+  prove found.map(sale => sale.raised()) == left
+  prove bear(found, refund, named)
+  prove every sale in found { @all.has(sale) }
+  refund.goods.price - excess
 }
 
 pub spec fn could_be_owners(refund: Refund, sales: [Sale], owner: Donor?) -> Bool {

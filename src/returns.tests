@@ -1,3 +1,5 @@
+import ./money { Amount }
+
 fn place(day: Int, till: u8 = 1, basket: Size = 1) -> Place {
   date = time.Date.of(2026, 3, day) else panic("March has that day")
   Place { day: TillDay { date, shop: 1, till }, basket }
@@ -102,20 +104,37 @@ test "of one donor's items, a refund takes the one that earned closest, and then
   expect sales.pay_back(1, 5) == :charged(4) and sales.raised() == [6, 0, 8]
 }
 
-fn Sales.show_receipt(edit self, number: Size, amount: Amount) -> Money {
+fn Sales.show_receipt(edit self, numbers: [Size], amount: Amount) -> Money {
   refund = Refund { place: place(20), goods: book(none, amount) }
-  @refund_by_receipt(refund, ItemId { place: place(1), number })
+  @refund_by_receipt(refund, Items { place: place(1), numbers })
 }
 
 test "a receipt's item is charged at most what it earned" {
   var sales = sales_of([sold(1, 5, discount: 1), sold(2, 5), sold(3, 5)])
-  expect sales.show_receipt(3, 2) == 2 and sales.show_receipt(1, 5) == 4
+  expect sales.show_receipt([3], 2) == 2 and sales.show_receipt([1], 5) == 4
   expect sales.raised() == [0, 5, 3]
+}
+
+test "several share a refund by what they earned, and not by their prices" {
+  var sales =
+    sales_of([sold(1, 6, discount: 5), sold(2, 5), sold(none, 3), sold(3, 2, discount: 2)])
+  expect sales.show_receipt([1, 3, 4], 2) == 2 and sales.raised() == [0.50, 5, 1.50, 0]
+}
+
+test "items that earned nothing are charged nothing" {
+  var sales = sales_of([sold(1, 5, discount: 5), sold(2, 5, discount: 5)])
+  expect sales.show_receipt([1, 2], 10) == 0 and sales.all.all(sale => sale.has_receipt())
+}
+
+test "the largest refund can be shared among the dearest items" {
+  var sales = sales_of(List.filled(3, sold(1, 99_999.99)))
+  expect sales.show_receipt([1, 2, 3], 99_999.99) == 99_999.99
+  expect sales.raised() == [66_666.66, 66_666.66, 66_666.66]
 }
 
 test "it's charged no other refund, and makes none doubtful, even an earlier one" {
   var sales = sales_of([sold(1, 5), sold(2, 5)])
-  expect sales.show_receipt(1, 2) == 2
+  expect sales.show_receipt([1], 2) == 2
   expect sales.pay_back(1, 5) == :unmatched(:no_sale)
   expect sales.pay_back(none, 5) == :charged(5) and sales.raised() == [3, 0]
 }
@@ -123,6 +142,6 @@ test "it's charged no other refund, and makes none doubtful, even an earlier one
 test "nor does it change which owners a doubtful refund names" {
   others = [sold(2, 5), sold(3, 5), sold(1, 5)]
   var sales = sales_of([sold(1, 5)] + others), without = sales_of(others)
-  expect sales.show_receipt(1, 5) == 5
+  expect sales.show_receipt([1], 5) == 5
   expect sales.pay_back(none, 5) == without.pay_back(none, 5)
 }

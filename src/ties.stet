@@ -1,21 +1,20 @@
-// Finds the refund and the item that one line of a receipts file names, or says why it can't.
+// Finds the refund and the items that one line of a receipts file names, or says why it can't.
 import ./audit { Checked, Trading }
 import ./baskets { Basket }
 import ./discounts
 import ./journal { TillDay }
-import ./money { Amount }
+import ./money { Amount, Money }
 import ./receipt_lines { Line, Number }
-import ./receipt_rules { fits_item, may_be_named, named_origin, sole_fit_in, tie_of }
-import ./returns { ItemId, Place, Refund }
+import ./receipt_rules { fits_item, may_be_named, named_origin, price_of, sole_fit_in, tie_of }
+import ./returns { ItemId, Items, Place, Refund }
 
-// Where a refund's goods were sold. If that day isn't in the journals, the item is only known if
-// the line gives its number.
-pub type Origin = item(ItemId) | not_in_journals(ItemId?)
+// Where a refund's goods were sold. If that day isn't in the journals, the items are only known if
+// the line gives their numbers.
+pub type Origin = items(Items) | not_in_journals(Items)
 
-pub fn Origin.item_id(self) -> ItemId? {
+pub fn Origin.named(self) -> read Items {
   match self {
-    :item(id) => id
-    :not_in_journals(id) => id
+    :items(named) | :not_in_journals(named) => named
   }
 }
 
@@ -28,11 +27,12 @@ pub type Problem =
   | several_refunds(Place, count: Size)
   | no_such_refund(Place, Number, count: Size)
   | sale_not_earlier
+  | repeated(ItemId)
   | nothing_fits(Place, Refund)
   | several_fit(Place, numbers: List<Size>)
   | no_such_item(ItemId, count: Size)
   | voided(ItemId)
-  | above_price(ItemId, price: Amount, refunded: Amount)
+  | above_price(Items, price: Money, refunded: Amount)
 
 pub Problem is Shown {
   fn text(self) -> Text {
@@ -48,6 +48,7 @@ pub Problem is Shown {
         "{place} has {count.with_noun("refund", "refunds")}, so there's no refund {number}"
       }
       :sale_not_earlier => "the sale, which goes after `from`, has to be earlier than the refund"
+      :repeated(id) => "{id} is on the line twice, and can only come back once"
       :nothing_fits(place, refund) => {
         keyed = "{refund.goods.tag()}, {refund.goods.department.name}, {refund.goods.price}"
         "no unvoided item in {place} fits the refund ({keyed}), so check the basket or add `item N`"
@@ -60,8 +61,9 @@ pub Problem is Shown {
         "{id.place} has {count.with_noun("item", "items")}, so there's no item {id.number}"
       }
       :voided(id) => "{id} was voided, and voided items count when items are numbered"
-      :above_price(id, price, refunded) => {
-        "the refund of {refunded} is more than the price of {id}, which was {price}"
+      :above_price(named, price, refunded) => {
+        items = "{named.place} item {named.numbers.map(number => "{number}").join(" ")}"
+        "the refund of {refunded} is more than the price of {items}, which was {price}"
       }
     }
   }
@@ -93,10 +95,12 @@ fn find_refund(basket: Basket, place: Place, given: Number?) -> Refund {
 }
 
 // Returns the basket's only item that the refund fits.
-fn sole_fit(basket: Basket, place: Place, refund: Refund) -> ItemId {
+fn sole_fit(basket: Basket, place: Place, refund: Refund) -> Items {
   claim succeeds == (sole_fit_in(basket, refund) is not none)
   claim if succeeds {
-    result.place == place and sole_fit_in(basket, refund) == result.number
+    result.place == place
+      and sole_fit_in(basket, refund) is some(number)
+      and result.numbers == [number]
   }
 
   covered = discounts.coverage(basket)
@@ -115,18 +119,35 @@ fn sole_fit(basket: Basket, place: Place, refund: Refund) -> ItemId {
 
   match numbers {
     [] => fail Problem.nothing_fits(place, refund)
-    [number] => ItemId { place, number }
+    [_] => Items { place, numbers }
     else => fail Problem.several_fit(place, numbers)
   }
 }
 
-// Cashiers press wrong keys and give part refunds, so a named item needn't fit the refund.
-fn check_named(basket: Basket, id: ItemId, refund: Refund) {
-  item = basket.items.get(id.number - 1) else fail Problem.no_such_item(id, basket.items.size)
-  if item.is_voided { fail Problem.voided(id) }
-  if refund.goods.price > item.goods.price {
-    fail Problem.above_price(id, item.goods.price, refund.goods.price)
+fn check_distinct(line: Line) {
+  claim succeeds == line.items.all_distinct(number => number)
+
+  for at in 1..line.items.size {
+    number = line.items[at]
+    if line.items[at - 1] == number { fail Problem.repeated(ItemId { place: line.sold, number }) }
   }
+}
+
+// Cashiers press wrong keys and give part refunds, so the named items needn't fit the refund.
+fn check_named(basket: Basket, named: Items, refund: Refund) {
+  claim succeeds == may_be_named(refund, basket, named.numbers)
+
+  var price: Money = 0
+  for done, number in named.numbers {
+    invariant price.units == named.numbers[..done].sum(each => price_of(basket, each) else 0)
+
+    id = ItemId { place: named.place, number }
+    item = basket.items.get(number - 1) else fail Problem.no_such_item(id, basket.items.size)
+    if item.is_voided { fail Problem.voided(id) }
+    price += item.goods.price
+  }
+
+  if refund.goods.price > price { fail Problem.above_price(named, price, refund.goods.price) }
 }
 
 fn find_origin(checked: Checked, line: Line, refund: Refund) -> Origin {
@@ -140,12 +161,13 @@ fn find_origin(checked: Checked, line: Line, refund: Refund) -> Origin {
     fail Problem.sale_not_earlier
   }
 
-  named = line.item.map(number => ItemId { place: line.sold, number })
+  check_distinct(line)
+  named = Items { place: line.sold, numbers: line.items }
   trading = find_day(checked, line.sold.day) else return :not_in_journals(named)
   basket = find_basket(trading, line.sold)
-  id = named else return :item(sole_fit(basket, line.sold, refund))
-  check_named(basket, id, refund)
-  :item(id)
+  if line.items.is_empty() { return :items(sole_fit(basket, line.sold, refund)) }
+  check_named(basket, named, refund)
+  :items(named)
 }
 
 pub fn find(checked: Checked, line: Line) -> Tie {

@@ -14,13 +14,13 @@ const keyed = """
   TOTAL TOTAL 300 TOYS TOTAL
   """
 
-// Returns the item's place and number, or else what's wrong with the line.
+// Returns the items' place and numbers, or else what's wrong with the line.
 fn outcome(refunded: Str, sold: Str) -> Text {
   checked = audit.check(audit.in_order(audit.read(old_till.record(script.parse(keyed)))))
   line = receipt_lines.parse("{refunded} from {sold}")[0].line else panic("it's in the right form")
   tie = find(checked, line) catch problem { return "{problem}" }
   match tie.origin {
-    :item(id) => "{id}"
+    :items(named) => "{named.place} item {named.numbers.map(number => "{number}").join(" ")}"
     :not_in_journals(_) => "outside"
   }
 }
@@ -77,6 +77,27 @@ test "but it has to be there, unvoided, and to have cost at least the refund" {
     == "{sold} item 1 was voided, and voided items count when items are numbered"
   expect outcome(book, "{sold} item 2")
     == "the refund of 3.01 is more than the price of {sold} item 2, which was 3.00"
+}
+
+test "several items may come back for anything up to the sum of their prices" {
+  (sold, shoes) = ("{monday} basket 1", "{thursday} basket 3")
+  expect outcome(book, "{sold} item 3 2") == "{sold} item 2 3"
+  expect outcome(shoes, "{monday} basket 2 item 1 2") == "{monday} basket 2 item 1 2"
+  expect outcome(shoes, "{sold} item 2 3")
+    == "the refund of 7.00 is more than the price of {sold} item 2 3, which was 6.00"
+}
+
+test "each of them has to be there and unvoided" {
+  sold = "{monday} basket 1"
+  expect outcome(book, "{sold} item 4 5") == "{sold} has 4 items, so there's no item 5"
+  expect outcome(book, "{sold} item 4 1")
+    == "{sold} item 1 was voided, and voided items count when items are numbered"
+}
+
+test "a line can't repeat a number, even if its sale isn't in the journals" {
+  sold = each("{monday} basket 1", "2026-02-27 shop 1 till 1 basket 1")
+  expect outcome(book, "{sold} item {each("2 2", "2 4 02")}")
+    == "{sold} item 2 is on the line twice, and can only come back once"
 }
 
 test "the sale has to be earlier, or on another till that day" {

@@ -880,6 +880,25 @@ test "two lines can't have an item in common" with scenarios {
   })
 }
 
+const march_receipts: [u8] = embed "../examples/march.receipts"
+
+test "receipts whose lines end in a bare CR aren't lost in the first comment" with scenarios {
+  with_tool(() => {
+    expect run_command("record march.keys --out j") == CommandResult {}
+    outcome = with_receipts(march_receipts.replace("\n", "\r"))
+    expect printed_for(31, outcome.stdout).1 == 1500
+    expect outcome == with_receipts(march_receipts)
+  })
+}
+
+test "nor are a script's keys lost in its heading's comment" with scenarios {
+  with_tool(() => {
+    write_file("mac.keys", "DAY 2026-03-02 SHOP 1 TILL 1 # Monday\r1 TAG 500 BOOKS TOTAL\r")
+    expect run_command("record mac.keys --out j") == CommandResult {}
+    expect run_command("takings j").stdout.lines()[1].words().list()[5..] == ["1", "5.00", "5.00"]
+  })
+}
+
 // The rest compares what's printed with the model of a chain, ignoring the spaces between columns.
 
 fn pounds(pence: Int) -> Text {

@@ -1,4 +1,5 @@
 // These tests run the real main, and the real C module, on a simulated machine.
+import random
 import server/scenarios {
   CommandResult, check_all_or_nothing, check_concurrent, read_file_bytes, run_command, write_file,
 }
@@ -1052,6 +1053,69 @@ test "the order of the receipts never changes the output" with scenarios {
       outcome = with_receipts(truth.receipts.join("\n"))
       expect outcome == CommandResult { stdout: outcome.stdout }
       expect with_receipts(truth.receipts.reversed().join("\n")) == outcome
+    }
+  )
+}
+
+table Ending | text: Str {
+  lf         | "\n"
+  cr_lf      | "\r\n"
+  cr         | "\r"
+}
+
+// Saves the lines as a mix of editors might, with comments and blank lines among them. Returns the
+// text, and how many lines it has.
+fn retype(edit rng: random.Rng, lines: [Str]) -> (Text, Int) {
+  var typed = List<Text>()
+  for line in lines {
+    while rng.below(4) == 0 { typed.push(["", " ", "# A note"][rng.below(3)]) }
+    typed.push(if rng.below(2) == 0 { "{line} # A note" } else { line })
+  }
+
+  var text = ""
+  for at, line in typed {
+    text.add(line)
+    if at == typed.size - 1 and rng.below(2) == 0 { break }
+
+    // An LF just after a CR would end the same line.
+    ending = Ending.all[rng.below(Ending.all.size)]
+    text.add(if text.ends_with("\r") and ending == :lf { "\r" } else { ending.text })
+  }
+
+  (text, typed.size)
+}
+
+test "how a script was saved changes neither its journal nor a bad line's number" with scenarios {
+  with_tool(
+    () => for seed in 0..100 {
+      var rng = random.new(u64(seed))
+      keyed = chain.trade(u64(seed), keeps_receipts: false).script
+      write_file("s.keys", retype(edit rng, keyed.lines()).0)
+      expect run_command("record s.keys --out {seed}.tj") == CommandResult {}
+      expect read_file_bytes("{seed}.tj") == old_till.record(script.parse(keyed))
+
+      (text, count) = retype(edit rng, "{keyed}hats".lines())
+      write_file("s.keys", text)
+      expect run_command("record s.keys --out j")
+        == refusal(1, "s.keys: line {count}: there's no key called hats")
+    }
+  )
+}
+
+test "how receipts were saved changes neither the output nor a bad line's number" with scenarios {
+  with_tool(
+    () => for seed in 0..100 {
+      var rng = random.new(u64(seed))
+      truth = chain.trade(u64(seed), keeps_receipts: true)
+      save_journal("j", truth.script)
+      plain = truth.receipts.map(line => "{line}\n").join("")
+      outcome = with_receipts(retype(edit rng, plain.lines()).0)
+      expect outcome == CommandResult { stdout: with_receipts(plain).stdout }
+
+      day = "2026-03-09 shop 1 till 1"
+      (text, count) = retype(edit rng, "{plain}{day} basket 2 from {day} basket 1".lines())
+      expect with_receipts(text)
+        == refusal(1, "r.txt: line {count}: the refund's day, {day}, isn't in the journals")
     }
   )
 }

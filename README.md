@@ -19,6 +19,8 @@ Build it with `stet build`, which needs a C compiler. The program is tmp/main, a
 
 Give it all the shops' journals at once, in any order, since a refund can only be matched among the sales that it's given. [legacy/README.md](legacy/README.md) describes the keys and the format, and [NOTES.md](NOTES.md) the rules for voids, discounts, refunds, receipts and periods.
 
+In scripts and receipts, LF, CR LF and a bare CR each end one line, in any mix, and messages number lines that way.
+
 It exits with 1 if the input is damaged or repeats a day, if the readers disagree or if a receipt's line is bad; with 2 for a wrong command line or a file that can't be read; and with 3 if output can't be written. A closed pipe, as with `| head`, ends it quietly with 141.
 
 Everything is held in memory. Statements for a year in 20 shops, with a million items, take about 2 seconds and 600 MB, with 10,000 receipts or with none. A period takes nearly as much, since all the journals are still settled. A refund's time depends on how many different prices and discounts its department has, and not on how many sales. A void looks at every item in its basket, and so does a receipt without `item N`.
@@ -130,6 +132,7 @@ The rules that the proofs use are in src/*_rules.stet, and most of the results a
 - Which heading each unattributed amount goes under, apart from unmatched refunds and the two lines for refunds in another period.
 - Both readers refuse a journal with a flipped bit or a record that's cut short. They agree on random keystrokes, and on every run of five entries from a list of ten.
 - src/chain.tests is a model of a chain, which knows whose goods really came back. Its cashiers key voids with the wrong tag or department, voids after a bundle's price, stray voids and discounts beyond their goods. It runs without receipts, and with them for half of its refunds, some for several items and some keyed with the wrong tag, department or amount. For 5,000 chains of each kind, every sale, charge, unmatched refund and heading has to match the model's. For 200, so does every line that `statements` prints, with no period and with three different ones.
+- The model's scripts and receipts give the same answers, and a bad line has the right number, with any mix of line endings.
 - test/year.py checks that the printed figures add up, for that year in 20 shops and for three periods that split it, and that 10,000 receipts take less than twice as long as none.
 - test/many_refunds.py checks that refunds are matched quickly, for 54 mixes of owners, discounts, refunds and up to 50 prices, with and without receipts.
 

@@ -900,6 +900,15 @@ test "nor are a script's keys lost in its heading's comment" with scenarios {
   })
 }
 
+test "a comment that isn't UTF-8 still ends at a bare CR" with scenarios {
+  with_faults(() => {
+    line = "2027-11-03 shop 1 till 1 basket 1 from 2026-05-01 shop 1 till 1 basket 1"
+    e_acute: List<u8> = [0xe9]
+    outcome = with_receipts(concat(["# caf", e_acute, "\r{line}"]))
+    expect outcome == CommandResult { stdout: with_receipts(line).stdout }
+  })
+}
+
 // The rest compares what's printed with the model of a chain, ignoring the spaces between columns.
 
 fn pounds(pence: Int) -> Text {

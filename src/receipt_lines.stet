@@ -2,6 +2,7 @@
 import unicode
 import ./journal { TillDay }
 import ./returns { Place }
+import ./text_file
 
 // Baskets, refunds and items are counted from 1.
 pub type Number = Size where it >= 1
@@ -42,7 +43,7 @@ fn parse_line(words: [Str]) -> Line? {
 // Leaves out blank lines, and anything after #.
 pub fn parse(text: Str) -> List<Written> {
   var found = List<Written>()
-  for index, whole_line in text.lines() {
+  for index, whole_line in text_file.lines(text) {
     lowered = whole_line.cut('#').0.lower_ascii()
     words = unicode.words(lowered)
     if not words.is_empty() {

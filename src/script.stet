@@ -1,6 +1,7 @@
 // Keystrokes written out as text, for the C module to record.
 import ./journal { Record, TillDay }
 import ./keys
+import ./text_file
 
 pub type Problem = bad_heading | no_heading | unknown_key(Text)
 pub data BadLine { line_number: Int, problem: Problem }
@@ -32,7 +33,7 @@ fn parse_heading(line: Str) -> TillDay? {
 // Each heading starts a record, and # starts a comment.
 pub fn parse(text: Str) -> List<Record> {
   var records = List<Record>()
-  for index, whole_line in text.lines() {
+  for index, whole_line in text_file.lines(text) {
     line_number = index + 1
     line = whole_line.cut('#').0.lower_ascii()
     first_word = line.words().first() else continue

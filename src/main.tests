@@ -909,6 +909,107 @@ test "a comment that isn't UTF-8 still ends at a bare CR" with scenarios {
   })
 }
 
+test "receipts files can be joined, though each starts with a byte order mark" with scenarios {
+  with_faults(() => {
+    lines = "\u{feff}# Saved on a Mac\r"
+      + "2027-11-03 shop 1 till 1 basket 1 from 2026-05-01 shop 1 till 1 basket 1  # last year's coat\r"
+      + "\u{feff}2027-11-03 shop 1 till 1 basket 2 from 2026-05-01 shop 1 till 1 basket 1 item 2\r\n"
+    write_file("joined.txt", lines)
+    expected = """
+      Statement for donor 1 to 2027-04-05
+        Sold        Shop  Department  Price  Discount  Refund  Raised
+        2026-05-01     1  books        2.00     -0.34    0.00    1.66
+        2026-05-01     1  books        2.00     -0.33    0.00    1.67
+        Total                                                    3.33
+
+      Statement for donor 2 to 2027-04-05
+        Sold        Shop  Department  Price  Discount  Refund  Raised
+        2026-05-01     1  books        5.00      0.00   -5.00    0.00  returned 2026-05-08
+        Total                                                    0.00
+
+      Statement for donor 3 to 2027-04-05
+        Sold        Shop  Department  Price  Discount  Refund  Raised
+        2026-05-01     1  books        2.00     -0.33    0.00    1.67
+        Total                                                    1.67
+
+      Statement for donor 4 to 2027-04-05
+        Sold        Shop  Department  Price  Discount  Refund  Raised
+        2026-05-01     1  toys         6.00      0.00    0.00    6.00
+        2026-05-01     1  other        1.00      0.00    0.00    1.00
+        Total                                                    7.00
+
+      Statement for donor 6 to 2027-04-05
+        Sold        Shop  Department  Price  Discount  Refund  Raised
+        2026-05-01     1  homeware     4.00     -0.50    0.00    3.50
+        Total                                                    3.50
+
+      Statement for donor 7 to 2027-04-05
+        Sold        Shop  Department  Price  Discount  Refund  Raised
+        2026-05-01     1  homeware     4.00     -0.50    0.00    3.50
+        Total                                                    3.50
+
+      Statement for donor 9 to 2027-04-05
+        Sold        Shop  Department  Price  Discount  Refund  Raised
+        2026-05-01     1  music        4.50      0.00   -4.50    0.00  returned 2027-11-03, by receipt
+        Total                                                    0.00
+
+      Statement for donor 17 to 2027-04-05
+        Sold        Shop  Department  Price  Discount  Refund  Raised
+        2026-05-01     1  clothes      8.00      0.00   -8.00    0.00  returned 2027-11-03, by receipt
+        Total                                                    0.00
+
+      Statement for donor 23 to 2027-04-05
+        Sold        Shop  Department  Price  Discount  Refund  Raised
+        2026-05-01     1  shoes        9.00      0.00    0.00    9.00
+        Total                                                    9.00
+
+      Statement for donor 32 to 2027-04-05
+        Sold        Shop  Department  Price  Discount  Refund  Raised
+        2026-05-01     1  shoes        9.00      0.00   -9.00    0.00  returned 2026-05-08
+        Total                                                    0.00
+
+      Unmatched refunds to 2027-04-05
+        Refunded                           Tag     Department  Amount  Reason
+        2026-05-08 shop 1 till 1 basket 3  no tag  toys          5.00  no sale is left that fits
+        2026-05-08 shop 1 till 1 basket 4  no tag  homeware      8.00  no sale is left that fits
+
+      Summary to 2027-04-05
+        Donors                                         28.00
+        Unattributed                                    2.50
+          Untagged goods                         3.00
+          Unmatched refunds                    -13.00
+          Refunds beyond what an item earned     0.00
+          Voids that canceled no item            0.00
+          Discounts beyond their goods' price    0.00
+          Refunds paid after the period         12.50
+        Net takings, as the old reader agrees          30.50
+
+      """
+    expect run_command("statements j --receipts joined.txt --to 2027-04-05")
+      == CommandResult { stdout: expected }
+  })
+}
+
+test "so can scripts" with scenarios {
+  with_tool(() => {
+    keyed = "DAY 2026-03-02 SHOP 1 TILL 1 # Monday\r"
+      + "1 TAG 500 BOOKS TOTAL # a book\r"
+      + "250 TOYS TOTAL\r\n"
+      + "\u{feff}DAY 2026-03-03 SHOP 1 TILL 1\n"
+      + "100 MUSIC TOTAL\r"
+    write_file("mac.keys", keyed)
+    expect run_command("record mac.keys --out mac.tj") == CommandResult {}
+    expected = """
+      Day                       Baskets  Takings  Old reader
+      2026-03-02 shop 1 till 1        2     7.50        7.50
+      2026-03-03 shop 1 till 1        1     1.00        1.00
+      Total                           3     8.50        8.50
+
+      """
+    expect run_command("takings mac.tj") == CommandResult { stdout: expected }
+  })
+}
+
 // The rest compares what's printed with the model of a chain, ignoring the spaces between columns.
 
 fn pounds(pence: Int) -> Text {

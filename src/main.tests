@@ -1173,8 +1173,8 @@ table Ending | text: Str {
   cr         | "\r"
 }
 
-// Saves the lines as a mix of editors might, with comments and blank lines among them. Returns the
-// text, and how many lines it has.
+// Saves the lines as files from a mix of editors might be joined, with comments, blank lines and
+// byte order marks among them. Returns the text, and how many lines it has.
 fn retype(edit rng: random.Rng, lines: [Str]) -> (Text, Int) {
   var typed = List<Text>()
   for line in lines {
@@ -1184,6 +1184,7 @@ fn retype(edit rng: random.Rng, lines: [Str]) -> (Text, Int) {
 
   var text = ""
   for at, line in typed {
+    while rng.below(4) == 0 { text.add("\u{feff}") }
     text.add(line)
     if at == typed.size - 1 and rng.below(2) == 0 { break }
 

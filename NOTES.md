@@ -13,7 +13,7 @@ None.
 7. A refund with a line in the receipts is charged to that line's items or to nobody, and no item is charged twice.
 8. The order of a good receipts file's lines never changes the output.
 9. However the calendar is split into periods, each donor's totals for them add up to that donor's total without a period.
-10. How a file's lines end never changes an answer.
+10. How a file's lines end, or a byte order mark at their start, never changes an answer.
 
 ## Other rules
 - The journals' format and the tills' keys are those in legacy/README.md.

@@ -19,7 +19,7 @@ Build it with `stet build`, which needs a C compiler. The program is tmp/main, a
 
 Give it all the shops' journals at once, in any order, since a refund can only be matched among the sales that it's given. [legacy/README.md](legacy/README.md) describes the keys and the format, and [NOTES.md](NOTES.md) the rules for voids, discounts, refunds, receipts and periods.
 
-In scripts and receipts, LF, CR LF and a bare CR each end one line, in any mix, and messages number lines that way.
+In scripts and receipts, LF, CR LF and a bare CR each end one line, in any mix, and messages number lines that way. Byte order marks at the start of any line are ignored.
 
 It exits with 1 if the input is damaged or repeats a day, if the readers disagree or if a receipt's line is bad; with 2 for a wrong command line or a file that can't be read; and with 3 if output can't be written. A closed pipe, as with `| head`, ends it quietly with 141.
 
@@ -70,7 +70,7 @@ The part before `from` can be copied from the list of unmatched refunds. A baske
 
 A line with `item` settles whose goods came back, whatever tag or department was keyed. If one refund was for several of a basket's items, give all their numbers, in any order. The refund may be any amount up to the sum of their prices, and is shared in proportion to what each earned.
 
-If any line is bad, each such line is reported with its number and why, and no statements are printed. `--receipts` can only be given once, so join the shops' files first.
+If any line is bad, each such line is reported with its number and why, and no statements are printed. `--receipts` can only be given once, so join the shops' files first. Each has to end with a line ending, or the next one's first line joins its last, and is lost without a word if that has a comment.
 
 ## Limits
 - The journals' format is our own. No journal from a real till has been tried.
@@ -132,7 +132,7 @@ The rules that the proofs use are in src/*_rules.stet, and most of the results a
 - Which heading each unattributed amount goes under, apart from unmatched refunds and the two lines for refunds in another period.
 - Both readers refuse a journal with a flipped bit or a record that's cut short. They agree on random keystrokes, and on every run of five entries from a list of ten.
 - src/chain.tests is a model of a chain, which knows whose goods really came back. Its cashiers key voids with the wrong tag or department, voids after a bundle's price, stray voids and discounts beyond their goods. It runs without receipts, and with them for half of its refunds, some for several items and some keyed with the wrong tag, department or amount. For 5,000 chains of each kind, every sale, charge, unmatched refund and heading has to match the model's. For 200, so does every line that `statements` prints, with no period and with three different ones.
-- The model's scripts and receipts give the same answers, and a bad line has the right number, with any mix of line endings.
+- The model's scripts and receipts give the same answers, and a bad line has the right number, with any mix of line endings and byte order marks.
 - test/year.py checks that the printed figures add up, for that year in 20 shops and for three periods that split it, and that 10,000 receipts take less than twice as long as none.
 - test/many_refunds.py checks that refunds are matched quickly, for 54 mixes of owners, discounts, refunds and up to 50 prices, with and without receipts.
 

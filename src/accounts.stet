@@ -136,9 +136,6 @@ fn Ledger.add_items(edit self, place: Place, items: [Item], earned: [Money], cov
 
   for at, item in items {
     invariant @has_gained(old self, place.day.date, earned[..at].sum().units)
-    invariant every sale in @sales.all {
-      sale.place < place or (sale.place == place and sale.number <= at)
-    }
 
     if not item.is_voided {
       @sales.add(Sale {
@@ -179,8 +176,6 @@ fn Ledger.add_day(edit self, trading: Trading) {
       trading.day.date,
       trading.baskets[..at].sum(each => each.exact_takings()),
     )
-
-    invariant every sale in @sales.all { sale.place <= Place { day: trading.day, basket: at } }
 
     @add_basket(Place { day: trading.day, basket: at + 1 }, basket)
   }
@@ -356,6 +351,8 @@ pub fn settle(checked: Checked, shown: Receipts) -> Settled {
 
   ledger.charge_receipts(shown)
   unmatched = ledger.match_refunds(shown)
+
+  // Caution is only enough if the refunds without receipts were decided in order.
   proof account_rules.refunds_are_in_order(checked.days)
   proof account_rules.rest_are_in_order(all_refunds(checked.days), shown)
   proof refund_proof.caution_is_enough(ledger.sales.decisions, ledger.sales.all)

@@ -9,8 +9,8 @@ import ./period_rules { if_in, taken_for }
 import ./periods { Period }
 import ./refund_proof { are_cautious }
 import ./refund_rules {
-  Decision, are_on_sales, bear, charge_the_likeliest, fits, is_by_receipt_on, is_likelier,
-  is_shared, is_surely_back, is_twin, match_all_they_can, shows,
+  Decision, are_on_sales, bear, charge_the_likeliest, fits, is_by_receipt_on, is_charged,
+  is_likelier, is_shared, is_surely_back, is_twin, match_all_they_can, shows,
 }
 import ./shelves { Lot, Shelves, are_sorted }
 
@@ -404,6 +404,15 @@ pub fn Sales.refund(edit self, refund: Refund) -> Outcome {
 
   @all[at].returned = Return { date: refund.place.day.date, amount: refund.goods.price, is_certain }
   @decisions = proof_only(@decisions + [Decision { refund, charged: at }])
+
+  // These two make the proof of the claims on Sales quicker.
+  prove are_cautious(@decisions, @all)
+  prove every other, rival in @all {
+    if other != at and fits(refund, rival) and not is_charged(old @decisions, other) {
+      is_likelier(@all[at], rival, refund)
+    }
+  }
+
   @shelves.note_charged(at, @all)
   :charged(min(refund.goods.price, @all[at].earned))
 }

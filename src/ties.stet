@@ -110,8 +110,6 @@ fn sole_fit(basket: Basket, place: Place, refund: Refund) -> Items {
       if fits_item(refund, basket, each) { numbers.has(each + 1) }
     }
 
-    invariant every later in 1..numbers.size { numbers[later - 1] < numbers[later] }
-
     if not item.is_voided and returns.fits_goods(refund, item.goods, covered[at]) {
       numbers.push(at + 1)
     }
@@ -138,9 +136,7 @@ fn check_named(basket: Basket, named: Items, refund: Refund) {
   claim succeeds == may_be_named(refund, basket, named.numbers)
 
   var price: Money = 0
-  for done, number in named.numbers {
-    invariant price.units == named.numbers[..done].sum(each => price_of(basket, each) else 0)
-
+  for number in named.numbers {
     id = ItemId { place: named.place, number }
     item = basket.items.get(number - 1) else fail Problem.no_such_item(id, basket.items.size)
     if item.is_voided { fail Problem.voided(id) }

@@ -69,12 +69,19 @@ pub spec fn tie_of(days: [Trading], given: Line?) -> Tie? {
   Tie { refund, origin: try named_origin(days, line, refund) }
 }
 
+pub spec fn items_in(origin: Origin) -> Items {
+  match origin {
+    :items(named) => named
+    :not_in_journals(named) => named
+  }
+}
+
 pub spec fn overlap(one: Items, other: Items) -> Bool {
   one.place == other.place and any number in one.numbers { other.numbers.has(number) }
 }
 
 pub spec fn clash(one: Tie, other: Tie) -> Bool {
-  one.refund == other.refund or overlap(one.origin.named(), other.origin.named())
+  one.refund == other.refund or overlap(items_in(one.origin), items_in(other.origin))
 }
 
 // What a line says, if it's good after those that said these.

@@ -1,7 +1,7 @@
 // Checks a whole receipts file against the journals.
 import ./audit { Checked }
 import ./receipt_lines { Written }
-import ./receipt_rules { bad_line_numbers, good_ties, next_tie, overlap }
+import ./receipt_rules { bad_line_numbers, good_ties, items_in, next_tie, overlap }
 import ./returns { ItemId, Refund }
 import ./ties { Origin, Tie }
 
@@ -9,7 +9,9 @@ import ./ties { Origin, Tie }
 pub type Receipts { origins: Map<Refund, Origin> = Map() }
   // No item is named for two refunds.
   claim every one, origin in @origins {
-    every other, again in @origins { one == other or not overlap(origin.named(), again.named()) }
+    every other, again in @origins {
+      one == other or not overlap(items_in(origin), items_in(again))
+    }
   }
 
 pub fn Receipts.empty() -> Receipts {
@@ -63,7 +65,7 @@ spec fn Book.holds(self, said: [Tie]) -> Bool {
   @receipts.are_just(said)
     and (every refund: Refund { @refund_lines.has(refund) == @receipts.origins.has(refund) })
     and every id: ItemId {
-      @item_lines.has(id) == any tie in said { tie.origin.named().has(id) }
+      @item_lines.has(id) == any tie in said { items_in(tie.origin).has(id) }
     }
 }
 

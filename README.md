@@ -134,7 +134,7 @@ The rules that the proofs use are in src/*_rules.stet, and most of the results a
 - src/chain.tests is a model of a chain, which knows whose goods really came back. Its cashiers key voids with the wrong tag or department, voids after a bundle's price, stray voids and discounts beyond their goods. It runs without receipts, and with them for half of its refunds, some for several items and some keyed with the wrong tag, department or amount. For 5,000 chains of each kind, every sale, charge, unmatched refund and heading has to match the model's. For 200, so does every line that `statements` prints, with no period and with three different ones.
 - The model's scripts and receipts give the same answers, and a bad line has the right number, with any mix of line endings and byte order marks.
 - test/year.py checks that the printed figures add up, for that year in 20 shops and for three periods that split it, and that 10,000 receipts take less than twice as long as none.
-- test/many_refunds.py checks that refunds are matched quickly, for 54 mixes of owners, discounts, refunds and up to 50 prices, with and without receipts.
+- test/many_refunds.py checks that refunds are matched quickly, for 54 mixes of owners, discounts, refunds and up to 50 prices, with and without receipts. It also tries 100,000 like items that all come back, and one line with 100,000 items.
 
 ## What's checked on every run
 - That the two readers agree on each day's takings. It's proved that no accounts are settled otherwise, but not that they always will agree.

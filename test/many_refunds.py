@@ -67,3 +67,20 @@ for shape in itertools.product(OWNERS, PRICES, DISCOUNTS, EXTRAS):
     receipts = []
     lines = script(OWNERS[owners], PRICES[prices], DISCOUNTS[discounts], EXTRAS[extra], receipts)
     check(shape, lines, receipts)
+
+# The latest items go first, so each refund must get past those that have come back already.
+COUNT = 100_000
+SOLD, REFUNDED = "2026-01-01 SHOP 1 TILL 1", "2026-01-02 SHOP 1 TILL 1"
+for rival in ["", "1 TAG 600 TOYS 1 DISCOUNT TOTAL\n"]:
+    sales, refunds = "1 TAG 500 TOYS TOTAL\n" * COUNT, "REFUND 500 TOYS TOTAL\n" * COUNT
+    lines = [f"DAY {SOLD}\n", rival, sales, f"DAY {REFUNDED}\n", refunds]
+    check(f"all come back {rival}", lines, [])
+
+# One line shares the largest refund among a huge basket of the dearest items.
+basket = "1 TAG 9999999 TOYS\n" * COUNT
+numbers = " ".join(map(str, rng.sample(range(1, COUNT + 1), COUNT)))
+check(
+    "one long line",
+    [f"DAY {SOLD}\n", basket, f"TOTAL\nDAY {REFUNDED}\nREFUND 9999999 TOYS TOTAL\n"],
+    [f"{REFUNDED} BASKET 1 FROM {SOLD} BASKET 1 ITEM {numbers}\n"],
+)

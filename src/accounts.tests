@@ -1,10 +1,9 @@
 import ./chain { Event, trade }
-import ./old_till
+import ./fixtures { checked_days }
 import ./receipt_lines
-import ./script
 
 fn settle_script(keyed: Str, lines: Str, period: Period = Period {}) -> Accounts {
-  checked = audit.check(audit.in_order(audit.read(old_till.record(script.parse(keyed)))))
+  checked = checked_days(keyed)
   for_period(settle(checked, receipts.check(checked, receipt_lines.parse(lines))), period)
 }
 

@@ -1,7 +1,7 @@
 import time
+import ./fixtures { journal_of }
 import ./journal { Record }
 import ./keys { Keystroke }
-import ./script
 
 const day = TillDay { date: time.Date { year: 2026, month: 3, day: 2 }, shop: 1, till: 1 }
 
@@ -29,9 +29,7 @@ test "both readers agree on every five entries" {
   }
 }
 
-fn one_sale() -> List<u8> {
-  old_till.record(script.parse("DAY 2026-03-02 SHOP 1 TILL 1\n450 BOOKS TOTAL"))
-}
+fn one_sale() -> List<u8> { journal_of("DAY 2026-03-02 SHOP 1 TILL 1\n450 BOOKS TOTAL") }
 
 test "the old reader's objections aren't ignored" {
   OldTill.daily_totals.answer_next([])
@@ -46,7 +44,7 @@ test "the old reader's objections aren't ignored" {
 }
 
 fn two_days(second_heading: Str) -> List<u8> {
-  one_sale() + old_till.record(script.parse("{second_heading}\n200 TOYS TOTAL"))
+  one_sale() + journal_of("{second_heading}\n200 TOYS TOTAL")
 }
 
 test "two differences aren't excused for canceling out" {

@@ -1,5 +1,5 @@
+import ./fixtures { journal_of }
 import ./old_till { OldTill }
-import ./script
 
 test "whatever the C module records is read back" (first: Record, rest: List<Record>) {
   records = [first] + rest
@@ -7,9 +7,7 @@ test "whatever the C module records is read back" (first: Record, rest: List<Rec
 }
 
 // This has 22 bytes of header, keys and checksum.
-fn sample() -> List<u8> {
-  old_till.record(script.parse("DAY 2026-02-28 SHOP 1 TILL 1\n45 BOOKS TOTAL"))
-}
+fn sample() -> List<u8> { journal_of("DAY 2026-02-28 SHOP 1 TILL 1\n45 BOOKS TOTAL") }
 
 fn expect_refused(bytes: [u8], offset: Size, fault: Fault) {
   expect read(bytes) fails Damage { offset, fault }

@@ -4,6 +4,7 @@ import server/scenarios {
   CommandResult, check_all_or_nothing, check_concurrent, read_file_bytes, run_command, write_file,
 }
 import ./chain { Line, Payback, Span, Truth }
+import ./fixtures { journal_of }
 import ./old_till { OldTill }
 
 const march: [u8] = embed "../examples/march.keys"
@@ -57,7 +58,7 @@ fn with_march(scene: fn()) {
   })
 }
 
-fn save_journal(name: Str, words: Str) { write_file(name, old_till.record(script.parse(words))) }
+fn save_journal(name: Str, words: Str) { write_file(name, journal_of(words)) }
 
 test "takings lists the days in order, whatever order the files are in" with scenarios {
   with_march(() => {
@@ -1203,7 +1204,7 @@ test "how a script was saved changes neither its journal nor a bad line's number
       keyed = chain.trade(u64(seed), keeps_receipts: false).script
       write_file("s.keys", retype(edit rng, keyed.lines()).0)
       expect run_command("record s.keys --out {seed}.tj") == CommandResult {}
-      expect read_file_bytes("{seed}.tj") == old_till.record(script.parse(keyed))
+      expect read_file_bytes("{seed}.tj") == journal_of(keyed)
 
       (text, count) = retype(edit rng, "{keyed}hats".lines())
       write_file("s.keys", text)

@@ -1,9 +1,4 @@
-import time
-
-fn place(day: Int, shop: u16, till: u8, basket: Size) -> Place {
-  date = time.Date.of(2026, 3, day) else panic("March has that day")
-  Place { day: TillDay { date, shop, till }, basket }
-}
+import ./fixtures { place }
 
 const refunded = "2026-03-05 shop 1 till 2 basket 3"
 const sold = "2026-03-02 shop 65535 till 0 basket 6"
@@ -12,7 +7,13 @@ test "a line names two baskets, and maybe a refund and items" {
   (refund_words, refund) = each(("", none), ("refund 4", Number.of(4)))
   (item_words, items): (Str, List<Number>) =
     each(("", []), ("item 7", [7]), ("item 10 2 7", [2, 7, 10]))
-  line = Line { refunded: place(5, 1, 2, 3), refund, sold: place(2, 65535, 0, 6), items }
+  line = Line {
+    refunded: place(5, till: 2, basket: 3),
+    refund,
+    sold: place(2, shop: 65535, till: 0, basket: 6),
+    items,
+  }
+
   expect parse("{refunded} {refund_words} from {sold} {item_words}")
     == [Written { line_number: 1, line }]
 }

@@ -1,5 +1,4 @@
-import ./old_till
-import ./script
+import ./fixtures { checked_days }
 
 const keyed = """
   DAY 2026-03-02 SHOP 1 TILL 1
@@ -10,7 +9,7 @@ const keyed = """
 
 // Returns what's said of each bad line.
 fn complaints(lines: [Text]) -> List<Text> {
-  checked = audit.check(audit.in_order(audit.read(old_till.record(script.parse(keyed)))))
+  checked = checked_days(keyed)
   _ = check(checked, receipt_lines.parse(lines.join("\n"))) catch bad {
     return bad.all.map(line => "{line}")
   }

@@ -1,9 +1,5 @@
+import ./fixtures { place }
 import ./money { Amount }
-
-fn place(day: Int, till: u8 = 1, basket: Size = 1) -> Place {
-  date = time.Date.of(2026, 3, day) else panic("March has that day")
-  Place { day: TillDay { date, shop: 1, till }, basket }
-}
 
 fn book(donor: Donor?, price: Amount) -> Goods { Goods { donor, department: :books, price } }
 

@@ -1,5 +1,4 @@
-import ./old_till
-import ./script
+import ./fixtures { checked_days }
 
 const keyed = """
   DAY 2026-03-02 SHOP 1 TILL 1
@@ -16,7 +15,7 @@ const keyed = """
 
 // Returns the items' place and numbers, or else what's wrong with the line.
 fn outcome(refunded: Str, sold: Str) -> Text {
-  checked = audit.check(audit.in_order(audit.read(old_till.record(script.parse(keyed)))))
+  checked = checked_days(keyed)
   line = receipt_lines.parse("{refunded} from {sold}")[0].line else panic("it's in the right form")
   tie = find(checked, line) catch problem { return "{problem}" }
   match tie.origin {

@@ -1,0 +1,20 @@
+// Values that several modules' tests start from.
+import time
+import ./audit { Checked }
+import ./journal { TillDay }
+import ./old_till
+import ./returns { Place }
+import ./script
+
+// Returns the journal that the C module records for a script.
+pub fn journal_of(keyed: Str) -> List<u8> { old_till.record(script.parse(keyed)) }
+
+pub fn checked_days(keyed: Str) -> Checked {
+  audit.check(audit.in_order(audit.read(journal_of(keyed))))
+}
+
+// A basket on this day of March 2026.
+pub fn place(day: Int, shop: u16 = 1, till: u8 = 1, basket: Size = 1) -> Place {
+  date = time.Date.of(2026, 3, day) else panic("March has that day")
+  Place { day: TillDay { date, shop, till }, basket }
+}

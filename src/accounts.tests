@@ -308,7 +308,7 @@ test "donors earn what the model says, and are only charged for their own goods"
   _ = expect_truth(seed, keeps_receipts: each(false, true))
 }
 
-test "that holds for many chains, in which plenty of refunds are charged" {
+test "the accounts match the model for many chains, in which plenty of refunds are charged" {
   set_time_limit(120s)
   keeps_receipts = each(false, true)
   var charged = 0

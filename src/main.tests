@@ -13,6 +13,21 @@ fn with_tool(scene: fn()) {
   scenarios.run(main, autostart: false, files: [("march.keys", march)], scene)
 }
 
+// Starts the scene with the script in shop.keys, and its journal in shop.tj.
+fn with_journal(keyed: [u8], scene: fn()) {
+  with_tool(() => {
+    write_file("shop.keys", keyed)
+    expect run_command("record shop.keys --out shop.tj") == CommandResult {}
+    scene()
+  })
+}
+
+// Saves these lines as r.txt, and runs `statements` on shop.tj with them.
+fn run_with_receipts(lines: [u8], options: Str = "") -> CommandResult {
+  write_file("r.txt", lines)
+  run_command("statements shop.tj --receipts r.txt {options}")
+}
+
 fn refusal(exit_code: u8, message: Str) -> CommandResult {
   CommandResult { exit_code, stderr: "tills: {message}\n" }
 }
@@ -51,18 +66,9 @@ test "of two runs that record to one name, one is refused" with scenarios {
   })
 }
 
-fn with_march(scene: fn()) {
-  with_tool(() => {
-    expect run_command("record march.keys --out march.tj") == CommandResult {}
-    scene()
-  })
-}
-
-fn save_journal(name: Str, words: Str) { write_file(name, journal_of(words)) }
-
 test "takings lists the days in order, whatever order the files are in" with scenarios {
-  with_march(() => {
-    save_journal("b.tj", "DAY 2026-03-02 SHOP 1 TILL 2\n5 TOYS TOTAL")
+  with_journal(march, () => {
+    write_file("b.tj", journal_of("DAY 2026-03-02 SHOP 1 TILL 2\n5 TOYS TOTAL"))
     expected = """
       Day                       Baskets  Takings  Old reader
       2026-03-02 shop 1 till 1        3    26.50       26.50
@@ -72,26 +78,26 @@ test "takings lists the days in order, whatever order the files are in" with sce
       Total                           8    32.55       32.55
 
       """
-    expect run_command(each("takings march.tj b.tj", "takings b.tj march.tj"))
+    expect run_command(each("takings shop.tj b.tj", "takings b.tj shop.tj"))
       == CommandResult { stdout: expected }
   })
 }
 
 test "journals that can't be trusted are refused, and nothing is printed" with scenarios {
   command = each("takings", "baskets", "statements")
-  with_march(() => {
-    expect run_command("{command} march.tj march.tj")
+  with_journal(march, () => {
+    expect run_command("{command} shop.tj shop.tj")
       == refusal(1, "2026-03-02 shop 1 till 1 is in the journals twice")
-    expect run_command("{command} march.tj march.keys")
-      == refusal(1, "march.keys: the data at byte 0 isn't a till's record")
-    expect run_command("{command} march.tj gone") == refusal(2, "gone: no such file or folder")
+    expect run_command("{command} shop.tj shop.keys")
+      == refusal(1, "shop.keys: the data at byte 0 isn't a till's record")
+    expect run_command("{command} shop.tj gone") == refusal(2, "gone: no such file or folder")
     expect run_command(command).exit_code == 2
   })
 }
 
 // Has the old reader's next answer be a penny short on the last day.
 fn spoil_old_reader() {
-  var totals = OldTill.daily_totals(read_file_bytes("march.tj") else panic("it was recorded"))
+  var totals = OldTill.daily_totals(read_file_bytes("shop.tj") else panic("it was recorded"))
   totals[2].takings -= 0.01
   OldTill.daily_totals.answer_next(totals)
 }
@@ -99,9 +105,9 @@ fn spoil_old_reader() {
 const disagreement = "2026-03-05 shop 1 till 1 took -17.00, but the old reader says -17.01"
 
 test "takings marks a day on which the readers differ, and fails" with scenarios {
-  with_march(() => {
+  with_journal(march, () => {
     spoil_old_reader()
-    outcome = run_command("takings march.tj")
+    outcome = run_command("takings shop.tj")
     expect outcome == CommandResult { ..refusal(1, disagreement), stdout: outcome.stdout }
     expect outcome.stdout.lines().map(line => line.ends_with("DIFFERENT"))
       == [false, false, false, true, false]
@@ -109,15 +115,12 @@ test "takings marks a day on which the readers differ, and fails" with scenarios
 }
 
 test "baskets shows what became of each entry" with scenarios {
-  with_tool(() => {
-    save_journal(
-      "j",
-      """
-        DAY 2026-03-02 SHOP 1 TILL 1
-        17 TAG 1200 CLOTHES 23 TAG 500 TOYS 300 TOYS 150 DISCOUNT VOID 500 TOYS TOTAL
-        REFUND 800 SHOES VOID 5 TOYS 100 DISCOUNT TOTAL
-        """,
-    )
+  keyed = """
+    DAY 2026-03-02 SHOP 1 TILL 1
+    17 TAG 1200 CLOTHES 23 TAG 500 TOYS 300 TOYS 150 DISCOUNT VOID 500 TOYS TOTAL
+    REFUND 800 SHOES VOID 5 TOYS 100 DISCOUNT TOTAL
+    """
+  with_journal(keyed, () => {
     expected = """
       2026-03-02 shop 1 till 1 basket 1
         Sold     donor 17  clothes  12.00  10.80
@@ -133,14 +136,14 @@ test "baskets shows what became of each entry" with scenarios {
 
 
       """
-    expect run_command("baskets j") == CommandResult { stdout: expected }
+    expect run_command("baskets shop.tj") == CommandResult { stdout: expected }
   })
 }
 
 test "no other report is printed if the readers differ" with scenarios {
-  with_march(() => {
+  with_journal(march, () => {
     spoil_old_reader()
-    expect run_command(each("baskets march.tj", "statements march.tj")) == refusal(1, disagreement)
+    expect run_command(each("baskets shop.tj", "statements shop.tj")) == refusal(1, disagreement)
   })
 }
 
@@ -148,15 +151,14 @@ test "no other report is printed if the readers differ" with scenarios {
 const march_statements: [u8] = embed "../examples/march.txt"
 
 test "statements prints each donor's, the unmatched refunds and a summary" with scenarios {
-  with_march(() => {
-    expect run_command("statements march.tj")
+  with_journal(march, () => {
+    expect run_command("statements shop.tj")
       == CommandResult { stdout: march_statements.utf8_lossy() }
   })
 }
 
 test "the summary has a line for each kind of unattributed money" with scenarios {
-  with_tool(() => {
-    save_journal("j", "DAY 2026-03-02 SHOP 1 TILL 1\nVOID 5 TOYS 100 DISCOUNT TOTAL")
+  with_journal("DAY 2026-03-02 SHOP 1 TILL 1\nVOID 5 TOYS 100 DISCOUNT TOTAL", () => {
     expected = """
       Unmatched refunds
         None
@@ -172,30 +174,27 @@ test "the summary has a line for each kind of unattributed money" with scenarios
         Net takings, as the old reader agrees         -1.05
 
       """
-    expect run_command("statements j") == CommandResult { stdout: expected }
+    expect run_command("statements shop.tj") == CommandResult { stdout: expected }
   })
 }
 
 test "an unmatched refund is numbered if its basket has several, as baskets lists them"
     with scenarios {
-  with_tool(() => {
-    save_journal(
-      "j",
-      """
-        DAY 2026-03-02 SHOP 1 TILL 1
-        500 TOYS TOTAL
-        REFUND 500 TOYS REFUND 1 BOOKS CORRECT REFUND 2 BOOKS TOTAL
-        REFUND 3 BOOKS CORRECT REFUND 4 BOOKS TOTAL
-        """,
-    )
-    expect run_command("statements j").stdout.lines()[2..4] == [
+  keyed = """
+    DAY 2026-03-02 SHOP 1 TILL 1
+    500 TOYS TOTAL
+    REFUND 500 TOYS REFUND 1 BOOKS CORRECT REFUND 2 BOOKS TOTAL
+    REFUND 3 BOOKS CORRECT REFUND 4 BOOKS TOTAL
+    """
+  with_journal(keyed, () => {
+    expect run_command("statements shop.tj").stdout.lines()[2..4] == [
       "  2026-03-02 shop 1 till 1 basket 2 refund 2  no tag  books         0.02  no sale is left that fits",
       "  2026-03-02 shop 1 till 1 basket 3           no tag  books         0.04  no sale is left that fits",
     ]
   })
 }
 
-const refunds_script = """
+const doubtful_refunds = """
   DAY 2026-03-02 SHOP 1 TILL 1
   17 TAG 800 SHOES TOTAL
   23 TAG 800 SHOES TOTAL
@@ -215,20 +214,8 @@ const refunds_script = """
   REFUND 200 CLOTHES TOTAL
   """
 
-fn with_refunds(scene: fn()) {
-  with_tool(() => {
-    save_journal("j", refunds_script)
-    scene()
-  })
-}
-
-fn with_receipts(lines: [u8]) -> CommandResult {
-  write_file("r.txt", lines)
-  run_command("statements j --receipts r.txt")
-}
-
 test "no receipts, or an empty file, leave refunds to be matched as usual" with scenarios {
-  with_refunds(() => {
+  with_journal(doubtful_refunds, () => {
     expected = """
       Statement for donor 17
         Sold        Shop  Department  Price  Discount  Refund  Raised
@@ -269,13 +256,13 @@ test "no receipts, or an empty file, leave refunds to be matched as usual" with 
         Net takings, as the old reader agrees           37.00
 
       """
-    expect run_command("statements j") == CommandResult { stdout: expected }
-    expect with_receipts("") == CommandResult { stdout: expected }
+    expect run_command("statements shop.tj") == CommandResult { stdout: expected }
+    expect run_with_receipts("") == CommandResult { stdout: expected }
   })
 }
 
 test "later refunds' receipts settle earlier refunds too" with scenarios {
-  with_refunds(() => {
+  with_journal(doubtful_refunds, () => {
     lines = """
       # Shop 2's refund book
       2026-03-06 shop 2 till 1 basket 2 from 2026-03-02 shop 1 till 1 basket 3
@@ -320,12 +307,12 @@ test "later refunds' receipts settle earlier refunds too" with scenarios {
         Net takings, as the old reader agrees          37.00
 
       """
-    expect with_receipts(lines) == CommandResult { stdout: expected }
+    expect run_with_receipts(lines) == CommandResult { stdout: expected }
   })
 }
 
 test "a receipt may name an item, or a sale that isn't in the journals" with scenarios {
-  with_refunds(() => {
+  with_journal(doubtful_refunds, () => {
     lines = """
       2026-03-05 shop 1 till 1 basket 3 refund 1 from 2026-03-02 shop 1 till 1 basket 5 item 3
       2026-03-05 shop 1 till 1 basket 3 refund 2 from 2026-03-02 shop 1 till 1 basket 6 item 1
@@ -370,12 +357,12 @@ test "a receipt may name an item, or a sale that isn't in the journals" with sce
         Net takings, as the old reader agrees           37.00
 
       """
-    expect with_receipts(lines) == CommandResult { stdout: expected }
+    expect run_with_receipts(lines) == CommandResult { stdout: expected }
   })
 }
 
 test "a line with an item outweighs the tag that was keyed" with scenarios {
-  with_refunds(() => {
+  with_journal(doubtful_refunds, () => {
     lines = """
       # The refund was keyed with tag 31.
       2026-03-05 shop 1 till 1 basket 2 from 2026-03-02 shop 1 till 1 basket 1 item 1
@@ -419,7 +406,7 @@ test "a line with an item outweighs the tag that was keyed" with scenarios {
         Net takings, as the old reader agrees           37.00
 
       """
-    expect with_receipts(lines) == CommandResult { stdout: expected }
+    expect run_with_receipts(lines) == CommandResult { stdout: expected }
   })
 }
 
@@ -448,14 +435,16 @@ test "a bad line is refused, and nothing is printed" with scenarios {
       "line 3: line 1 already has {sold} 1 item 1, which can only come back once",
     ),
   )
-  with_refunds(() => { expect with_receipts(lines) == refusal(1, "r.txt: {reason}") })
+  with_journal(doubtful_refunds, () => {
+    expect run_with_receipts(lines) == refusal(1, "r.txt: {reason}")
+  })
 }
 
 test "each bad line has its own message, and a comment needn't be UTF-8" with scenarios {
-  with_refunds(() => {
+  with_journal(doubtful_refunds, () => {
     line = "2026-03-06 shop 2 till 1 basket 1 from 2026-03-02 shop 1 till 1 basket 1"
     pound: List<u8> = [0xa3]
-    outcome = with_receipts(concat([line, pound, "\n{line} # ", pound, "8\n{line}"]))
+    outcome = run_with_receipts(concat([line, pound, "\n{line} # ", pound, "8\n{line}"]))
     expect outcome == CommandResult { exit_code: 1, stderr: outcome.stderr }
     [first, second] = outcome.stderr.lines() else panic("two lines are bad")
     expect first.starts_with("tills: r.txt: line 1: expected `2026-03-05 shop 1 till 1")
@@ -464,16 +453,18 @@ test "each bad line has its own message, and a comment needn't be UTF-8" with sc
 }
 
 test "an unreadable receipts file is refused, and so is a second one" with scenarios {
-  with_refunds(() => {
-    expect run_command("statements j --receipts gone") == refusal(2, "gone: no such file or folder")
+  with_journal(doubtful_refunds, () => {
+    expect run_command("statements shop.tj --receipts gone")
+      == refusal(2, "gone: no such file or folder")
 
     write_file("r.txt", "")
-    expect run_command("statements j --receipts r.txt --receipts r.txt")
+    expect run_command("statements shop.tj --receipts r.txt --receipts r.txt")
       == refusal(2, "--receipts was given twice (see --help)")
   })
 }
 
-const years_script = """
+// Trading in three tax years, which start on April 6.
+const three_years = """
   DAY 2026-04-05 SHOP 1 TILL 1
   17 TAG 300 TOYS  9 TAG 450 MUSIC  150 OTHER  TOTAL
   REFUND 450 MUSIC  TOTAL
@@ -501,17 +492,8 @@ const years_receipts = """
   2027-04-06 shop 1 till 1 basket 2 from 2027-04-06 shop 1 till 1 basket 1 item 2
   """
 
-fn with_years(scene: fn()) {
-  with_tool(() => {
-    write_file("years.keys", years_script)
-    write_file("years.receipts", years_receipts)
-    expect run_command("record years.keys --out years.tj") == CommandResult {}
-    scene()
-  })
-}
-
 test "a tax year has just its own sales, refunds and takings" with scenarios {
-  with_years(() => {
+  with_journal(three_years, () => {
     expected = """
       Statement for donor 17 from 2026-04-06 to 2027-04-05
         Sold        Shop  Department  Price  Discount  Refund  Raised
@@ -545,14 +527,13 @@ test "a tax year has just its own sales, refunds and takings" with scenarios {
         Net takings, as the old reader agrees         16.51
 
       """
-    expect run_command(
-      "statements years.tj --from 2026-04-06 --to 2027-04-05 --receipts years.receipts"
-    ) == CommandResult { stdout: expected }
+    expect run_with_receipts(years_receipts, "--from 2026-04-06 --to 2027-04-05")
+      == CommandResult { stdout: expected }
   })
 }
 
 test "--from alone leaves the end open" with scenarios {
-  with_years(() => {
+  with_journal(three_years, () => {
     expected = """
       Statement for donor 17 from 2027-04-06
         Sold        Shop  Department  Price  Discount  Refund  Raised
@@ -579,13 +560,12 @@ test "--from alone leaves the end open" with scenarios {
         Net takings, as the old reader agrees           40.00
 
       """
-    expect run_command("statements years.tj --from 2027-04-06")
-      == CommandResult { stdout: expected }
+    expect run_command("statements shop.tj --from 2027-04-06") == CommandResult { stdout: expected }
   })
 }
 
 test "--to alone leaves the start open" with scenarios {
-  with_years(() => {
+  with_journal(three_years, () => {
     expected = """
       Statement for donor 9 to 2026-04-05
         Sold        Shop  Department  Price  Discount  Refund  Raised
@@ -612,12 +592,12 @@ test "--to alone leaves the start open" with scenarios {
         Net takings, as the old reader agrees         3.55
 
       """
-    expect run_command("statements years.tj --to 2026-04-05") == CommandResult { stdout: expected }
+    expect run_command("statements shop.tj --to 2026-04-05") == CommandResult { stdout: expected }
   })
 }
 
 test "a period with no trading has a summary of zeros" with scenarios {
-  with_years(() => {
+  with_journal(three_years, () => {
     expected = """
       Unmatched refunds from 2026-12-25 to 2026-12-25
         None
@@ -633,14 +613,14 @@ test "a period with no trading has a summary of zeros" with scenarios {
         Net takings, as the old reader agrees        0.00
 
       """
-    expect run_command("statements years.tj --from 2026-12-25 --to 2026-12-25")
+    expect run_command("statements shop.tj --from 2026-12-25 --to 2026-12-25")
       == CommandResult { stdout: expected }
   })
 }
 
 test "a refund in a different period from its sale has a line in each one's summary"
     with scenarios {
-  with_years(() => {
+  with_journal(three_years, () => {
     sold = """
       Summary from 2026-04-06 to 2026-11-19
         Donors                                        10.70
@@ -665,17 +645,16 @@ test "a refund in a different period from its sale has a line in each one's summ
           Refunds for sales before the period  -18.80
         Net takings, as the old reader agrees          -14.99
       """
-    command = "statements years.tj --receipts years.receipts"
-    before = run_command("{command} --to 2026-11-19 --from 2026-04-06").stdout.lines()
+    before = run_with_receipts(years_receipts, "--to 2026-11-19 --from 2026-04-06").stdout.lines()
     expect before[2].ends_with("-10.80    0.00  returned 2026-11-20")
     expect before.last_items(10) == sold.lines()
-    after = run_command("{command} --from 2026-11-20 --to 2027-04-05").stdout.lines()
+    after = run_with_receipts(years_receipts, "--from 2026-11-20 --to 2027-04-05").stdout.lines()
     expect after.last_items(10) == refunded.lines()
   })
 }
 
 test "a wrong period is refused, whether or not the journals can be read" with scenarios {
-  journal = each("years.tj", "years.keys")
+  journal = each("shop.tj", "shop.keys")
   form = "has to be a real date, written as in 2026-04-06, and not"
   (options, message) = each(
     ("--from 2027-04-06 --to 2027-04-05", "--from 2027-04-06 is later than --to 2027-04-05"),
@@ -684,33 +663,34 @@ test "a wrong period is refused, whether or not the journals can be read" with s
     ("--from 2026-04-06 --from 2026-04-06", "--from was given twice (see --help)"),
     ("--to 2026-04-05 --to=2027-04-05", "--to was given twice (see --help)"),
   )
-  with_years(() => {
+  with_journal(three_years, () => {
     expect run_command("statements {journal} {options}") == refusal(2, message)
   })
 }
 
 test "journals and receipts are checked outside the period too" with scenarios {
-  with_years(() => {
-    command = "statements years.tj --from 2026-04-06 --to 2027-04-05"
+  with_journal(three_years, () => {
+    command = "statements shop.tj --from 2026-04-06 --to 2027-04-05"
     write_file("slip.receipts", years_receipts.replace("basket 1 item 2", "basket 1 item 3"))
     outcome = run_command("{command} --receipts slip.receipts")
     expect outcome == CommandResult { exit_code: 1, stderr: outcome.stderr }
     expect outcome.stderr.starts_with("tills: slip.receipts: line 2: ")
 
-    save_journal("again.tj", "DAY 2026-04-05 SHOP 1 TILL 1")
+    write_file("again.tj", journal_of("DAY 2026-04-05 SHOP 1 TILL 1"))
     expect run_command("{command} again.tj")
       == refusal(1, "2026-04-05 shop 1 till 1 is in the journals twice")
   })
 }
 
 test "the readers have to agree outside the period too" with scenarios {
-  with_march(() => {
+  with_journal(march, () => {
     spoil_old_reader()
-    expect run_command("statements march.tj --to 2026-03-02") == refusal(1, disagreement)
+    expect run_command("statements shop.tj --to 2026-03-02") == refusal(1, disagreement)
   })
 }
 
-const faults_script = """
+// Each refund is keyed like goods that it may not be for: another donor's, or another year's.
+const lookalikes = """
   DAY 2026-05-01 SHOP 1 TILL 1
   17 TAG 800 CLOTHES  9 TAG 450 MUSIC  TOTAL
   BUNDLE  1 TAG 200 BOOKS  1 TAG 200 BOOKS  3 TAG 200 BOOKS  500 BUNDLE  TOTAL
@@ -737,16 +717,8 @@ const faults_script = """
   9 TAG 450 MUSIC  TOTAL
   """
 
-fn with_faults(scene: fn()) {
-  with_tool(() => {
-    write_file("faults.keys", faults_script)
-    expect run_command("record faults.keys --out j") == CommandResult {}
-    scene()
-  })
-}
-
 test "a refund falls on the latest of like items, even another till's that day" with scenarios {
-  with_faults(() => {
+  with_journal(lookalikes, () => {
     expected = """
       Statement for donor 9 from 2027-04-06
         Sold        Shop  Department  Price  Discount  Refund  Raised
@@ -772,14 +744,14 @@ test "a refund falls on the latest of like items, even another till's that day" 
         Net takings, as the old reader agrees        0.00
 
       """
-    expect run_command("statements j --from 2027-04-06") == CommandResult { stdout: expected }
+    expect run_command("statements shop.tj --from 2027-04-06") == CommandResult { stdout: expected }
   })
 }
 
 test "a line without an item still needs the tag to fit" with scenarios {
-  with_faults(() => {
+  with_journal(lookalikes, () => {
     sold = "2026-05-01 shop 1 till 1 basket 5"
-    expect with_receipts("2026-05-08 shop 1 till 1 basket 2 from {sold}\n") == refusal(
+    expect run_with_receipts("2026-05-08 shop 1 till 1 basket 2 from {sold}\n") == refusal(
       1,
       "r.txt: line 1: no unvoided item in {sold} fits the refund (donor 32, shoes, 9.00), "
         + "so check the basket or add `item N`",
@@ -788,7 +760,7 @@ test "a line without an item still needs the tag to fit" with scenarios {
 }
 
 test "a line may name several items, which share its refund" with scenarios {
-  with_faults(() => {
+  with_journal(lookalikes, () => {
     lines = """
       2026-05-08 shop 1 till 1 basket 1 from 2026-05-01 shop 1 till 1 basket 2 item 1 2 3
       2026-05-08 shop 1 till 1 basket 2 from 2026-05-01 shop 1 till 1 basket 5 item 1  # keyed as 32
@@ -864,18 +836,18 @@ test "a line may name several items, which share its refund" with scenarios {
         Net takings, as the old reader agrees         30.50
 
       """
-    expect with_receipts(lines) == CommandResult { stdout: expected }
+    expect run_with_receipts(lines) == CommandResult { stdout: expected }
   })
 }
 
 test "two lines can't have an item in common" with scenarios {
-  with_faults(() => {
+  with_journal(lookalikes, () => {
     sold = "2026-05-01 shop 1 till 1 basket 4"
     lines = """
       2026-05-08 shop 1 till 1 basket 3 from {sold} item 1 3
       2026-05-08 shop 1 till 1 basket 1 from {sold} item 2 1
       """
-    expect with_receipts(lines) == refusal(
+    expect run_with_receipts(lines) == refusal(
       1,
       "r.txt: line 2: line 1 already has {sold} item 1, which can only come back once",
     )
@@ -885,15 +857,14 @@ test "two lines can't have an item in common" with scenarios {
 const march_receipts: [u8] = embed "../examples/march.receipts"
 
 test "receipts whose lines end in a bare CR aren't lost in the first comment" with scenarios {
-  with_tool(() => {
-    expect run_command("record march.keys --out j") == CommandResult {}
-    outcome = with_receipts(march_receipts.replace("\n", "\r"))
+  with_journal(march, () => {
+    outcome = run_with_receipts(march_receipts.replace("\n", "\r"))
     expect printed_for(31, outcome.stdout).1 == 1500
-    expect outcome == with_receipts(march_receipts)
+    expect outcome == run_with_receipts(march_receipts)
   })
 }
 
-test "nor are a script's keys lost in its heading's comment" with scenarios {
+test "keys after a bare CR aren't lost in the heading's comment" with scenarios {
   with_tool(() => {
     write_file("mac.keys", "DAY 2026-03-02 SHOP 1 TILL 1 # Monday\r1 TAG 500 BOOKS TOTAL\r")
     expect run_command("record mac.keys --out j") == CommandResult {}
@@ -902,20 +873,19 @@ test "nor are a script's keys lost in its heading's comment" with scenarios {
 }
 
 test "a comment that isn't UTF-8 still ends at a bare CR" with scenarios {
-  with_faults(() => {
+  with_journal(lookalikes, () => {
     line = "2027-11-03 shop 1 till 1 basket 1 from 2026-05-01 shop 1 till 1 basket 1"
     e_acute: List<u8> = [0xe9]
-    outcome = with_receipts(concat(["# caf", e_acute, "\r{line}"]))
-    expect outcome == CommandResult { stdout: with_receipts(line).stdout }
+    outcome = run_with_receipts(concat(["# caf", e_acute, "\r{line}"]))
+    expect outcome == CommandResult { stdout: run_with_receipts(line).stdout }
   })
 }
 
 test "receipts files can be joined, though each starts with a byte order mark" with scenarios {
-  with_faults(() => {
+  with_journal(lookalikes, () => {
     lines = "\u{feff}# Saved on a Mac\r"
       + "2027-11-03 shop 1 till 1 basket 1 from 2026-05-01 shop 1 till 1 basket 1  # last year's coat\r"
       + "\u{feff}2027-11-03 shop 1 till 1 basket 2 from 2026-05-01 shop 1 till 1 basket 1 item 2\r\n"
-    write_file("joined.txt", lines)
     expected = """
       Statement for donor 1 to 2027-04-05
         Sold        Shop  Department  Price  Discount  Refund  Raised
@@ -986,12 +956,11 @@ test "receipts files can be joined, though each starts with a byte order mark" w
         Net takings, as the old reader agrees          30.50
 
       """
-    expect run_command("statements j --receipts joined.txt --to 2027-04-05")
-      == CommandResult { stdout: expected }
+    expect run_with_receipts(lines, "--to 2027-04-05") == CommandResult { stdout: expected }
   })
 }
 
-test "so can scripts" with scenarios {
+test "scripts can be joined, though one starts with a byte order mark" with scenarios {
   with_tool(() => {
     keyed = "DAY 2026-03-02 SHOP 1 TILL 1 # Monday\r"
       + "1 TAG 500 BOOKS TOTAL # a book\r"
@@ -1125,13 +1094,15 @@ test "statements prints just what the model says, however the days are filed" wi
 fn printed_for(donor: Int, output: Str) -> (List<Text>, Int) {
   for block in output.split_text("\n\n") {
     lines = block.lines().map(line => line.words().list().join(" "))
-    if not lines[0].starts_with("Statement for donor {donor}") { continue }
+    if not "{lines[0]} ".starts_with("Statement for donor {donor} ") { continue }
     total = lines[lines.size - 1].trim_prefix("Total ").replace(".", "").to_int()
     return (copy lines[2..lines.size - 1], total else panic("a statement ends with its total"))
   }
 
   ([], 0)
 }
+
+expect printed_for(1, "Statement for donor 17\n  Sold\n  Total 1.66\n") == ([], 0)
 
 test "wherever the calendar is split, a donor's statements make up their whole one" with scenarios {
   parts = each(
@@ -1142,10 +1113,10 @@ test "wherever the calendar is split, a donor's statements make up their whole o
   with_tool(
     () => for seed in 0..50 {
       truth = chain.trade(u64(seed), keeps_receipts: seed % 2 == 0)
-      save_journal("j", truth.script)
-      whole = with_receipts(truth.receipts.join("\n")).stdout
-      outputs =
-        parts.split(',').map(part => run_command("statements j --receipts r.txt {part}").stdout)
+      write_file("shop.tj", journal_of(truth.script))
+      whole = run_with_receipts(truth.receipts.join("\n")).stdout
+      outputs = parts.split(',')
+        .map(part => run_command("statements shop.tj --receipts r.txt {part}").stdout)
       for donor in 1..=2 {
         found = outputs.map(output => printed_for(donor, output))
         expect (found.flat_map(each => each.0), found.sum(each => each.1))
@@ -1160,10 +1131,10 @@ test "the order of the receipts never changes the output" with scenarios {
   with_tool(
     () => for seed in 0..100 {
       truth = chain.trade(u64(seed), keeps_receipts: true)
-      save_journal("j", truth.script)
-      outcome = with_receipts(truth.receipts.join("\n"))
+      write_file("shop.tj", journal_of(truth.script))
+      outcome = run_with_receipts(truth.receipts.join("\n"))
       expect outcome == CommandResult { stdout: outcome.stdout }
-      expect with_receipts(truth.receipts.reversed().join("\n")) == outcome
+      expect run_with_receipts(truth.receipts.reversed().join("\n")) == outcome
     }
   )
 }
@@ -1219,14 +1190,14 @@ test "how receipts were saved changes neither the output nor a bad line's number
     () => for seed in 0..100 {
       var rng = random.new(u64(seed))
       truth = chain.trade(u64(seed), keeps_receipts: true)
-      save_journal("j", truth.script)
+      write_file("shop.tj", journal_of(truth.script))
       plain = truth.receipts.map(line => "{line}\n").join("")
-      outcome = with_receipts(retype(edit rng, plain.lines()).0)
-      expect outcome == CommandResult { stdout: with_receipts(plain).stdout }
+      outcome = run_with_receipts(retype(edit rng, plain.lines()).0)
+      expect outcome == CommandResult { stdout: run_with_receipts(plain).stdout }
 
       day = "2026-03-09 shop 1 till 1"
       (text, count) = retype(edit rng, "{plain}{day} basket 2 from {day} basket 1".lines())
-      expect with_receipts(text)
+      expect run_with_receipts(text)
         == refusal(1, "r.txt: line {count}: the refund's day, {day}, isn't in the journals")
     }
   )

@@ -31,7 +31,7 @@ test "a refund has one line at most, however it's written" {
     == ["line 2: line 1 already has this refund, so mend or remove one"]
 }
 
-test "so has an item, whether it's numbered or found" {
+test "an item has one line at most, whether it's numbered or found" {
   lines: List<Text> = ["{tagged} from {sold}", "{untagged} from {sold} item 1"]
   expect complaints(each(lines, lines.reversed()))
     == ["line 2: line 1 already has {sold} item 1, which can only come back once"]

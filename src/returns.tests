@@ -58,7 +58,7 @@ test "an item that may not have been the one that came back is still in the runn
   expect sales.pay_back(none, 6) == :unmatched(:two_owners(1, 2))
 }
 
-test "so is one whose twin wasn't discounted" {
+test "a charged item is still in the running if its lookalike wasn't discounted" {
   // If the first refund was for the book at full price, the second could be for the other.
   var sales = sales_of([sold(1, 5, discount: 1), sold(1, 5), sold(2, 4)])
   expect sales.pay_back(1, 5) == :charged(5) and sales.raised() == [4, 0, 4]
@@ -66,7 +66,7 @@ test "so is one whose twin wasn't discounted" {
   expect sales.pay_back(none, 4) == :unmatched(:two_owners(1, 2))
 }
 
-test "and so is one whose twin earned the same, but was in no discounted basket" {
+test "a lookalike that earned the same is no twin, if it was in no discounted basket" {
   var sales = sales_of([sold(1, 5), Sale { ..sold(1, 5), was_discounted: true }, sold(2, 4)])
   expect sales.pay_back(1, 5) == :charged(5) and sales.raised() == [5, 0, 4]
   expect sales.pay_back(none, 4) == :unmatched(:two_owners(1, 2))
@@ -111,7 +111,7 @@ test "a receipt's item is charged at most what it earned" {
   expect sales.raised() == [0, 5, 3]
 }
 
-test "several share a refund by what they earned, and not by their prices" {
+test "a receipt's items share a refund by what they earned, and not by their prices" {
   var sales =
     sales_of([sold(1, 6, discount: 5), sold(2, 5), sold(none, 3), sold(3, 2, discount: 2)])
   expect sales.show_receipt([1, 3, 4], 2) == 2 and sales.raised() == [0.50, 5, 1.50, 0]
@@ -128,14 +128,14 @@ test "the largest refund can be shared among the dearest items" {
   expect sales.raised() == [66_666.66, 66_666.66, 66_666.66]
 }
 
-test "it's charged no other refund, and makes none doubtful, even an earlier one" {
+test "a receipt's item is charged no other refund, and makes none doubtful, even an earlier one" {
   var sales = sales_of([sold(1, 5), sold(2, 5)])
   expect sales.show_receipt([1], 2) == 2
   expect sales.pay_back(1, 5) == :unmatched(:no_sale)
   expect sales.pay_back(none, 5) == :charged(5) and sales.raised() == [3, 0]
 }
 
-test "nor does it change which owners a doubtful refund names" {
+test "a receipt's item doesn't change which owners a doubtful refund names" {
   others = [sold(2, 5), sold(3, 5), sold(1, 5)]
   var sales = sales_of([sold(1, 5)] + others), without = sales_of(others)
   expect sales.show_receipt([1], 5) == 5

@@ -63,12 +63,12 @@ test "a numbered item may be in any department, and come back for any part of it
   expect outcome(book, item) == item
 }
 
-test "it may have any tag or none, whatever the refund was keyed with" {
+test "a numbered item may have any tag or none, whatever the refund was keyed with" {
   item = "{monday} basket 1 item {each(2, 3, 4)}"
   expect outcome(tagged_toy, item) == item
 }
 
-test "but it has to be there, unvoided, and to have cost at least the refund" {
+test "a numbered item has to be there, unvoided, and to have cost at least the refund" {
   sold = "{monday} basket 1"
   expect outcome(book, "{monday} basket 3") == "{monday} has 2 baskets, so there's no basket 3"
   expect outcome(book, "{sold} item 5") == "{sold} has 4 items, so there's no item 5"
@@ -86,7 +86,7 @@ test "several items may come back for anything up to the sum of their prices" {
     == "the refund of 7.00 is more than the price of {sold} item 2 3, which was 6.00"
 }
 
-test "each of them has to be there and unvoided" {
+test "each of several items has to be there and unvoided" {
   sold = "{monday} basket 1"
   expect outcome(book, "{sold} item 4 5") == "{sold} has 4 items, so there's no item 5"
   expect outcome(book, "{sold} item 4 1")

@@ -1,12 +1,40 @@
-// These tests run the real main, and the real C module, on a simulated machine.
+// These tests run the real main, and the real C module, on a simulated machine. The helpers
+// that come first are shared with main_*.tests, which each have one subject.
 import server/scenarios {
   CommandResult, check_all_or_nothing, check_concurrent, read_file_bytes, run_command, write_file,
 }
-import ./chain { Line, Payback, Span, Truth }
 import ./fixtures { journal_of }
 import ./old_till { OldTill }
 
 pub const march: [u8] = embed "../examples/march.keys"
+
+// Each refund is keyed like goods that it may not be for: another donor's, or another year's.
+pub const lookalikes = """
+  DAY 2026-05-01 SHOP 1 TILL 1
+  17 TAG 800 CLOTHES  9 TAG 450 MUSIC  TOTAL
+  BUNDLE  1 TAG 200 BOOKS  1 TAG 200 BOOKS  3 TAG 200 BOOKS  500 BUNDLE  TOTAL
+  2 TAG 500 BOOKS  TOTAL
+  4 TAG 600 TOYS  4 TAG 100 OTHER  300 TOYS  TOTAL
+  23 TAG 900 SHOES  TOTAL
+  32 TAG 900 SHOES  TOTAL
+  6 TAG 400 HOMEWARE  7 TAG 400 HOMEWARE  100 DISCOUNT  TOTAL
+
+  DAY 2026-05-08 SHOP 1 TILL 1
+  REFUND 500 BOOKS  TOTAL
+  REFUND 32 TAG 900 SHOES  TOTAL
+  REFUND 500 TOYS  TOTAL
+  REFUND 800 HOMEWARE  TOTAL
+
+  DAY 2027-11-01 SHOP 1 TILL 1
+  17 TAG 800 CLOTHES  TOTAL
+
+  DAY 2027-11-03 SHOP 1 TILL 1
+  REFUND 17 TAG 800 CLOTHES  TOTAL
+  REFUND 450 MUSIC  TOTAL
+
+  DAY 2027-11-03 SHOP 1 TILL 2
+  9 TAG 450 MUSIC  TOTAL
+  """
 
 pub fn with_tool(scene: fn()) {
   scenarios.run(main, autostart: false, files: [("march.keys", march)], scene)
@@ -30,6 +58,15 @@ pub fn run_with_receipts(lines: [u8], options: Str = "") -> CommandResult {
 pub fn refusal(exit_code: u8, message: Str) -> CommandResult {
   CommandResult { exit_code, stderr: "tills: {message}\n" }
 }
+
+// Has the old reader's next answer be a penny short on the last day.
+pub fn spoil_old_reader() {
+  var totals = OldTill.daily_totals(read_file_bytes("shop.tj") else panic("it was recorded"))
+  totals[2].takings -= 0.01
+  OldTill.daily_totals.answer_next(totals)
+}
+
+pub const disagreement = "2026-03-05 shop 1 till 1 took -17.00, but the old reader says -17.01"
 
 // Returns the rows of a donor's printed statement, and its total in pence.
 pub fn printed_for(donor: Int, output: Str) -> (List<Text>, Int) {
@@ -96,27 +133,6 @@ test "takings lists the days in order, whatever order the files are in" with sce
   })
 }
 
-test "journals that can't be trusted are refused, and nothing is printed" with scenarios {
-  command = each("takings", "baskets", "statements")
-  with_journal(march, () => {
-    expect run_command("{command} shop.tj shop.tj")
-      == refusal(1, "2026-03-02 shop 1 till 1 is in the journals twice")
-    expect run_command("{command} shop.tj shop.keys")
-      == refusal(1, "shop.keys: the data at byte 0 isn't a till's record")
-    expect run_command("{command} shop.tj gone") == refusal(2, "gone: no such file or folder")
-    expect run_command(command).exit_code == 2
-  })
-}
-
-// Has the old reader's next answer be a penny short on the last day.
-pub fn spoil_old_reader() {
-  var totals = OldTill.daily_totals(read_file_bytes("shop.tj") else panic("it was recorded"))
-  totals[2].takings -= 0.01
-  OldTill.daily_totals.answer_next(totals)
-}
-
-pub const disagreement = "2026-03-05 shop 1 till 1 took -17.00, but the old reader says -17.01"
-
 test "takings marks a day on which the readers differ, and fails" with scenarios {
   with_journal(march, () => {
     spoil_old_reader()
@@ -150,13 +166,6 @@ test "baskets shows what became of each entry" with scenarios {
 
       """
     expect run_command("baskets shop.tj") == CommandResult { stdout: expected }
-  })
-}
-
-test "no other report is printed if the readers differ" with scenarios {
-  with_journal(march, () => {
-    spoil_old_reader()
-    expect run_command(each("baskets shop.tj", "statements shop.tj")) == refusal(1, disagreement)
   })
 }
 
@@ -207,34 +216,6 @@ test "an unmatched refund is numbered if its basket has several, as baskets list
   })
 }
 
-// Each refund is keyed like goods that it may not be for: another donor's, or another year's.
-pub const lookalikes = """
-  DAY 2026-05-01 SHOP 1 TILL 1
-  17 TAG 800 CLOTHES  9 TAG 450 MUSIC  TOTAL
-  BUNDLE  1 TAG 200 BOOKS  1 TAG 200 BOOKS  3 TAG 200 BOOKS  500 BUNDLE  TOTAL
-  2 TAG 500 BOOKS  TOTAL
-  4 TAG 600 TOYS  4 TAG 100 OTHER  300 TOYS  TOTAL
-  23 TAG 900 SHOES  TOTAL
-  32 TAG 900 SHOES  TOTAL
-  6 TAG 400 HOMEWARE  7 TAG 400 HOMEWARE  100 DISCOUNT  TOTAL
-
-  DAY 2026-05-08 SHOP 1 TILL 1
-  REFUND 500 BOOKS  TOTAL
-  REFUND 32 TAG 900 SHOES  TOTAL
-  REFUND 500 TOYS  TOTAL
-  REFUND 800 HOMEWARE  TOTAL
-
-  DAY 2027-11-01 SHOP 1 TILL 1
-  17 TAG 800 CLOTHES  TOTAL
-
-  DAY 2027-11-03 SHOP 1 TILL 1
-  REFUND 17 TAG 800 CLOTHES  TOTAL
-  REFUND 450 MUSIC  TOTAL
-
-  DAY 2027-11-03 SHOP 1 TILL 2
-  9 TAG 450 MUSIC  TOTAL
-  """
-
 test "a refund falls on the latest of like items, even another till's that day" with scenarios {
   with_journal(lookalikes, () => {
     expected = """
@@ -266,112 +247,21 @@ test "a refund falls on the latest of like items, even another till's that day" 
   })
 }
 
-// The rest compares what's printed with the model of a chain, ignoring the spaces between columns.
-
-fn pounds(pence: Int) -> Text {
-  "{if pence < 0 { "-" } else { "" }}{pence.abs() / 100}.{(pence.abs() % 100).zero_pad(2)}"
-}
-
-fn statement_row(line: Line) -> Text {
-  piece = line.piece
-  amounts = [piece.price, piece.paid - piece.price, line.raised() - piece.paid, line.raised()]
-  figures = amounts.map(pounds).join(" ")
-  note = match line.charged {
-    some(payback) if payback.has_receipt => " returned {payback.spot.date}, by receipt"
-    some(payback) => " returned {payback.spot.date}"
-    none => ""
-  }
-
-  "{line.spot.date} {line.spot.shop()} {piece.department.lower_ascii()} {figures}{note}"
-}
-
-// If more than two owners fit, any two may be named, and in either order.
-fn unmatched_rows(payback: Payback) -> List<Text> {
-  tag = if payback.tag == 0 { "no tag" } else { "donor {payback.tag}" }
-  department = payback.department.lower_ascii()
-  start = "{payback.text()} {tag} {department} {pounds(payback.amount)}"
-  if payback.has_receipt { return ["{start} its sale isn't in the journals"] }
-  if payback.owners.size < 2 { return ["{start} no sale is left that fits"] }
-
-  names = payback.owners.map(owner => if owner == 0 { "untagged" } else { "donor {owner}'s" })
-  names.flat_map(one => {
-    names.filter(other => other != one).map(other => "{start} could be {one} or {other}")
+test "journals that can't be trusted are refused, and nothing is printed" with scenarios {
+  command = each("takings", "baskets", "statements")
+  with_journal(march, () => {
+    expect run_command("{command} shop.tj shop.tj")
+      == refusal(1, "2026-03-02 shop 1 till 1 is in the journals twice")
+    expect run_command("{command} shop.tj shop.keys")
+      == refusal(1, "shop.keys: the data at byte 0 isn't a till's record")
+    expect run_command("{command} shop.tj gone") == refusal(2, "gone: no such file or folder")
+    expect run_command(command).exit_code == 2
   })
 }
 
-// Returns what each line may say.
-fn expected_lines(truth: Truth, span: Span) -> List<List<Text>> {
-  dates = span.words("from", "to")
-  var lines = List<List<Text>>()
-  for donor in 1..=2 {
-    theirs = truth.sold(donor, span)
-    if theirs.is_empty() { continue }
-    lines.push(["Statement for donor {donor}{dates}"])
-    lines.push(["Sold Shop Department Price Discount Refund Raised"])
-    for line in theirs { lines.push([statement_row(line)]) }
-    lines.push(["Total {pounds(truth.raised(donor, span))}"])
-  }
-
-  lines.push(["Unmatched refunds{dates}"])
-  unmatched = truth.unmatched_in(span)
-  heading = if unmatched.is_empty() { "None" } else { "Refunded Tag Department Amount Reason" }
-
-  lines.push([heading])
-  lines += unmatched.map(unmatched_rows)
-
-  days = truth.days_in(span)
-  (donors, takings) = (truth.raised(1, span) + truth.raised(2, span), days.sum(day => day.takings))
-  lines.push(["Summary{dates}"])
-  for (label, pence) in [
-    ("Donors", donors),
-    ("Unattributed", takings - donors),
-    ("Untagged goods", truth.untagged(span)),
-    ("Unmatched refunds", -truth.unmatched_refunds(span)),
-    ("Refunds beyond what an item earned", -truth.excess_refunds(span)),
-    ("Voids that canceled no item", -days.sum(day => day.stray)),
-    ("Discounts beyond their goods' price", -days.sum(day => day.uncovered)),
-  ] {
-    lines.push(["{label} {pounds(pence)}"])
-  }
-
-  (later, earlier) = (truth.paid_later(span), truth.sold_earlier(span))
-  if later > 0 {
-    lines.push(["Refunds paid after the period {pounds(later)}"])
-  }
-
-  if earlier > 0 {
-    lines.push(["Refunds for sales before the period {pounds(-earlier)}"])
-  }
-
-  lines.push(["Net takings, as the old reader agrees {pounds(takings)}"])
-  lines
-}
-
-test "statements prints just what the model says, however the days are filed" with scenarios {
-  set_time_limit(120s)
-  keeps_receipts = each(false, true)
-  span = each(
-    Span {},
-    Span { to: "2026-03-02" },
-    Span { from: "2026-03-03", to: "2026-03-03" },
-    Span { from: "2026-03-03" },
-  )
-  options = span.words("--from", "--to") + if keeps_receipts { " --receipts r.txt" } else { "" }
-  with_tool(
-    () => for seed in 0..200 {
-      truth = chain.trade(u64(seed), keeps_receipts)
-      records = script.parse(truth.script).reversed()
-      split = 1 + seed % (records.size - 1)
-      write_file("a.tj", old_till.record(records[..split]))
-      write_file("b.tj", old_till.record(records[split..]))
-      write_file("r.txt", truth.receipts.join("\n"))
-
-      outcome = run_command("statements a.tj b.tj{options}")
-      expect outcome == CommandResult { stdout: outcome.stdout }
-      printed = outcome.stdout.lines().filter(line => not line.is_empty())
-      expected = expected_lines(truth, span)
-      expect printed.size == expected.size
-      for at, line in printed { expect expected[at].has(line.words().list().join(" ")) }
-    }
-  )
+test "neither baskets nor statements prints anything if the readers differ" with scenarios {
+  with_journal(march, () => {
+    spoil_old_reader()
+    expect run_command(each("baskets shop.tj", "statements shop.tj")) == refusal(1, disagreement)
+  })
 }

@@ -7,7 +7,7 @@ import ./keypad { Goods }
 import ./money { Money }
 import ./receipts { Receipts }
 import ./refund_rules { are_in_order, is_by_receipt, is_shared, is_true_reason }
-import ./returns { Place, Refund, Sale }
+import ./sales { Place, Refund, Sale }
 
 // A sale, apart from any refund.
 pub data Sold { place: Place, number: Size, goods: Goods, earned: Money, was_discounted: Bool }

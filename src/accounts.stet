@@ -21,7 +21,8 @@ import ./refund_rules {
   Decision, are_on_sales, charge_only_true_owners, charge_the_likeliest, is_by_receipt,
   match_all_they_can, unmatched_in,
 }
-import ./returns { Mismatch, Outcome, Place, Refund, Sale, Sales }
+import ./returns { Mismatch, Outcome, Sales }
+import ./sales { Place, Refund, Sale, refund_at }
 
 pub data Statement { donor: Donor, sales: List<Sale>, raised: Money }
 
@@ -158,7 +159,7 @@ fn Ledger.add_basket(edit self, place: Place, basket: Basket) {
 
   earnings = discounts.earnings(basket)
   @add_items(place, basket.items, earnings.by_item, discounts.coverage(basket))
-  @refunds += List.filled_by(basket.refunds.size, at => returns.refund_at(place, basket, at))
+  @refunds += List.filled_by(basket.refunds.size, at => refund_at(place, basket, at))
   post(edit @shortfalls.stray_voids, place, -basket.stray_voids.sum(goods => goods.price))
   post(edit @shortfalls.excess_discounts, place, -earnings.unspread)
 }

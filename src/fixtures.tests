@@ -3,7 +3,7 @@ import time
 import ./audit { Checked }
 import ./journal { TillDay }
 import ./old_till
-import ./returns { Place }
+import ./sales { Place }
 import ./script
 
 // Returns the journal that the C module records for a script.

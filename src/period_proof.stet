@@ -5,7 +5,7 @@ import ./accounts { Accounts, Statement }
 import ./keypad { Donor }
 import ./period_rules { is_in, raised_by, sales_in }
 import ./periods { Period }
-import ./returns { Sale }
+import ./sales { Sale }
 
 // The total on the donor's statement, in pence, or 0 if they get none.
 spec fn total_for(statements: [Statement], donor: Donor) -> Int {

@@ -4,7 +4,7 @@ import time
 import ./accounts { Posting, Settled, Shortfalls }
 import ./audit { Trading }
 import ./periods { Period }
-import ./returns { Refund, Sale }
+import ./sales { Refund, Sale }
 
 pub spec fn is_in(date: time.Date, period: Period) -> Bool {
   (period.from else date) <= date and date <= (period.to else date)

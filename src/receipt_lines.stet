@@ -1,7 +1,7 @@
 // Reads the lines of a receipts file, without looking at the journals.
 import unicode
 import ./journal { TillDay }
-import ./returns { Place }
+import ./sales { Place }
 import ./text_file
 
 // Baskets, refunds and items are counted from 1.

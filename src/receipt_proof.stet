@@ -8,7 +8,7 @@ import ./receipt_lines { Line, Written }
 import ./receipt_rules { bad_line_numbers, good_ties, price_of, tie_of }
 import ./receipts
 import ./refund_rules { could_follow }
-import ./returns { Place, Refund }
+import ./sales { Place, Refund }
 
 proof fn item_is_kept(place: Place, items: [Item], earned: [Money], covered: [Bool], at: Size) {
   require at < items.size, not items[at].is_voided

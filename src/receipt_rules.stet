@@ -6,7 +6,7 @@ import ./baskets { Basket }
 import ./discounts
 import ./receipt_lines { Line, Written }
 import ./refund_rules { could_follow, is_keyed_like }
-import ./returns { Items, Place, Refund }
+import ./sales { Items, Place, Refund }
 import ./ties { Origin, Tie }
 
 pub spec fn basket_in(days: [Trading], place: Place) -> Basket? {

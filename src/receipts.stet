@@ -2,7 +2,7 @@
 import ./audit { Checked }
 import ./receipt_lines { Written }
 import ./receipt_rules { bad_line_numbers, good_ties, items_in, next_tie, overlap }
-import ./returns { ItemId, Refund }
+import ./sales { ItemId, Refund }
 import ./ties { Origin, Tie }
 
 // These can only be looked up, so nothing that uses them can depend on the order of their lines.

@@ -2,7 +2,7 @@
 import ./refund_rules {
   Decision, are_in_order, charge_only_true_owners, could_be_true, fits, is_surely_back, is_twin,
 }
-import ./returns { Sale }
+import ./sales { Sale }
 
 // Whether the sale had been ruled out by the time of this turn.
 spec fn is_ruled_out(decisions: [Decision], sales: [Sale], turn: Int, at: Int) -> Bool {

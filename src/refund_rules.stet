@@ -3,7 +3,8 @@
 import time
 import ./discounts { is_spread }
 import ./keypad { Goods }
-import ./returns { Items, Mismatch, Place, Refund, Sale }
+import ./returns { Mismatch }
+import ./sales { Items, Place, Refund, Sale }
 
 pub spec fn is_earlier(one: Place, other: Place) -> Bool {
   if one.day == other.day { one.basket < other.basket } else { one.day.date < other.day.date }

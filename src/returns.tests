@@ -1,4 +1,5 @@
 import ./fixtures { place }
+import ./keypad { Goods }
 import ./money { Amount }
 
 fn book(donor: Donor?, price: Amount) -> Goods { Goods { donor, department: :books, price } }

@@ -3,7 +3,8 @@ import ./keypad { Donor }
 import ./keys { Department }
 import ./money { Amount, Money }
 import ./refund_rules { is_surely_back }
-import ./returns { Mismatch, Refund, Sale, could_be_for, could_be_owners }
+import ./returns { Mismatch, could_be_for, could_be_owners }
+import ./sales { Refund, Sale }
 
 // Sales that differ only in when and where they were made. Each list has their positions, earliest
 // first, and loses those that a refund would otherwise have to pass over.

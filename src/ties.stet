@@ -5,8 +5,8 @@ import ./discounts
 import ./journal { TillDay }
 import ./money { Amount, Money }
 import ./receipt_lines { Line, Number }
-import ./receipt_rules { fits_item, may_be_named, named_origin, price_of, sole_fit_in, tie_of }
-import ./returns { ItemId, Items, Place, Refund }
+import ./receipt_rules { fits_item, may_be_named, named_origin, sole_fit_in, tie_of }
+import ./sales { ItemId, Items, Place, Refund, fits_goods, refund_at }
 
 // Where a refund's goods were sold. If that day isn't in the journals, the items are only known if
 // the line gives their numbers.
@@ -91,7 +91,7 @@ fn find_refund(basket: Basket, place: Place, given: Number?) -> Refund {
 
   number = given else 1
   if number > count { fail Problem.no_such_refund(place, number, count) }
-  returns.refund_at(place, basket, number - 1)
+  refund_at(place, basket, number - 1)
 }
 
 // Returns the basket's only item that the refund fits.
@@ -110,9 +110,7 @@ fn sole_fit(basket: Basket, place: Place, refund: Refund) -> Items {
       if fits_item(refund, basket, each) { numbers.has(each + 1) }
     }
 
-    if not item.is_voided and returns.fits_goods(refund, item.goods, covered[at]) {
-      numbers.push(at + 1)
-    }
+    if not item.is_voided and fits_goods(refund, item.goods, covered[at]) { numbers.push(at + 1) }
   }
 
   match numbers {

@@ -384,12 +384,11 @@ fn Unattributed.carry_over(edit self, sales: [Sale], period: Period) {
         - sales[..at].sum(each => raised_by(each, period))
 
     back = sale.returned else continue
-    charge = sale.earned - sale.raised()
     match (period.has(sale.place.day.date), period.has(back.date), sale.goods.donor) {
-      (true, false, some(_)) => @refunds_paid_later += charge
-      (false, true, some(_)) => @refunds_for_earlier_sales -= charge
-      (true, false, none) => @untagged_goods += charge
-      (false, true, none) => @untagged_goods -= charge
+      (true, false, some(_)) => @refunds_paid_later += back.charge
+      (false, true, some(_)) => @refunds_for_earlier_sales -= back.charge
+      (true, false, none) => @untagged_goods += back.charge
+      (false, true, none) => @untagged_goods -= back.charge
       else => {}
     }
   }

@@ -252,7 +252,7 @@ test "a year's letters stay true, if just the next year's goods come back in it"
 
 fn sale_text(sale: Sale) -> Text {
   (place, goods) = (sale.place, sale.goods)
-  back = if sale.returned is some(made) { "{made.date} {made.amount.units}" } else { "kept" }
+  back = if sale.returned is some(made) { "{made.date} {made.charge.units}" } else { "kept" }
   amounts = "{goods.price.units} {sale.earned.units} {sale.raised().units}"
   "{place.day} basket {place.basket} {goods.department.name.upper_ascii()} {amounts} {back}"
 }
@@ -278,9 +278,14 @@ fn expect_truth(seed: u64, keeps_receipts: Bool) -> Int {
 
     // Whatever the rules say, the refunds on a statement are ones that were really that donor's.
     real = matched.filter(payback => not payback.has_receipt and payback.piece.owner == donor)
-    guessed = sales.filter_map(sale => sale.returned).filter(back => not back.is_by_receipt)
-    expect guessed.map(back => back.amount.units).sorted()
-      == real.map(payback => payback.amount).sorted()
+    guessed = sales.filter(sale => not sale.has_receipt()).filter_map(sale => sale.returned)
+    expect guessed.map(back => "{back.date}").sorted()
+      == real.map(payback => payback.spot.date).sorted()
+
+    // A sale keeps only its charge, so the whole refunds come from the lines that matched above.
+    charged = theirs.filter_map(line => line.charged).filter(payback => not payback.has_receipt)
+    expect charged.map(payback => (payback.text(), payback.amount)).sorted()
+      == real.map(payback => (payback.text(), payback.amount)).sorted()
 
     // And the items returned by receipt are just those that a customer handed over with one.
     handed_over = theirs.map(line => matched.any(payback => {

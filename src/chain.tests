@@ -424,7 +424,7 @@ fn charge(edit lines: [Line], edit payback: Payback) -> Bool {
 pub fn Line.raised(self) -> Int { max(@piece.paid - @refunded, 0) }
 
 pub fn Line.text(self) -> Text {
-  back = if @charged is some(payback) { "{payback.spot.date} {@refunded}" } else { "kept" }
+  back = if @charged is some(payback) { "{payback.spot.date} {@charge()}" } else { "kept" }
   "{@spot.text()} {@piece.department} {@piece.price} {@piece.paid} {@raised()} {back}"
 }
 

@@ -23,7 +23,7 @@ pub spec fn sales_in(sales: [Sale], period: Period) -> [Sale] {
 pub spec fn taken_for(sale: Sale, period: Period) -> Int {
   earned = if_in(sale.place.day.date, period, sale.earned.units)
   back = sale.returned else return earned
-  earned - if_in(back.date, period, min(back.amount.units, sale.earned.units))
+  earned - if_in(back.date, period, back.charge.units)
 }
 
 pub spec fn raised_by(sale: Sale, period: Period) -> Int {
@@ -34,14 +34,14 @@ pub spec fn raised_by(sale: Sale, period: Period) -> Int {
 pub spec fn charged_not_paid(sale: Sale, period: Period) -> Int {
   back = sale.returned else return 0
   if sale.goods.donor is none or is_in(back.date, period) { return 0 }
-  if_in(sale.place.day.date, period, min(back.amount.units, sale.earned.units))
+  if_in(sale.place.day.date, period, back.charge.units)
 }
 
 // What a donor is charged for an item that came back in the period, and was sold outside it.
 pub spec fn paid_not_charged(sale: Sale, period: Period) -> Int {
   back = sale.returned else return 0
   if sale.goods.donor is none or is_in(sale.place.day.date, period) { return 0 }
-  if_in(back.date, period, min(back.amount.units, sale.earned.units))
+  if_in(back.date, period, back.charge.units)
 }
 
 pub spec fn paid_for(refund: Refund, period: Period) -> Int {

@@ -22,10 +22,12 @@ pub spec fn is_keyed_like(refund: Refund, sold: Goods, was_discounted: Bool) -> 
   if was_discounted { refund.goods.price <= sold.price } else { refund.goods.price == sold.price }
 }
 
-pub spec fn is_by_receipt(sale: Sale) -> Bool { sale.returned is some(back) and back.is_by_receipt }
+pub spec fn is_by_receipt(sale: Sale) -> Bool {
+  sale.returned is some(back) and back.evidence is :receipt
+}
 
 pub spec fn is_by_receipt_on(sale: Sale, date: time.Date) -> Bool {
-  sale.returned is some(back) and back.is_by_receipt and back.date == date
+  sale.returned is some(back) and back.evidence is :receipt and back.date == date
 }
 
 // Whether these are the named items, and the refund came off them as far as they earned it, with
@@ -57,7 +59,9 @@ pub spec fn fits(refund: Refund, sale: Sale) -> Bool {
     and not is_by_receipt(sale)
 }
 
-pub spec fn is_surely_back(sale: Sale) -> Bool { sale.returned is some(back) and back.is_certain }
+pub spec fn is_surely_back(sale: Sale) -> Bool {
+  sale.returned is some(back) and back.evidence is :receipt | :certain
+}
 
 // Whether `twin` fits every refund that `sale` does, from this place onward.
 pub spec fn is_twin(twin: Sale, sale: Sale, place: Place) -> Bool {
@@ -80,9 +84,10 @@ pub spec fn unmatched_in(decisions: [Decision]) -> [Refund] {
   decisions.filter(each => each.charged is none).map(each => each.refund)
 }
 
+// The sale is charged the whole refund, or else all that it earned.
 pub spec fn shows(sale: Sale, refund: Refund) -> Bool {
   sale.returned is some(back)
-    and back.amount == refund.goods.price
+    and back.charge == min(refund.goods.price, sale.earned)
     and back.date == refund.place.day.date
 }
 
@@ -186,7 +191,7 @@ pub spec fn could_be_true(truth: [Size], decisions: [Decision], sales: [Sale]) -
 }
 
 // Whichever items really came back, nobody is charged for another owner's. This says nothing of
-// how refunds are matched, so it doesn't share a mistake in `is_certain`.
+// how refunds are matched, so it doesn't share a mistake in which returns are certain.
 pub spec fn charge_only_true_owners(decisions: [Decision], sales: [Sale]) -> Bool {
   opaque
 

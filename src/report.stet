@@ -73,11 +73,11 @@ pub fn statement(account: Statement, period: Period) -> Text {
       sale.goods.department.name,
       "{sale.goods.price}",
       "{sale.earned - sale.goods.price}",
-      "{sale.raised() - sale.earned}",
+      "{-sale.charge()}",
       "{sale.raised()}",
     ])
     if sale.returned is some(back) {
-      how = if back.is_by_receipt { ", by receipt" } else { "" }
+      how = if sale.has_receipt() { ", by receipt" } else { "" }
       rows[rows.size - 1].push("returned {back.date}{how}")
     }
   }

@@ -10,7 +10,7 @@ import ./refund_rules {
   Decision, are_on_sales, bear, charge_the_likeliest, fits, is_by_receipt_on, is_charged,
   is_likelier, is_shared, is_surely_back, is_twin, match_all_they_can, shows,
 }
-import ./sales { ItemId, Items, Refund, Return, Sale, fits_goods }
+import ./sales { Evidence, ItemId, Items, Refund, Return, Sale, fits_goods }
 import ./shelves { Lot, Shelves, are_sorted }
 
 pub fn could_be_for(refund: Refund, sale: Sale) -> Bool {
@@ -19,7 +19,7 @@ pub fn could_be_for(refund: Refund, sale: Sale) -> Bool {
   fits_goods(refund, sale.goods, sale.was_discounted)
     and sale.place != refund.place
     and not refund.place.is_surely_before(sale.place)
-    and not (sale.returned is some(back) and back.is_certain)
+    and sale.may_come_back()
 }
 
 // The shop's untagged goods count as one more owner, which is written as none.
@@ -66,7 +66,7 @@ fn Sales.charge_share(edit self, at: Size, date: time.Date, amount: Money) {
   proved require @decisions == [] and at < @all.size and 0 <= amount <= @all[at].earned
   claim @decisions == [] and (old @all)[at].returned is none
 
-  spec back = Return { date, amount, is_certain: true, is_by_receipt: true }
+  spec back = Return { date, charge: amount, evidence: :receipt }
   claim @all == (old @all).with_item_at(at, Sale { ..(old @all)[at], returned: back })
   claim every period: Period {
     @all.sum(sale => taken_for(sale, period))
@@ -74,7 +74,7 @@ fn Sales.charge_share(edit self, at: Size, date: time.Date, amount: Money) {
   }
 
   if @all[at].returned is not none { panic("no other receipt has this item") }
-  @all[at].returned = Return { date, amount, is_certain: true, is_by_receipt: true }
+  @all[at].returned = Return { date, charge: amount, evidence: :receipt }
 }
 
 // Whether just these items have changed, and only by coming back with a receipt on this date.
@@ -325,7 +325,10 @@ pub fn Sales.refund(edit self, refund: Refund) -> Outcome {
     return :unmatched(mismatch)
   }
 
-  @all[at].returned = Return { date: refund.place.day.date, amount: refund.goods.price, is_certain }
+  // A refund can't take back more than the item earned.
+  charge = min(refund.goods.price, @all[at].earned)
+  evidence: Evidence = if is_certain { :certain } else { :doubtful }
+  @all[at].returned = Return { date: refund.place.day.date, charge, evidence }
   @decisions = proof_only(@decisions + [Decision { refund, charged: at }])
 
   // These two make the proof of the claims on Sales quicker.
@@ -337,5 +340,5 @@ pub fn Sales.refund(edit self, refund: Refund) -> Outcome {
   }
 
   @shelves.note_charged(at, @all)
-  :charged(min(refund.goods.price, @all[at].earned))
+  :charged(charge)
 }

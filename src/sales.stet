@@ -44,11 +44,14 @@ pub data Items { place: Place, numbers: List<Size> }
 
 pub spec fn Items.has(self, id: ItemId) -> Bool { id.place == @place and @numbers.has(id.number) }
 
-// The refund that was charged to a sale, or with a receipt, the sale's share of it, which may be
-// nothing. It isn't certain if it could have been for a different item of the same owner's, in
-// which case this one may yet come back.
-pub data Return { date: time.Date, amount: Money, is_certain: Bool, is_by_receipt: Bool = false }
-  where amount >= 0 and (is_certain or not is_by_receipt)
+// How well it's known that a refund was for the item that it was charged to.
+pub type Evidence =
+  | receipt   // A receipt names the item.
+  | certain   // The refund could only have been for this item, or for one just like it.
+  | doubtful  // It could have been for another of the owner's, so this one may yet come back.
+
+// `charge` is how much of the refund came off the item, which may be nothing.
+pub data Return { date: time.Date, charge: Money, evidence: Evidence }
 
 // An item that was discounted may still have earned its whole price, once its share was rounded.
 pub data Sale {
@@ -58,18 +61,26 @@ pub data Sale {
   earned: Money,
   was_discounted: Bool,
   returned: Return? = none,
-} where 0 <= earned <= goods.price and (was_discounted or earned == goods.price)
+}
+  where 0 <= earned <= goods.price
+    and (was_discounted or earned == goods.price)
+    and if returned is some(back) { 0 <= back.charge <= earned }
 
 pub fn Sale.id(self) -> ItemId { ItemId { place: @place, number: @number } }
 
-pub fn Sale.has_receipt(self) -> Bool { @returned is some(back) and back.is_by_receipt }
+pub fn Sale.has_receipt(self) -> Bool { @returned is some(back) and back.evidence is :receipt }
 
-// A refund can't take back more than the item earned.
+pub fn Sale.may_come_back(self) -> Bool {
+  if @returned is some(back) { back.evidence is :doubtful } else { true }
+}
+
+pub fn Sale.charge(self) -> Money { @returned?.charge else 0 }
+
 pub fn Sale.raised(self) -> Money {
   claim 0 <= result <= @earned <= @goods.price
-  claim @earned - result == if @returned is some(back) { min(back.amount, @earned) } else { 0 }
+  claim @earned - result == if @returned is some(back) { back.charge } else { 0 }
 
-  if @returned is some(back) { max(@earned - back.amount, 0) } else { @earned }
+  @earned - @charge()
 }
 
 // Whether the refund's department, tag and amount fit an item. The till never showed an item's

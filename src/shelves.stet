@@ -147,7 +147,7 @@ pub fn Shelves.note_charged(edit self, at: Size, sales: [Sale]) {
   label = label_of(sales[at])
   edit lot = @edit_lot(label)
   take_out(edit lot.uncharged, at)
-  if sales[at].returned is some(back) and back.is_certain { take_out(edit lot.positions, at) }
+  if not sales[at].may_come_back() { take_out(edit lot.positions, at) }
   prove every other: Label { other == label or @lot(other) == (old self).lot(other) }
   spec before = (old self).lot(label)
   spec after = @lot(label)

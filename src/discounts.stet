@@ -2,6 +2,7 @@
 import ./basket_rules { are_apart }
 import ./baskets { Basket, Bundle }
 import ./money { Money }
+import ./shares { is_fair_share, share_out }
 
 // Whether a discount came off these amounts as far as they cover it, with each share less than a
 // penny from its exact proportion.
@@ -10,9 +11,7 @@ pub spec fn is_spread(before: [Money], after: [Money], discount: Int) -> Bool {
   after.size == before.size
     and after.sum().units == max(whole - discount, 0)
     and every at, amount in before {
-      share = amount.units - after[at].units
-      0 <= share <= amount.units
-        and (discount >= whole or (share * whole - discount * amount.units).abs() < whole)
+      is_fair_share(amount.units - after[at].units, discount, amount.units, whole)
     }
 }
 
@@ -29,23 +28,16 @@ pub spec fn is_bundled(prices: [Money], bundles: [Bundle], after: [Money]) -> Bo
 }
 
 // Takes a discount off the amounts in proportion to them, and returns what they couldn't cover.
-pub fn spread(edit amounts: [Money], discount: Money) -> Money {
+fn spread(edit amounts: [Money], discount: Money) -> Money {
   proved require discount >= 0, every amount in amounts { amount >= 0 }
   claim result == max(discount - (old amounts).sum(), 0)
   claim amounts.sum() - result == (old amounts).sum() - discount
   claim every at in 0..amounts.size { 0 <= amounts[at] <= (old amounts)[at] }
   claim is_spread(old amounts, amounts, discount.units)
 
-  whole = amounts.sum()
-  if discount >= whole {
-    for edit amount in amounts { amount = 0 }
-    return discount - whole
-  }
-
-  shares = discount.split_by_weights(amounts.map(amount => amount.units))
-    else panic("the amounts add up to more than the discount, so one is positive")
+  shares = share_out(discount, amounts)
   for at, share in shares { amounts[at] -= share }
-  0
+  discount - shares.sum()
 }
 
 // `unspread` is what the till took off beyond the whole price of the goods that it was for.

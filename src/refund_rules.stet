@@ -1,10 +1,10 @@
 // The rules for refunds, as the claims state them. Nothing here runs. It's written from NOTES.md,
 // and calls none of the code that it checks.
 import time
-import ./discounts { is_spread }
 import ./keypad { Goods }
 import ./returns { Mismatch }
 import ./sales { Items, Place, Refund, Sale }
+import ./shares { are_shares_of }
 
 pub spec fn is_earlier(one: Place, other: Place) -> Bool {
   if one.day == other.day { one.basket < other.basket } else { one.day.date < other.day.date }
@@ -39,10 +39,10 @@ pub spec fn bear(found: [Sale], refund: Refund, named: Items) -> Bool {
         and sale.number == named.numbers[at]
         and is_by_receipt_on(sale, refund.place.day.date)
     })
-    and is_spread(
-      found.map(sale => sale.earned),
-      found.map(sale => sale.raised()),
+    and are_shares_of(
+      found.map(sale => sale.charge()),
       refund.goods.price.units,
+      found.map(sale => sale.earned),
     )
 }
 

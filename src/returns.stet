@@ -1,6 +1,5 @@
 // Matches refunds to earlier sales, without ever guessing between two owners.
 import time
-import ./discounts
 import ./keypad { Donor }
 import ./money { Money }
 import ./period_rules { if_in, taken_for }
@@ -11,6 +10,7 @@ import ./refund_rules {
   is_likelier, is_shared, is_surely_back, is_twin, match_all_they_can, shows,
 }
 import ./sales { Evidence, ItemId, Items, Refund, Return, Sale, fits_goods }
+import ./shares { share_out }
 import ./shelves { Lot, Shelves, are_sorted }
 
 pub fn could_be_for(refund: Refund, sale: Sale) -> Bool {
@@ -106,29 +106,29 @@ pub fn Sales.refund_by_receipt(edit self, refund: Refund, named: Items) -> Money
   date = refund.place.day.date
   positions = named.numbers.map(number => position_of(@all, ItemId { place: named.place, number }))
   earned = positions.map(at => @all[at].earned)
-  var left = copy earned
-  excess = discounts.spread(edit left, refund.goods.price)
+  shares = share_out(refund.goods.price, earned)
   for done, at in positions {
     invariant @decisions == [] and only_returns(old @all, @all, named, date)
     invariant every each in 0..done {
-      is_by_receipt_on(@all[positions[each]], date) and @all[positions[each]].raised() == left[each]
+      is_by_receipt_on(@all[positions[each]], date)
+        and @all[positions[each]].charge() == shares[each]
     }
 
     invariant every period: Period {
       @all.sum(sale => taken_for(sale, period))
         == (old @all).sum(sale => taken_for(sale, period))
-          - if_in(date, period, earned[..done].sum().units - left[..done].sum().units)
+          - if_in(date, period, shares[..done].sum().units)
     }
 
-    @charge_share(at, date, earned[done] - left[done])
+    @charge_share(at, date, shares[done])
   }
 
   spec found = positions.map(at => @all[at])
   prove found.map(sale => sale.earned) == earned
-  prove found.map(sale => sale.raised()) == left
+  prove found.map(sale => sale.charge()) == shares
   prove bear(found, refund, named)
   prove every sale in found { @all.has(sale) }
-  refund.goods.price - excess
+  shares.sum()
 }
 
 pub spec fn could_be_owners(refund: Refund, sales: [Sale], owner: Donor?) -> Bool {

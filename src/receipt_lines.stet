@@ -1,15 +1,24 @@
 // Reads the lines of a receipts file, without looking at the journals.
 import unicode
 import ./journal { TillDay }
-import ./sales { Place }
+import ./sales { NamedItems, Place }
 import ./text_file
 
 // Baskets, refunds and items are counted from 1.
 pub type Number = Size where it >= 1
 
-// A refund's basket and its sale's, each with any numbers in that basket that the line gives.
-pub data Line { refunded: Place, refund: Number?, sold: Place, items: List<Number> }
-  where items.is_sorted()
+// What a line says after `from`: the sale's items, or just their basket.
+pub type Source = items(NamedItems) | basket(Place)
+
+pub fn Source.place(self) -> Place {
+  match self {
+    :items(named) => named.place
+    :basket(place) => place
+  }
+}
+
+// `refund` is the refund's number in its basket, if the line gives one.
+pub data Line { refunded: Place, refund: Number?, source: Source }
 
 // `line` is none if the words aren't in the right form.
 pub data Written { line_number: Size, line: Line? }
@@ -35,9 +44,15 @@ fn parse_side(words: [Str], label: Str) -> (Place, List<Number>)? {
 fn parse_line(words: [Str]) -> Line? {
   middle = try words.find("from")
   (refunded, refunds) = try parse_side(words[..middle], "refund")
-  (sold, items) = try parse_side(words[middle + 1..], "item")
+  (place, numbers) = try parse_side(words[middle + 1..], "item")
   if refunds.size > 1 { return none }
-  Line { refunded, refund: refunds.first(), sold, items: items.sorted() }
+  source: Source = if numbers.is_empty() {
+    :basket(place)
+  } else {
+    :items(NamedItems { place, numbers: numbers.sorted() })
+  }
+
+  Line { refunded, refund: refunds.first(), source }
 }
 
 // Leaves out blank lines, and anything after #.

@@ -5,15 +5,13 @@ const sold = "2026-03-02 shop 65535 till 0 basket 6"
 
 test "a line names two baskets, and maybe a refund and items" {
   (refund_words, refund) = each(("", none), ("refund 4", Number.of(4)))
-  (item_words, items): (Str, List<Number>) =
-    each(("", []), ("item 7", [7]), ("item 10 2 7", [2, 7, 10]))
-  line = Line {
-    refunded: place(5, till: 2, basket: 3),
-    refund,
-    sold: place(2, shop: 65535, till: 0, basket: 6),
-    items,
-  }
-
+  basket = place(2, shop: 65535, till: 0, basket: 6)
+  (item_words, source): (Str, Source) = each(
+    ("", :basket(basket)),
+    ("item 7", :items(NamedItems { place: basket, numbers: [7] })),
+    ("item 10 2 7", :items(NamedItems { place: basket, numbers: [2, 7, 10] })),
+  )
+  line = Line { refunded: place(5, till: 2, basket: 3), refund, source }
   expect parse("{refunded} {refund_words} from {sold} {item_words}")
     == [Written { line_number: 1, line }]
 }

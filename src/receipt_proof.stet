@@ -60,7 +60,7 @@ pub proof fn no_line_does_harm(days: [Trading], line: Line) {
           sold.place == named.place
             and sold.number == number
             and price_of(basket, number) == sold.goods.price.units
-            and (line.items != []
+            and (line.source is :items(_)
               or tie.refund.goods.donor is none
               or tie.refund.goods.donor == sold.goods.donor)
         }
@@ -68,18 +68,19 @@ pub proof fn no_line_does_harm(days: [Trading], line: Line) {
   }
 
   // Both of the line's baskets are among those that are settled.
+  sold_at = line.source.place()
   basket_is_in_days(days, line.refunded)
-  basket_is_in_days(days, line.sold)
-  basket = receipt_rules.basket_in(days, line.sold) else return
+  basket_is_in_days(days, sold_at)
+  basket = receipt_rules.basket_in(days, sold_at) else return
   prove every at, item in basket.items {
     if not item.is_voided {
-      any sold in sold_from(line.sold, basket) {
-        sold.place == line.sold and sold.number == at + 1 and sold.goods == item.goods
+      any sold in sold_from(sold_at, basket) {
+        sold.place == sold_at and sold.number == at + 1 and sold.goods == item.goods
       }
     }
   } by {
     item_is_kept(
-      line.sold,
+      sold_at,
       basket.items,
       discounts.earnings(basket).by_item,
       discounts.coverage(basket),

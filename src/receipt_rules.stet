@@ -6,7 +6,7 @@ import ./baskets { Basket }
 import ./discounts
 import ./receipt_lines { Line, Written }
 import ./refund_rules { could_follow, is_keyed_like }
-import ./sales { Items, Place, Refund }
+import ./sales { ItemId, NamedItems, Place, Refund }
 import ./ties { Origin, Tie }
 
 pub spec fn basket_in(days: [Trading], place: Place) -> Basket? {
@@ -46,20 +46,25 @@ pub spec fn sole_fit_in(basket: Basket, refund: Refund) -> Size? {
   at + 1
 }
 
+pub spec fn basket_origin(days: [Trading], place: Place, refund: Refund) -> Origin? {
+  if not days.any(trading => trading.day == place.day) { return :not_in_journals(none) }
+  number = try sole_fit_in(try basket_in(days, place), refund)
+  :items(NamedItems { place, numbers: [number] })
+}
+
+pub spec fn items_origin(days: [Trading], named: NamedItems, refund: Refund) -> Origin? {
+  if not named.numbers.all_distinct(number => number) { return none }
+  if not days.any(trading => trading.day == named.place.day) { return :not_in_journals(named) }
+  basket = try basket_in(days, named.place)
+  if may_be_named(refund, basket, named.numbers) { :items(named) } else { none }
+}
+
 pub spec fn named_origin(days: [Trading], line: Line, refund: Refund) -> Origin? {
-  place = line.sold
-  if not could_follow(line.refunded, place) { return none }
-  if not line.items.all_distinct(number => number) { return none }
-
-  named = Items { place, numbers: line.items }
-  if not days.any(trading => trading.day == place.day) { return :not_in_journals(named) }
-
-  basket = try basket_in(days, place)
-  if line.items == [] {
-    return :items(Items { place, numbers: [try sole_fit_in(basket, refund)] })
+  match line.source {
+    :basket(place) if could_follow(line.refunded, place) => basket_origin(days, place, refund)
+    :items(named) if could_follow(line.refunded, named.place) => items_origin(days, named, refund)
+    else => none
   }
-
-  if may_be_named(refund, basket, line.items) { :items(named) } else { none }
 }
 
 // What a line says, or none if it's bad whatever the other lines say.
@@ -69,19 +74,26 @@ pub spec fn tie_of(days: [Trading], given: Line?) -> Tie? {
   Tie { refund, origin: try named_origin(days, line, refund) }
 }
 
-pub spec fn items_in(origin: Origin) -> Items {
+pub spec fn items_in(origin: Origin) -> NamedItems? {
   match origin {
     :items(named) => named
-    :not_in_journals(named) => named
+    :not_in_journals(given) => given
   }
 }
 
-pub spec fn overlap(one: Items, other: Items) -> Bool {
-  one.place == other.place and any number in one.numbers { other.numbers.has(number) }
+pub spec fn names(origin: Origin, id: ItemId) -> Bool {
+  items_in(origin) is some(named) and named.has(id)
+}
+
+pub spec fn overlap(one: Origin, other: Origin) -> Bool {
+  items_in(one) is some(ours)
+    and items_in(other) is some(theirs)
+    and ours.place == theirs.place
+    and any number in ours.numbers { theirs.numbers.has(number) }
 }
 
 pub spec fn clash(one: Tie, other: Tie) -> Bool {
-  one.refund == other.refund or overlap(items_in(one.origin), items_in(other.origin))
+  one.refund == other.refund or overlap(one.origin, other.origin)
 }
 
 // What a line says, if it's good after those that said these.

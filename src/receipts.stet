@@ -1,7 +1,7 @@
 // Checks a whole receipts file against the journals.
 import ./audit { Checked }
 import ./receipt_lines { Written }
-import ./receipt_rules { bad_line_numbers, good_ties, items_in, next_tie, overlap }
+import ./receipt_rules { bad_line_numbers, good_ties, names, next_tie, overlap }
 import ./sales { ItemId, Refund }
 import ./ties { Origin, Tie }
 
@@ -9,9 +9,7 @@ import ./ties { Origin, Tie }
 pub type Receipts { origins: Map<Refund, Origin> = Map() }
   // No item is named for two refunds.
   claim every one, origin in @origins {
-    every other, again in @origins {
-      one == other or not overlap(items_in(origin), items_in(again))
-    }
+    every other, again in @origins { one == other or not overlap(origin, again) }
   }
 
 pub fn Receipts.empty() -> Receipts {
@@ -65,7 +63,7 @@ spec fn Book.holds(self, said: [Tie]) -> Bool {
   @receipts.are_just(said)
     and (every refund: Refund { @refund_lines.has(refund) == @receipts.origins.has(refund) })
     and every id: ItemId {
-      @item_lines.has(id) == any tie in said { items_in(tie.origin).has(id) }
+      @item_lines.has(id) == any tie in said { names(tie.origin, id) }
     }
 }
 
@@ -82,8 +80,7 @@ fn Book.add(edit self, checked: Checked, written: Written, said: ProofOnly<List<
   if @refund_lines.get(tie.refund) is some(earlier) { fail Fault.same_refund(earlier) }
 
   // A bad line takes none of its items, so they're all checked first.
-  named = tie.origin.named()
-  ids = named.numbers.map(number => ItemId { place: named.place, number })
+  ids = tie.origin.item_ids()
   for id in ids {
     if @item_lines.get(id) is some(earlier) { fail Fault.same_item(id, earlier) }
   }
@@ -96,7 +93,7 @@ fn Book.add(edit self, checked: Checked, written: Written, said: ProofOnly<List<
     @item_lines[id] = written.line_number
   }
 
-  prove every id: ItemId { ids.has(id) == named.has(id) }
+  prove every id: ItemId { ids.has(id) == names(tie.origin, id) }
   @refund_lines[tie.refund] = written.line_number
   @receipts.origins[tie.refund] = tie.origin
 }

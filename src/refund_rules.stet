@@ -3,7 +3,7 @@
 import time
 import ./keypad { Goods }
 import ./returns { Mismatch }
-import ./sales { Items, Place, Refund, Sale }
+import ./sales { NamedItems, Place, Refund, Sale }
 import ./shares { are_shares_of }
 
 pub spec fn is_earlier(one: Place, other: Place) -> Bool {
@@ -32,7 +32,7 @@ pub spec fn is_by_receipt_on(sale: Sale, date: time.Date) -> Bool {
 
 // Whether these are the named items, and the refund came off them as far as they earned it, with
 // each share less than a penny from its exact proportion.
-pub spec fn bear(found: [Sale], refund: Refund, named: Items) -> Bool {
+pub spec fn bear(found: [Sale], refund: Refund, named: NamedItems) -> Bool {
   found.size == named.numbers.size
     and (every at, sale in found {
       sale.place == named.place
@@ -46,7 +46,7 @@ pub spec fn bear(found: [Sale], refund: Refund, named: Items) -> Bool {
     )
 }
 
-pub spec fn is_shared(refund: Refund, named: Items, sales: [Sale]) -> Bool {
+pub spec fn is_shared(refund: Refund, named: NamedItems, sales: [Sale]) -> Bool {
   any found: List<Sale> {
     bear(found, refund, named) and every sale in found { sales.has(sale) }
   }

@@ -9,7 +9,7 @@ import ./refund_rules {
   Decision, are_on_sales, bear, charge_the_likeliest, fits, is_by_receipt_on, is_charged,
   is_likelier, is_shared, is_surely_back, is_twin, match_all_they_can, shows,
 }
-import ./sales { Evidence, ItemId, Items, Refund, Return, Sale, fits_goods }
+import ./sales { Evidence, ItemId, NamedItems, Refund, Return, Sale, fits_goods }
 import ./shares { share_out }
 import ./shelves { Lot, Shelves, are_sorted }
 
@@ -78,7 +78,12 @@ fn Sales.charge_share(edit self, at: Size, date: time.Date, amount: Money) {
 }
 
 // Whether just these items have changed, and only by coming back with a receipt on this date.
-pub spec fn only_returns(before: [Sale], after: [Sale], named: Items, date: time.Date) -> Bool {
+pub spec fn only_returns(
+  before: [Sale],
+  after: [Sale],
+  named: NamedItems,
+  date: time.Date,
+) -> Bool {
   after.size == before.size and every at, sale in before {
     after[at] == sale
       or (named.has(sale.id())
@@ -90,7 +95,7 @@ pub spec fn only_returns(before: [Sale], after: [Sale], named: Items, date: time
 
 // Shares a refund among the items that its receipt names, and returns what they were charged.
 // Receipts have to come before the other refunds, so that their items make none of those doubtful.
-pub fn Sales.refund_by_receipt(edit self, refund: Refund, named: Items) -> Money {
+pub fn Sales.refund_by_receipt(edit self, refund: Refund, named: NamedItems) -> Money {
   proved require @decisions == []
   claim @decisions == []
   claim only_returns(old @all, @all, named, refund.place.day.date)
@@ -104,7 +109,7 @@ pub fn Sales.refund_by_receipt(edit self, refund: Refund, named: Items) -> Money
   }
 
   date = refund.place.day.date
-  positions = named.numbers.map(number => position_of(@all, ItemId { place: named.place, number }))
+  positions = named.ids().map(id => position_of(@all, id))
   earned = positions.map(at => @all[at].earned)
   shares = share_out(refund.goods.price, earned)
   for done, at in positions {

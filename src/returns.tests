@@ -103,7 +103,7 @@ test "of one donor's items, a refund takes the one that earned closest, and then
 
 fn Sales.show_receipt(edit self, numbers: [Size], amount: Amount) -> Money {
   refund = Refund { place: place(20), goods: book(none, amount) }
-  @refund_by_receipt(refund, Items { place: place(1), numbers })
+  @refund_by_receipt(refund, NamedItems { place: place(1), numbers })
 }
 
 test "a receipt's item is charged at most what it earned" {

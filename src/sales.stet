@@ -40,9 +40,22 @@ pub ItemId is Shown {
 }
 
 // The items of one basket that a receipt names, earliest first.
-pub data Items { place: Place, numbers: List<Size> }
+pub data NamedItems { place: Place, numbers: List<Size> }
+  where not numbers.is_empty() and numbers.is_sorted()
 
-pub spec fn Items.has(self, id: ItemId) -> Bool { id.place == @place and @numbers.has(id.number) }
+pub NamedItems is Shown {
+  fn text(self) -> Text {
+    "{@place} item {@numbers.map(number => "{number}").join(" ")}"
+  }
+}
+
+pub fn NamedItems.ids(self) -> List<ItemId> {
+  @numbers.map(number => ItemId { place: @place, number })
+}
+
+pub spec fn NamedItems.has(self, id: ItemId) -> Bool {
+  id.place == @place and @numbers.has(id.number)
+}
 
 // How well it's known that a refund was for the item that it was charged to.
 pub type Evidence =

@@ -6,15 +6,17 @@ import ./journal { TillDay }
 import ./money { Amount, Money }
 import ./receipt_lines { Line, Number }
 import ./receipt_rules { fits_item, may_be_named, named_origin, sole_fit_in, tie_of }
-import ./sales { ItemId, Items, Place, Refund, fits_goods, refund_at }
+import ./sales { ItemId, NamedItems, Place, Refund, fits_goods, refund_at }
 
 // Where a refund's goods were sold. If that day isn't in the journals, the items are only known if
 // the line gives their numbers.
-pub type Origin = items(Items) | not_in_journals(Items)
+pub type Origin = items(NamedItems) | not_in_journals(NamedItems?)
 
-pub fn Origin.named(self) -> read Items {
+// The items that are known to have come back.
+pub fn Origin.item_ids(self) -> List<ItemId> {
   match self {
-    :items(named) | :not_in_journals(named) => named
+    :items(named) | :not_in_journals(some(named)) => named.ids()
+    :not_in_journals(none) => []
   }
 }
 
@@ -32,7 +34,7 @@ pub type Problem =
   | several_fit(Place, numbers: List<Size>)
   | no_such_item(ItemId, count: Size)
   | voided(ItemId)
-  | above_price(Items, price: Money, refunded: Amount)
+  | above_price(NamedItems, price: Money, refunded: Amount)
 
 pub Problem is Shown {
   fn text(self) -> Text {
@@ -62,8 +64,7 @@ pub Problem is Shown {
       }
       :voided(id) => "{id} was voided, and voided items count when items are numbered"
       :above_price(named, price, refunded) => {
-        items = "{named.place} item {named.numbers.map(number => "{number}").join(" ")}"
-        "the refund of {refunded} is more than the price of {items}, which was {price}"
+        "the refund of {refunded} is more than the price of {named}, which was {price}"
       }
     }
   }
@@ -95,7 +96,7 @@ fn find_refund(basket: Basket, place: Place, given: Number?) -> Refund {
 }
 
 // Returns the basket's only item that the refund fits.
-fn sole_fit(basket: Basket, place: Place, refund: Refund) -> Items {
+fn sole_fit(basket: Basket, place: Place, refund: Refund) -> NamedItems {
   claim succeeds == (sole_fit_in(basket, refund) is not none)
   claim if succeeds {
     result.place == place
@@ -115,28 +116,27 @@ fn sole_fit(basket: Basket, place: Place, refund: Refund) -> Items {
 
   match numbers {
     [] => fail Problem.nothing_fits(place, refund)
-    [_] => Items { place, numbers }
+    [_] => NamedItems { place, numbers }
     else => fail Problem.several_fit(place, numbers)
   }
 }
 
-fn check_distinct(line: Line) {
-  claim succeeds == line.items.all_distinct(number => number)
+fn check_distinct(named: NamedItems) {
+  claim succeeds == named.numbers.all_distinct(number => number)
 
-  for at in 1..line.items.size {
-    number = line.items[at]
-    if line.items[at - 1] == number { fail Problem.repeated(ItemId { place: line.sold, number }) }
+  ids = named.ids()
+  for at in 1..ids.size {
+    if ids[at - 1] == ids[at] { fail Problem.repeated(ids[at]) }
   }
 }
 
 // Cashiers press wrong keys and give part refunds, so the named items needn't fit the refund.
-fn check_named(basket: Basket, named: Items, refund: Refund) {
+fn check_named(basket: Basket, named: NamedItems, refund: Refund) {
   claim succeeds == may_be_named(refund, basket, named.numbers)
 
   var price: Money = 0
-  for number in named.numbers {
-    id = ItemId { place: named.place, number }
-    item = basket.items.get(number - 1) else fail Problem.no_such_item(id, basket.items.size)
+  for id in named.ids() {
+    item = basket.items.get(id.number - 1) else fail Problem.no_such_item(id, basket.items.size)
     if item.is_voided { fail Problem.voided(id) }
     price += item.goods.price
   }
@@ -151,17 +151,21 @@ fn find_origin(checked: Checked, line: Line, refund: Refund) -> Origin {
     fails
   }
 
-  if line.sold == line.refunded or line.refunded.is_surely_before(line.sold) {
-    fail Problem.sale_not_earlier
-  }
+  sold = line.source.place()
+  if sold == line.refunded or line.refunded.is_surely_before(sold) { fail Problem.sale_not_earlier }
 
-  check_distinct(line)
-  named = Items { place: line.sold, numbers: line.items }
-  trading = find_day(checked, line.sold.day) else return :not_in_journals(named)
-  basket = find_basket(trading, line.sold)
-  if line.items.is_empty() { return :items(sole_fit(basket, line.sold, refund)) }
-  check_named(basket, named, refund)
-  :items(named)
+  match line.source {
+    :items(named) => {
+      check_distinct(named)
+      trading = find_day(checked, sold.day) else return :not_in_journals(named)
+      check_named(find_basket(trading, sold), named, refund)
+      :items(named)
+    }
+    :basket(_) => {
+      trading = find_day(checked, sold.day) else return :not_in_journals(none)
+      :items(sole_fit(find_basket(trading, sold), sold, refund))
+    }
+  }
 }
 
 pub fn find(checked: Checked, line: Line) -> Tie {

@@ -19,7 +19,7 @@ fn outcome(refunded: Str, sold: Str) -> Text {
   line = receipt_lines.parse("{refunded} from {sold}")[0].line else panic("it's in the right form")
   tie = find(checked, line) catch problem { return "{problem}" }
   match tie.origin {
-    :items(named) => "{named.place} item {named.numbers.map(number => "{number}").join(" ")}"
+    :items(named) => "{named}"
     :not_in_journals(_) => "outside"
   }
 }

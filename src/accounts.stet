@@ -15,14 +15,15 @@ import ./period_rules {
   paid_for, posted_in, sales_in, shortfalls_in, taken_for,
 }
 import ./periods { Period }
+import ./receipt_charges { charge_items }
 import ./receipts { Receipts }
 import ./refund_proof
 import ./refund_rules {
   Decision, are_on_sales, charge_only_true_owners, charge_the_likeliest, is_by_receipt,
-  match_all_they_can, unmatched_in,
+  match_all_they_can, only_have_receipts, unmatched_in,
 }
 import ./returns { Mismatch, Outcome, Sales }
-import ./sales { Place, Refund, Sale, refund_at }
+import ./sales { Place, Refund, Sale, are_sorted, refund_at }
 
 pub data Statement { donor: Donor, sales: List<Sale>, raised: Money }
 
@@ -101,16 +102,21 @@ pub data Settled {
   decisions: ProofOnly<List<Decision>>,
 }
 
-// The accounts before any refund is matched.
+// What the tills rang up. A refund leaves it once its receipt's items have been charged.
 type Ledger {
-  sales: Sales = Sales.new(),
+  sales: List<Sale> = [],
   refunds: List<Refund> = [],
   shortfalls: Shortfalls = Shortfalls {},
 }
 
+// Whether the sales are in order, and nothing has been charged to them.
+spec fn Ledger.is_fresh(self) -> Bool {
+  are_sorted(@sales) and every sale in @sales { sale.returned is none }
+}
+
 // All the ledger's money that went through the tills in the period, in pence.
 spec fn Ledger.balance(self, period: Period) -> Int {
-  @sales.all.sum(sale => taken_for(sale, period))
+  @sales.sum(sale => taken_for(sale, period))
     - @refunds.sum(refund => paid_for(refund, period))
     + shortfalls_in(@shortfalls, period)
 }
@@ -124,22 +130,22 @@ spec fn Ledger.has_gained(self, before: Ledger, date: time.Date, pence: Int) -> 
 
 // Voided items are left out, so they can't be on a statement or be charged a refund.
 fn Ledger.add_items(edit self, place: Place, items: [Item], earned: [Money], covered: [Bool]) {
-  proved require @sales.have_no_refunds(), every sale in @sales.all { sale.place < place }
+  proved require @is_fresh(), every sale in @sales { sale.place < place }
   proved require earned.size == items.size, covered.size == items.size
   proved require every at, item in items { 0 <= earned[at] <= item.due() }
   proved require every at, item in items { covered[at] or earned[at] == item.due() }
-  claim @sales.have_no_refunds() and every sale in @sales.all { sale.place <= place }
+  claim @is_fresh() and every sale in @sales { sale.place <= place }
   claim @has_gained(old self, place.day.date, earned.sum().units)
-  claim @sales.all.map(sale => sale.goods)
-    == (old @sales.all).map(sale => sale.goods)
+  claim @sales.map(sale => sale.goods)
+    == (old @sales).map(sale => sale.goods)
       + items.filter(item => not item.is_voided).map(item => item.goods)
-  claim as_sold(@sales.all) == as_sold(old @sales.all) + kept(place, items, earned, covered)
+  claim as_sold(@sales) == as_sold(old @sales) + kept(place, items, earned, covered)
 
   for at, item in items {
     invariant @has_gained(old self, place.day.date, earned[..at].sum().units)
 
     if not item.is_voided {
-      @sales.add(Sale {
+      @sales.push(Sale {
         place,
         number: at + 1,
         goods: item.goods,
@@ -151,10 +157,10 @@ fn Ledger.add_items(edit self, place: Place, items: [Item], earned: [Money], cov
 }
 
 fn Ledger.add_basket(edit self, place: Place, basket: Basket) {
-  proved require @sales.have_no_refunds(), every sale in @sales.all { sale.place < place }
-  claim @sales.have_no_refunds() and every sale in @sales.all { sale.place <= place }
+  proved require @is_fresh(), every sale in @sales { sale.place < place }
+  claim @is_fresh() and every sale in @sales { sale.place <= place }
   claim @has_gained(old self, place.day.date, basket.exact_takings())
-  claim as_sold(@sales.all) == as_sold(old @sales.all) + sold_from(place, basket)
+  claim as_sold(@sales) == as_sold(old @sales) + sold_from(place, basket)
   claim @refunds == old @refunds + refunds_from(place, basket)
 
   earnings = discounts.earnings(basket)
@@ -165,10 +171,10 @@ fn Ledger.add_basket(edit self, place: Place, basket: Basket) {
 }
 
 fn Ledger.add_day(edit self, trading: Trading) {
-  proved require @sales.have_no_refunds(), every sale in @sales.all { sale.place.day < trading.day }
-  claim @sales.have_no_refunds() and every sale in @sales.all { sale.place.day <= trading.day }
+  proved require @is_fresh(), every sale in @sales { sale.place.day < trading.day }
+  claim @is_fresh() and every sale in @sales { sale.place.day <= trading.day }
   claim @has_gained(old self, trading.day.date, trading.exact_takings())
-  claim as_sold(@sales.all) == as_sold(old @sales.all) + sold_in(trading, trading.baskets.size)
+  claim as_sold(@sales) == as_sold(old @sales) + sold_in(trading, trading.baskets.size)
   claim @refunds == old @refunds + refunds_in(trading, trading.baskets.size)
 
   for at, basket in trading.baskets {
@@ -184,10 +190,10 @@ fn Ledger.add_day(edit self, trading: Trading) {
 
 // Settles the refunds whose receipts name items in the journals, and leaves the rest.
 fn Ledger.charge_receipts(edit self, shown: Receipts) {
-  proved require @sales.have_no_refunds()
-  claim @sales.decisions == []
-  claim as_sold(@sales.all) == as_sold(old @sales.all)
-  claim follow_receipts(@sales.all, old @refunds, shown)
+  proved require @is_fresh()
+  claim are_sorted(@sales) and only_have_receipts(@sales)
+  claim as_sold(@sales) == as_sold(old @sales)
+  claim follow_receipts(@sales, old @refunds, shown)
   claim without_receipts(@refunds, shown) == without_receipts(old @refunds, shown)
   claim from_outside(@refunds, shown) == from_outside(old @refunds, shown)
   claim every refund in @refunds { shown.origin_of(refund) is not some(:items(_)) }
@@ -203,7 +209,7 @@ fn Ledger.charge_receipts(edit self, shown: Receipts) {
     }
 
     if shown.origin_of(refund) is some(:items(named)) {
-      amount = @sales.refund_by_receipt(refund, named)
+      amount = charge_items(edit @sales, refund, named)
       post(edit @shortfalls.excess_refunds, refund.place, amount - refund.goods.price)
     } else {
       @refunds.push(refund)
@@ -217,55 +223,57 @@ spec fn keeps_receipts(before: [Sale], after: [Sale]) -> Bool {
   }
 }
 
-// Settles every refund that's left, and returns those that no sale was charged for.
-fn Ledger.match_refunds(edit self, shown: Receipts) -> List<Unmatched> {
-  proved require @sales.decisions == []
-  proved require every refund in @refunds { shown.origin_of(refund) is not some(:items(_)) }
-  claim as_sold(@sales.all) == as_sold(old @sales.all)
-  claim keeps_receipts(old @sales.all, @sales.all)
-  claim @sales.decisions.map(each => each.refund) == without_receipts(old @refunds, shown)
-  claim listed_as_outside(result) == from_outside(old @refunds, shown)
-  claim listed_otherwise(result) == unmatched_in(@sales.decisions)
-  claim have_true_reasons(result, @sales.all)
-  claim @refunds == []
+// What the sales brought in during the period, less the whole of each refund that they were
+// charged.
+spec fn net_of_refunds(sales: [Sale], excess_refunds: [Posting], period: Period) -> Int {
+  sales.sum(sale => taken_for(sale, period)) + posted_in(excess_refunds, period)
+}
+
+// Settles the refunds that no receipt ties to a sale, and returns those that none was charged for.
+fn match_refunds(
+  edit sales: Sales,
+  edit excess_refunds: List<Posting>,
+  refunds: [Refund],
+  shown: Receipts,
+) -> List<Unmatched> {
+  proved require sales.decisions == []
+  proved require every refund in refunds { shown.origin_of(refund) is not some(:items(_)) }
+  claim as_sold(sales.all) == as_sold(old sales.all)
+  claim keeps_receipts(old sales.all, sales.all)
+  claim sales.decisions.map(each => each.refund) == without_receipts(refunds, shown)
+  claim listed_as_outside(result) == from_outside(refunds, shown)
+  claim listed_otherwise(result) == unmatched_in(sales.decisions)
+  claim have_true_reasons(result, sales.all)
   claim every period: Period {
-    @balance(period) - result.sum(each => paid_for(each.refund, period))
-      == (old self).balance(period)
+    net_of_refunds(sales.all, excess_refunds, period)
+        - result.sum(each => paid_for(each.refund, period))
+      == net_of_refunds(old sales.all, old excess_refunds, period)
+        - refunds.sum(each => paid_for(each, period))
   }
 
   var unmatched = List<Unmatched>()
-  refunds = replace(edit @refunds, [])
   for at, refund in refunds {
-    invariant keeps_receipts(old @sales.all, @sales.all)
-    invariant @sales.decisions.map(each => each.refund) == without_receipts(refunds[..at], shown)
+    invariant keeps_receipts(old sales.all, sales.all)
+    invariant sales.decisions.map(each => each.refund) == without_receipts(refunds[..at], shown)
     invariant listed_as_outside(unmatched) == from_outside(refunds[..at], shown)
-    invariant listed_otherwise(unmatched) == unmatched_in(@sales.decisions)
-    invariant have_true_reasons(unmatched, @sales.all)
+    invariant listed_otherwise(unmatched) == unmatched_in(sales.decisions)
+    invariant have_true_reasons(unmatched, sales.all)
     invariant every period: Period {
-      @balance(period)
+      net_of_refunds(sales.all, excess_refunds, period)
           - unmatched.sum(each => paid_for(each.refund, period))
-          - refunds[at..].sum(each => paid_for(each, period))
-        == (old self).balance(period)
+        == net_of_refunds(old sales.all, old excess_refunds, period)
+          - refunds[..at].sum(each => paid_for(each, period))
     }
 
-    spec before = self
     outcome: Outcome = if shown.origin_of(refund) is some(:not_in_journals(_)) {
       :unmatched(:sale_not_in_journals)
     } else {
-      @sales.refund(refund)
+      sales.refund(refund)
     }
 
     match outcome {
-      :charged(amount) => {
-        post(edit @shortfalls.excess_refunds, refund.place, amount - refund.goods.price)
-      }
+      :charged(amount) => post(edit excess_refunds, refund.place, amount - refund.goods.price)
       :unmatched(mismatch) => unmatched.push(Unmatched { refund, mismatch })
-    }
-
-    prove if outcome is :charged(_) {
-      @has_gained(before, refund.place.day.date, -refund.goods.price.units)
-    } else {
-      @has_gained(before, refund.place.day.date, 0)
     }
   }
 
@@ -343,27 +351,27 @@ pub fn settle(checked: Checked, shown: Receipts) -> Settled {
     }
 
     invariant ledger.refunds == all_refunds(checked.days[..at])
-    invariant every sale in ledger.sales.all {
-      at > 0 and sale.place.day <= checked.days[at - 1].day
-    }
+    invariant every sale in ledger.sales { at > 0 and sale.place.day <= checked.days[at - 1].day }
 
     ledger.add_day(trading)
   }
 
   ledger.charge_receipts(shown)
-  unmatched = ledger.match_refunds(shown)
+  var sales = Sales.new(take ledger.sales)
+  unmatched =
+    match_refunds(edit sales, edit ledger.shortfalls.excess_refunds, ledger.refunds, shown)
 
   // Caution is only enough if the refunds without receipts were decided in order.
   proof account_rules.refunds_are_in_order(checked.days)
   proof account_rules.rest_are_in_order(all_refunds(checked.days), shown)
-  proof refund_proof.caution_is_enough(ledger.sales.decisions, ledger.sales.all)
+  proof refund_proof.caution_is_enough(sales.decisions, sales.all)
 
   Settled {
-    sales: ledger.sales.all,
+    sales: sales.all,
     unmatched,
     shortfalls: ledger.shortfalls,
     takings: checked.days.map(each => Posting { date: each.day.date, amount: each.takings() }),
-    decisions: ledger.sales.decisions,
+    decisions: sales.decisions,
   }
 }
 

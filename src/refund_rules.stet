@@ -30,6 +30,11 @@ pub spec fn is_by_receipt_on(sale: Sale, date: time.Date) -> Bool {
   sale.returned is some(back) and back.evidence is :receipt and back.date == date
 }
 
+// Whether no item has come back without a receipt.
+pub spec fn only_have_receipts(sales: [Sale]) -> Bool {
+  every sale in sales { sale.returned is none or is_by_receipt(sale) }
+}
+
 // Whether these are the named items, and the refund came off them as far as they earned it, with
 // each share less than a penny from its exact proportion.
 pub spec fn bear(found: [Sale], refund: Refund, named: NamedItems) -> Bool {

@@ -1,17 +1,15 @@
-// Matches refunds to earlier sales, without ever guessing between two owners.
-import time
+// Matches refunds that have no receipt to earlier sales, without ever guessing between two owners.
 import ./keypad { Donor }
 import ./money { Money }
 import ./period_rules { if_in, taken_for }
 import ./periods { Period }
 import ./refund_proof { are_cautious }
 import ./refund_rules {
-  Decision, are_on_sales, bear, charge_the_likeliest, fits, is_by_receipt_on, is_charged,
-  is_likelier, is_shared, is_surely_back, is_twin, match_all_they_can, shows,
+  Decision, are_on_sales, charge_the_likeliest, fits, is_charged, is_likelier, is_surely_back,
+  is_twin, match_all_they_can, only_have_receipts, shows,
 }
-import ./sales { Evidence, ItemId, NamedItems, Refund, Return, Sale, fits_goods }
-import ./shares { share_out }
-import ./shelves { Lot, Shelves, are_sorted }
+import ./sales { Evidence, Refund, Return, Sale, are_sorted, fits_goods }
+import ./shelves { Lot, Shelves }
 
 pub fn could_be_for(refund: Refund, sale: Sale) -> Bool {
   claim result == (fits(refund, sale) and not is_surely_back(sale))
@@ -28,8 +26,9 @@ pub type Mismatch = no_sale | two_owners(Donor?, Donor?) | sale_not_in_journals
 pub type Outcome = charged(Money) | unmatched(Mismatch)
 
 pub type Sales {
-  pub readonly all: List<Sale> = [],
-  pub readonly decisions: ProofOnly<List<Decision>> = proof_only([]),  // One for each refund.
+  pub readonly all: List<Sale>,
+  // One for each refund that it's been given, so none for those with receipts.
+  pub readonly decisions: ProofOnly<List<Decision>> = proof_only([]),
   shelves: Shelves = Shelves.new(),
 }
   claim are_on_sales(@decisions, @all)
@@ -38,102 +37,13 @@ pub type Sales {
   claim are_cautious(@decisions, @all)
   claim are_sorted(@all) and @shelves.hold(@all)
 
-pub fn Sales.new() -> Sales { Sales {} }
+// It needs every sale from the start, since a late one could have made a refund doubtful. Receipts
+// have to be charged first, so that their items make no refund doubtful.
+pub fn Sales.new(take sales: List<Sale>) -> Sales {
+  proved require are_sorted(sales) and only_have_receipts(sales)
+  claim result.all == old sales and result.decisions == []
 
-pub spec fn Sales.have_no_refunds(self) -> Bool {
-  @decisions == [] and every sale in @all { sale.returned is none }
-}
-
-// Every sale has to be in before the first refund, since a late one could have made that doubtful.
-// They have to come in order of place and number.
-pub fn Sales.add(edit self, sale: Sale) {
-  proved require @decisions == [] and sale.returned is none
-  proved require every earlier in @all { earlier.id() < sale.id() }
-  claim @all == old @all + [sale] and @decisions == []
-
-  @all.push(sale)
-}
-
-fn position_of(sales: [Sale], item: ItemId) -> Size {
-  claim result < sales.size and sales[result].id() == item
-
-  at = sales.partition_point(sale => sale.id() < item)
-  if at == sales.size or sales[at].id() != item { panic("a receipt's item was sold") }
-  at
-}
-
-fn Sales.charge_share(edit self, at: Size, date: time.Date, amount: Money) {
-  proved require @decisions == [] and at < @all.size and 0 <= amount <= @all[at].earned
-  claim @decisions == [] and (old @all)[at].returned is none
-
-  spec back = Return { date, charge: amount, evidence: :receipt }
-  claim @all == (old @all).with_item_at(at, Sale { ..(old @all)[at], returned: back })
-  claim every period: Period {
-    @all.sum(sale => taken_for(sale, period))
-      == (old @all).sum(sale => taken_for(sale, period)) - if_in(date, period, amount.units)
-  }
-
-  if @all[at].returned is not none { panic("no other receipt has this item") }
-  @all[at].returned = Return { date, charge: amount, evidence: :receipt }
-}
-
-// Whether just these items have changed, and only by coming back with a receipt on this date.
-pub spec fn only_returns(
-  before: [Sale],
-  after: [Sale],
-  named: NamedItems,
-  date: time.Date,
-) -> Bool {
-  after.size == before.size and every at, sale in before {
-    after[at] == sale
-      or (named.has(sale.id())
-        and sale.returned is none
-        and after[at] == Sale { ..sale, returned: after[at].returned }
-        and is_by_receipt_on(after[at], date))
-  }
-}
-
-// Shares a refund among the items that its receipt names, and returns what they were charged.
-// Receipts have to come before the other refunds, so that their items make none of those doubtful.
-pub fn Sales.refund_by_receipt(edit self, refund: Refund, named: NamedItems) -> Money {
-  proved require @decisions == []
-  claim @decisions == []
-  claim only_returns(old @all, @all, named, refund.place.day.date)
-  claim is_shared(refund, named, @all)
-
-  // It comes out of the takings of the refund's day, whenever the items were sold.
-  claim every period: Period {
-    @all.sum(sale => taken_for(sale, period))
-      == (old @all).sum(sale => taken_for(sale, period))
-        - if_in(refund.place.day.date, period, result.units)
-  }
-
-  date = refund.place.day.date
-  positions = named.ids().map(id => position_of(@all, id))
-  earned = positions.map(at => @all[at].earned)
-  shares = share_out(refund.goods.price, earned)
-  for done, at in positions {
-    invariant @decisions == [] and only_returns(old @all, @all, named, date)
-    invariant every each in 0..done {
-      is_by_receipt_on(@all[positions[each]], date)
-        and @all[positions[each]].charge() == shares[each]
-    }
-
-    invariant every period: Period {
-      @all.sum(sale => taken_for(sale, period))
-        == (old @all).sum(sale => taken_for(sale, period))
-          - if_in(date, period, shares[..done].sum().units)
-    }
-
-    @charge_share(at, date, shares[done])
-  }
-
-  spec found = positions.map(at => @all[at])
-  prove found.map(sale => sale.earned) == earned
-  prove found.map(sale => sale.charge()) == shares
-  prove bear(found, refund, named)
-  prove every sale in found { @all.has(sale) }
-  shares.sum()
+  Sales { all: sales }
 }
 
 pub spec fn could_be_owners(refund: Refund, sales: [Sale], owner: Donor?) -> Bool {

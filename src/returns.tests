@@ -1,24 +1,9 @@
-import ./fixtures { place }
+import ./fixtures { book, numbered, place, sold }
 import ./keypad { Goods }
 import ./money { Amount }
+import ./receipt_charges { show_receipt }
 
-fn book(donor: Donor?, price: Amount) -> Goods { Goods { donor, department: :books, price } }
-
-fn sold(donor: Donor?, price: Amount, discount: Money = 0) -> Sale {
-  Sale {
-    place: place(1),
-    number: 1,
-    goods: book(donor, price),
-    earned: price - discount,
-    was_discounted: discount > 0,
-  }
-}
-
-fn sales_of(list: [Sale]) -> Sales {
-  var sales = Sales.new()
-  for at, sale in list { sales.add(Sale { ..sale, number: at + 1 }) }
-  sales
-}
+fn sales_of(list: [Sale]) -> Sales { Sales.new(numbered(list)) }
 
 fn Sales.pay_back(edit self, donor: Donor?, amount: Amount) -> Outcome {
   @refund(Refund { place: place(9), goods: book(donor, amount) })
@@ -101,44 +86,20 @@ test "of one donor's items, a refund takes the one that earned closest, and then
   expect sales.pay_back(1, 5) == :charged(4) and sales.raised() == [6, 0, 8]
 }
 
-fn Sales.show_receipt(edit self, numbers: [Size], amount: Amount) -> Money {
-  refund = Refund { place: place(20), goods: book(none, amount) }
-  @refund_by_receipt(refund, NamedItems { place: place(1), numbers })
-}
-
-test "a receipt's item is charged at most what it earned" {
-  var sales = sales_of([sold(1, 5, discount: 1), sold(2, 5), sold(3, 5)])
-  expect sales.show_receipt([3], 2) == 2 and sales.show_receipt([1], 5) == 4
-  expect sales.raised() == [0, 5, 3]
-}
-
-test "a receipt's items share a refund by what they earned, and not by their prices" {
-  var sales =
-    sales_of([sold(1, 6, discount: 5), sold(2, 5), sold(none, 3), sold(3, 2, discount: 2)])
-  expect sales.show_receipt([1, 3, 4], 2) == 2 and sales.raised() == [0.50, 5, 1.50, 0]
-}
-
-test "items that earned nothing are charged nothing" {
-  var sales = sales_of([sold(1, 5, discount: 5), sold(2, 5, discount: 5)])
-  expect sales.show_receipt([1, 2], 10) == 0 and sales.all.all(sale => sale.has_receipt())
-}
-
-test "the largest refund can be shared among the dearest items" {
-  var sales = sales_of(List.filled(3, sold(1, 99_999.99)))
-  expect sales.show_receipt([1, 2, 3], 99_999.99) == 99_999.99
-  expect sales.raised() == [66_666.66, 66_666.66, 66_666.66]
-}
-
 test "a receipt's item is charged no other refund, and makes none doubtful, even an earlier one" {
-  var sales = sales_of([sold(1, 5), sold(2, 5)])
-  expect sales.show_receipt([1], 2) == 2
+  var items = numbered([sold(1, 5), sold(2, 5)])
+  expect show_receipt(edit items, [1], 2) == 2
+
+  var sales = sales_of(items)
   expect sales.pay_back(1, 5) == :unmatched(:no_sale)
   expect sales.pay_back(none, 5) == :charged(5) and sales.raised() == [3, 0]
 }
 
 test "a receipt's item doesn't change which owners a doubtful refund names" {
   others = [sold(2, 5), sold(3, 5), sold(1, 5)]
-  var sales = sales_of([sold(1, 5)] + others), without = sales_of(others)
-  expect sales.show_receipt([1], 5) == 5
+  var items = numbered([sold(1, 5)] + others)
+  expect show_receipt(edit items, [1], 5) == 5
+
+  var sales = sales_of(items), without = sales_of(others)
   expect sales.pay_back(none, 5) == without.pay_back(none, 5)
 }

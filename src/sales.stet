@@ -96,6 +96,12 @@ pub fn Sale.raised(self) -> Money {
   @earned - @charge()
 }
 
+pub spec fn are_sorted(sales: [Sale]) -> Bool {
+  every later, sale in sales {
+    every earlier in 0..later { sales[earlier].id() < sale.id() }
+  }
+}
+
 // Whether the refund's department, tag and amount fit an item. The till never showed an item's
 // share of a discount, so a cashier might pay back any part of a discounted item's price.
 pub fn fits_goods(refund: Refund, sold: Goods, was_discounted: Bool) -> Bool {

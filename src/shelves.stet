@@ -4,7 +4,7 @@ import ./keys { Department }
 import ./money { Amount, Money }
 import ./refund_rules { is_surely_back }
 import ./returns { Mismatch, could_be_for, could_be_owners }
-import ./sales { Refund, Sale }
+import ./sales { Refund, Sale, are_sorted }
 
 // Sales that differ only in when and where they were made. Each list has their positions, earliest
 // first, and loses those that a refund would otherwise have to pass over.
@@ -36,12 +36,6 @@ type Shelf = Map<Ticket, Map<Donor?, Map<Money, Lot>>>
 pub type Shelves { departments: Map<Department, Shelf> = Map(), pub readonly filed: Size = 0 }
 
 pub fn Shelves.new() -> Shelves { Shelves {} }
-
-pub spec fn are_sorted(sales: [Sale]) -> Bool {
-  every later, sale in sales {
-    every earlier in 0..later { sales[earlier].id() < sale.id() }
-  }
-}
 
 spec fn is_rising(positions: [Size]) -> Bool {
   every later, at in positions {

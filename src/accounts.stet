@@ -22,7 +22,7 @@ import ./refund_rules {
   Decision, are_on_sales, charge_only_true_owners, charge_the_likeliest, is_by_receipt,
   match_all_they_can, only_have_receipts, unmatched_in,
 }
-import ./returns { Mismatch, Outcome, Sales }
+import ./matching { Mismatch, Outcome, Matcher }
 import ./sales { Place, Refund, Sale, are_sorted, refund_at }
 
 pub data Statement { donor: Donor, sales: List<Sale>, raised: Money }
@@ -231,44 +231,44 @@ spec fn net_of_refunds(sales: [Sale], excess_refunds: [Posting], period: Period)
 
 // Settles the refunds that no receipt ties to a sale, and returns those that none was charged for.
 fn match_refunds(
-  edit sales: Sales,
+  edit matcher: Matcher,
   edit excess_refunds: List<Posting>,
   refunds: [Refund],
   shown: Receipts,
 ) -> List<Unmatched> {
-  proved require sales.decisions == []
+  proved require matcher.decisions == []
   proved require every refund in refunds { shown.origin_of(refund) is not some(:items(_)) }
-  claim as_sold(sales.all) == as_sold(old sales.all)
-  claim keeps_receipts(old sales.all, sales.all)
-  claim sales.decisions.map(each => each.refund) == without_receipts(refunds, shown)
+  claim as_sold(matcher.sales) == as_sold(old matcher.sales)
+  claim keeps_receipts(old matcher.sales, matcher.sales)
+  claim matcher.decisions.map(each => each.refund) == without_receipts(refunds, shown)
   claim listed_as_outside(result) == from_outside(refunds, shown)
-  claim listed_otherwise(result) == unmatched_in(sales.decisions)
-  claim have_true_reasons(result, sales.all)
+  claim listed_otherwise(result) == unmatched_in(matcher.decisions)
+  claim have_true_reasons(result, matcher.sales)
   claim every period: Period {
-    net_of_refunds(sales.all, excess_refunds, period)
+    net_of_refunds(matcher.sales, excess_refunds, period)
         - result.sum(each => paid_for(each.refund, period))
-      == net_of_refunds(old sales.all, old excess_refunds, period)
+      == net_of_refunds(old matcher.sales, old excess_refunds, period)
         - refunds.sum(each => paid_for(each, period))
   }
 
   var unmatched = List<Unmatched>()
   for at, refund in refunds {
-    invariant keeps_receipts(old sales.all, sales.all)
-    invariant sales.decisions.map(each => each.refund) == without_receipts(refunds[..at], shown)
+    invariant keeps_receipts(old matcher.sales, matcher.sales)
+    invariant matcher.decisions.map(each => each.refund) == without_receipts(refunds[..at], shown)
     invariant listed_as_outside(unmatched) == from_outside(refunds[..at], shown)
-    invariant listed_otherwise(unmatched) == unmatched_in(sales.decisions)
-    invariant have_true_reasons(unmatched, sales.all)
+    invariant listed_otherwise(unmatched) == unmatched_in(matcher.decisions)
+    invariant have_true_reasons(unmatched, matcher.sales)
     invariant every period: Period {
-      net_of_refunds(sales.all, excess_refunds, period)
+      net_of_refunds(matcher.sales, excess_refunds, period)
           - unmatched.sum(each => paid_for(each.refund, period))
-        == net_of_refunds(old sales.all, old excess_refunds, period)
+        == net_of_refunds(old matcher.sales, old excess_refunds, period)
           - refunds[..at].sum(each => paid_for(each, period))
     }
 
     outcome: Outcome = if shown.origin_of(refund) is some(:not_in_journals(_)) {
       :unmatched(:sale_not_in_journals)
     } else {
-      sales.refund(refund)
+      matcher.decide(refund)
     }
 
     match outcome {
@@ -357,21 +357,21 @@ pub fn settle(checked: Checked, shown: Receipts) -> Settled {
   }
 
   ledger.charge_receipts(shown)
-  var sales = Sales.new(take ledger.sales)
+  var matcher = Matcher.new(take ledger.sales)
   unmatched =
-    match_refunds(edit sales, edit ledger.shortfalls.excess_refunds, ledger.refunds, shown)
+    match_refunds(edit matcher, edit ledger.shortfalls.excess_refunds, ledger.refunds, shown)
 
   // Caution is only enough if the refunds without receipts were decided in order.
   proof account_rules.refunds_are_in_order(checked.days)
   proof account_rules.rest_are_in_order(all_refunds(checked.days), shown)
-  proof refund_proof.caution_is_enough(sales.decisions, sales.all)
+  proof refund_proof.caution_is_enough(matcher.decisions, matcher.sales)
 
   Settled {
-    sales: sales.all,
+    sales: matcher.sales,
     unmatched,
     shortfalls: ledger.shortfalls,
     takings: checked.days.map(each => Posting { date: each.day.date, amount: each.takings() }),
-    decisions: sales.decisions,
+    decisions: matcher.decisions,
   }
 }
 

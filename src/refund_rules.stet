@@ -2,7 +2,7 @@
 // and calls none of the code that it checks.
 import time
 import ./keypad { Goods }
-import ./returns { Mismatch }
+import ./matching { Mismatch }
 import ./sales { NamedItems, Place, Refund, Sale }
 import ./shares { are_shares_of }
 

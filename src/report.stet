@@ -6,7 +6,7 @@ import ./baskets { Basket }
 import ./discounts
 import ./keypad { Donor, Goods }
 import ./periods { Period }
-import ./returns { Mismatch }
+import ./matching { Mismatch }
 
 pub fn takings(days: [Trading]) -> Text {
   var rows: List<List<Text>> = [["Day", "Baskets", "Takings", "Old reader"]]

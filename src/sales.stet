@@ -1,4 +1,4 @@
-// Sales and refunds, and where each was made. The rest of the program speaks in these terms.
+// Matcher and refunds, and where each was made. The rest of the program speaks in these terms.
 import time
 import ./baskets { Basket }
 import ./journal { TillDay }

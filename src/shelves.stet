@@ -3,7 +3,7 @@ import ./keypad { Donor }
 import ./keys { Department }
 import ./money { Amount, Money }
 import ./refund_rules { is_surely_back }
-import ./returns { Mismatch, could_be_for, could_be_owners }
+import ./matching { Mismatch, could_be_for, could_be_owners }
 import ./sales { Refund, Sale, are_sorted }
 
 // Sales that differ only in when and where they were made. Each list has their positions, earliest

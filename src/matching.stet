@@ -25,25 +25,25 @@ pub type Mismatch = no_sale | two_owners(Donor?, Donor?) | sale_not_in_journals
 
 pub type Outcome = charged(Money) | unmatched(Mismatch)
 
-pub type Sales {
-  pub readonly all: List<Sale>,
+pub type Matcher {
+  pub readonly sales: List<Sale>,
   // One for each refund that it's been given, so none for those with receipts.
   pub readonly decisions: ProofOnly<List<Decision>> = proof_only([]),
   shelves: Shelves = Shelves.new(),
 }
-  claim are_on_sales(@decisions, @all)
-  claim match_all_they_can(@decisions, @all)
-  claim charge_the_likeliest(@decisions, @all)
-  claim are_cautious(@decisions, @all)
-  claim are_sorted(@all) and @shelves.hold(@all)
+  claim are_on_sales(@decisions, @sales)
+  claim match_all_they_can(@decisions, @sales)
+  claim charge_the_likeliest(@decisions, @sales)
+  claim are_cautious(@decisions, @sales)
+  claim are_sorted(@sales) and @shelves.hold(@sales)
 
 // It needs every sale from the start, since a late one could have made a refund doubtful. Receipts
 // have to be charged first, so that their items make no refund doubtful.
-pub fn Sales.new(take sales: List<Sale>) -> Sales {
+pub fn Matcher.new(take sales: List<Sale>) -> Matcher {
   proved require are_sorted(sales) and only_have_receipts(sales)
-  claim result.all == old sales and result.decisions == []
+  claim result.sales == old sales and result.decisions == []
 
-  Sales { all: sales }
+  Matcher { sales }
 }
 
 pub spec fn could_be_owners(refund: Refund, sales: [Sale], owner: Donor?) -> Bool {
@@ -144,68 +144,69 @@ fn has_only_twins(lot: Lot, chosen: Size, refund: Refund, sales: [Sale]) -> Bool
 }
 
 // Returns the position of the sale to charge, and whether its return is certain.
-fn Sales.choose(self, refund: Refund) -> (Size, Bool) {
-  proved require @shelves.are_ready_for(refund, @all)
+fn Matcher.choose(self, refund: Refund) -> (Size, Bool) {
+  proved require @shelves.are_ready_for(refund, @sales)
   claim if succeeds {
     (at, is_certain) = result
-    at < @all.size
-      and can_be_charged(refund, @all[at])
-      and (every sale in @all {
-        if could_be_for(refund, sale) { sale.goods.donor == @all[at].goods.donor }
+    at < @sales.size
+      and can_be_charged(refund, @sales[at])
+      and (every sale in @sales {
+        if could_be_for(refund, sale) { sale.goods.donor == @sales[at].goods.donor }
       })
-      and is_certain == every other, sale in @all {
-        if other != at and could_be_for(refund, sale) { is_twin(sale, @all[at], refund.place) }
+      and is_certain == every other, sale in @sales {
+        if other != at and could_be_for(refund, sale) { is_twin(sale, @sales[at], refund.place) }
       }
   }
 
   claim if succeeds {
-    every other, sale in @all {
+    every other, sale in @sales {
       if other != result.0 and can_be_charged(refund, sale) {
-        is_likelier(@all[result.0], sale, refund)
+        is_likelier(@sales[result.0], sale, refund)
       }
     }
   }
 
   claim never fails Mismatch.sale_not_in_journals
-  claim if fails Mismatch.no_sale { not @all.any(sale => can_be_charged(refund, sale)) }
+  claim if fails Mismatch.no_sale { not @sales.any(sale => can_be_charged(refund, sale)) }
   claim if fails Mismatch.two_owners(one, other) {
-    one != other and could_be_owners(refund, @all, one) and could_be_owners(refund, @all, other)
+    one != other and could_be_owners(refund, @sales, one) and could_be_owners(refund, @sales, other)
   }
 
-  lots = @shelves.lots_for(refund, @shelves.sole_owner(refund, @all), @all)
-  at = closest(refund, @all, lots) else fail Mismatch.no_sale
-  (at, lots.all(lot => has_only_twins(lot, at, refund, @all)))
+  lots = @shelves.lots_for(refund, @shelves.sole_owner(refund, @sales), @sales)
+  at = closest(refund, @sales, lots) else fail Mismatch.no_sale
+  (at, lots.all(lot => has_only_twins(lot, at, refund, @sales)))
 }
 
 // Charges a refund to a sale, if only one owner's goods fit it. Refunds have to come in the
 // journals' order.
-pub fn Sales.refund(edit self, refund: Refund) -> Outcome {
+pub fn Matcher.decide(edit self, refund: Refund) -> Outcome {
   // A refund is charged just when it has a single possible owner, with an item left to charge.
   claim (result is :charged(_))
-    == (not has_two_owners(refund, old @all)
-      and any sale in old @all { can_be_charged(refund, sale) })
-  claim if result is :unmatched(_) { @all == old @all }
+    == (not has_two_owners(refund, old @sales)
+      and any sale in old @sales { can_be_charged(refund, sale) })
+  claim if result is :unmatched(_) { @sales == old @sales }
 
   // It changes nothing but the return of a sale that it could be for, and that had none.
-  claim @all.size == old @all.size
-  claim every at, sale in old @all {
-    @all[at] == sale
-      or (can_be_charged(refund, sale) and @all[at] == Sale { ..sale, returned: @all[at].returned })
+  claim @sales.size == old @sales.size
+  claim every at, sale in old @sales {
+    @sales[at] == sale
+      or (can_be_charged(refund, sale)
+        and @sales[at] == Sale { ..sale, returned: @sales[at].returned })
   }
 
-  claim every at, sale in old @all { @all[at].has_receipt() == sale.has_receipt() }
+  claim every at, sale in old @sales { @sales[at].has_receipt() == sale.has_receipt() }
 
   claim if result is :charged(amount) {
     0 <= amount <= refund.goods.price
-      and @all.sum(sale => sale.raised()) == (old @all).sum(sale => sale.raised()) - amount
+      and @sales.sum(sale => sale.raised()) == (old @sales).sum(sale => sale.raised()) - amount
   }
 
   // The charge falls on one sale, and is the whole refund, or else all that the item earned.
   claim if result is :charged(amount) {
-    any at, sale in old @all {
+    any at, sale in old @sales {
       sale.returned is none
-        and @all == (old @all).with_item_at(at, Sale { ..sale, returned: @all[at].returned })
-        and shows(@all[at], refund)
+        and @sales == (old @sales).with_item_at(at, Sale { ..sale, returned: @sales[at].returned })
+        and shows(@sales[at], refund)
         and amount == min(refund.goods.price, sale.earned)
     }
   }
@@ -213,19 +214,19 @@ pub fn Sales.refund(edit self, refund: Refund) -> Outcome {
   // It comes out of the takings of the refund's day, whenever the item was sold.
   claim if result is :charged(amount) {
     every period: Period {
-      @all.sum(sale => taken_for(sale, period))
-        == (old @all).sum(sale => taken_for(sale, period))
+      @sales.sum(sale => taken_for(sale, period))
+        == (old @sales).sum(sale => taken_for(sale, period))
           - if_in(refund.place.day.date, period, amount.units)
     }
   }
 
   // The reason that's given for an unmatched refund is true.
   claim if result is :unmatched(:two_owners(one, other)) {
-    one != other and could_be_owners(refund, @all, one) and could_be_owners(refund, @all, other)
+    one != other and could_be_owners(refund, @sales, one) and could_be_owners(refund, @sales, other)
   }
 
   claim result is not :unmatched(:sale_not_in_journals)
-  claim if result is :unmatched(:no_sale) { not @all.any(sale => can_be_charged(refund, sale)) }
+  claim if result is :unmatched(:no_sale) { not @sales.any(sale => can_be_charged(refund, sale)) }
 
   // The refund is logged once, with its outcome.
   claim @decisions.size == old @decisions.size + 1
@@ -234,26 +235,26 @@ pub fn Sales.refund(edit self, refund: Refund) -> Outcome {
     and last.refund == refund
     and (last.charged is none) == (result is :unmatched(_))
 
-  @shelves.file_for(refund, @all)
+  @shelves.file_for(refund, @sales)
   (at, is_certain) = @choose(refund) catch mismatch {
     @decisions = proof_only(@decisions + [Decision { refund, charged: none }])
     return :unmatched(mismatch)
   }
 
   // A refund can't take back more than the item earned.
-  charge = min(refund.goods.price, @all[at].earned)
+  charge = min(refund.goods.price, @sales[at].earned)
   evidence: Evidence = if is_certain { :certain } else { :doubtful }
-  @all[at].returned = Return { date: refund.place.day.date, charge, evidence }
+  @sales[at].returned = Return { date: refund.place.day.date, charge, evidence }
   @decisions = proof_only(@decisions + [Decision { refund, charged: at }])
 
-  // These two make the proof of the claims on Sales quicker.
-  prove are_cautious(@decisions, @all)
-  prove every other, rival in @all {
+  // These two make the proof of the claims on Matcher quicker.
+  prove are_cautious(@decisions, @sales)
+  prove every other, rival in @sales {
     if other != at and fits(refund, rival) and not is_charged(old @decisions, other) {
-      is_likelier(@all[at], rival, refund)
+      is_likelier(@sales[at], rival, refund)
     }
   }
 
-  @shelves.note_charged(at, @all)
+  @shelves.note_charged(at, @sales)
   :charged(charge)
 }

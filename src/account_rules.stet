@@ -1,5 +1,5 @@
 // What the accounts have to say about the days, as the claims state it. Nothing here runs.
-import ./accounts { Statement, Unmatched }
+import ./accounts { Statement }
 import ./audit { Trading }
 import ./baskets { Basket, Item }
 import ./discounts
@@ -8,6 +8,7 @@ import ./money { Money }
 import ./receipts { Receipts }
 import ./refund_rules { are_in_order, is_by_receipt, is_shared, is_true_reason }
 import ./sales { Place, Refund, Sale }
+import ./settlement { Unmatched }
 
 // A sale, apart from any refund.
 pub data Sold { place: Place, number: Size, goods: Goods, earned: Money, was_discounted: Bool }

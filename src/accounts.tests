@@ -1,10 +1,15 @@
 import ./chain { Event, trade }
 import ./fixtures { checked_days }
 import ./receipt_lines
+import ./receipts
+import ./settlement
 
 fn settle_script(keyed: Str, lines: Str, period: Period = Period {}) -> Accounts {
   checked = checked_days(keyed)
-  for_period(settle(checked, receipts.check(checked, receipt_lines.parse(lines))), period)
+  for_period(
+    settlement.settle(checked, receipts.check(checked, receipt_lines.parse(lines))),
+    period,
+  )
 }
 
 fn settled(words: Str, lines: Str = "") -> Accounts {

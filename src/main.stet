@@ -10,20 +10,21 @@ import ./receipt_lines
 import ./receipts { Receipts }
 import ./report
 import ./script
+import ./settlement
 
 // What's reported to donors was settled from all the days that were read, once they were checked.
-claim before accounts.settle(checked, _) {
+claim before settlement.settle(checked, _) {
   any read_days(_) returned days { checked.days == days }
 }
 
 // The receipts that it's settled with were checked against those days, if there are any.
-claim before accounts.settle(checked, shown) {
+claim before settlement.settle(checked, shown) {
   any read_receipts(against, _) returned found { against.days == checked.days and found == shown }
 }
 
 // A period only chooses among what was settled, and it's the one that was asked for.
 claim before accounts.for_period(settled, period) {
-  (any accounts.settle(_, _) returned found { found == settled })
+  (any settlement.settle(_, _) returned found { found == settled })
     and any periods.parse(_, _) returned asked { asked == period }
 }
 
@@ -151,7 +152,7 @@ fn run(command: Command) {
     :statements(journals, options) => {
       period = periods.parse(options.from, options.to) catch e { fail failure(:bad_option, "{e}") }
       checked = check(read_days(journals))
-      settled = accounts.settle(checked, read_receipts(checked, options))
+      settled = settlement.settle(checked, read_receipts(checked, options))
       print_accounts(accounts.for_period(settled, period))
     }
     :baskets(journals) => for trading in check(read_days(journals)).days {

@@ -1,10 +1,10 @@
 // What belongs to a period, as the claims state it. Nothing here runs. It's written from NOTES.md,
 // and calls none of the code for periods. Amounts are in pence.
 import time
-import ./accounts { Posting, Settled, Shortfalls }
 import ./audit { Trading }
 import ./periods { Period }
 import ./sales { Refund, Sale }
+import ./settlement { Posting, Settled, Shortfalls }
 
 pub spec fn is_in(date: time.Date, period: Period) -> Bool {
   (period.from else date) <= date and date <= (period.to else date)

@@ -1,12 +1,13 @@
 // The text that the commands print.
 import unicode
-import ./accounts { Accounts, Statement, Unmatched }
+import ./accounts { Accounts, Statement }
 import ./audit { Trading }
 import ./baskets { Basket }
 import ./discounts
 import ./keypad { Donor, Goods }
-import ./periods { Period }
 import ./matching { Mismatch }
+import ./periods { Period }
+import ./settlement { Unmatched }
 
 pub fn takings(days: [Trading]) -> Text {
   var rows: List<List<Text>> = [["Day", "Baskets", "Takings", "Old reader"]]

@@ -104,23 +104,23 @@ pub proof fn refunds_are_in_order(days: [Trading]) {
   if days.size > 0 { refunds_are_in_order(days[..days.size - 1]) }
 }
 
-pub spec fn without_receipts(refunds: [Refund], shown: Receipts) -> [Refund] {
-  refunds.filter(refund => shown.origin_of(refund) is none)
+pub spec fn without_receipts(refunds: [Refund], receipts: Receipts) -> [Refund] {
+  refunds.filter(refund => receipts.origin_of(refund) is none)
 }
 
-pub spec fn from_outside(refunds: [Refund], shown: Receipts) -> [Refund] {
-  refunds.filter(refund => shown.origin_of(refund) is some(:not_in_journals(_)))
+pub spec fn from_outside(refunds: [Refund], receipts: Receipts) -> [Refund] {
+  refunds.filter(refund => receipts.origin_of(refund) is some(:not_in_journals(_)))
 }
 
 // Each refund whose receipt names items is shared among them. No other says that it had a receipt.
-pub spec fn follow_receipts(sales: [Sale], refunds: [Refund], shown: Receipts) -> Bool {
+pub spec fn follow_receipts(sales: [Sale], refunds: [Refund], receipts: Receipts) -> Bool {
   (every refund in refunds {
-    if shown.origin_of(refund) is some(:items(named)) { is_shared(refund, named, sales) }
+    if receipts.origin_of(refund) is some(:items(named)) { is_shared(refund, named, sales) }
   })
     and every sale in sales {
       if is_by_receipt(sale) {
         any refund in refunds {
-          shown.origin_of(refund) is some(:items(named)) and named.has(sale.id())
+          receipts.origin_of(refund) is some(:items(named)) and named.has(sale.id())
         }
       }
     }
@@ -140,9 +140,9 @@ pub spec fn have_true_reasons(unmatched: [Unmatched], sales: [Sale]) -> Bool {
   }
 }
 
-pub proof fn rest_are_in_order(refunds: [Refund], shown: Receipts) {
+pub proof fn rest_are_in_order(refunds: [Refund], receipts: Receipts) {
   require are_in_order(refunds)
-  claim are_in_order(without_receipts(refunds, shown))
+  claim are_in_order(without_receipts(refunds, receipts))
 
-  if refunds.size > 0 { rest_are_in_order(refunds[..refunds.size - 1], shown) }
+  if refunds.size > 0 { rest_are_in_order(refunds[..refunds.size - 1], receipts) }
 }

@@ -4,7 +4,7 @@ import ./receipt_lines
 import ./receipts
 import ./settlement
 
-fn settle_script(keyed: Str, lines: Str, period: Period = Period {}) -> Accounts {
+fn accounts_of(keyed: Str, lines: Str, period: Period = Period {}) -> Accounts {
   checked = checked_days(keyed)
   for_period(
     settlement.settle(checked, receipts.check(checked, receipt_lines.parse(lines))),
@@ -12,8 +12,8 @@ fn settle_script(keyed: Str, lines: Str, period: Period = Period {}) -> Accounts
   )
 }
 
-fn settled(words: Str, lines: Str = "") -> Accounts {
-  settle_script("DAY 2026-03-02 SHOP 1 TILL 1\n{words}", lines)
+fn one_day(words: Str, lines: Str = "") -> Accounts {
+  accounts_of("DAY 2026-03-02 SHOP 1 TILL 1\n{words}", lines)
 }
 
 fn Accounts.raised(self) -> List<(Donor, Money)> {
@@ -21,7 +21,7 @@ fn Accounts.raised(self) -> List<(Donor, Money)> {
 }
 
 test "each penny that isn't a donor's is under its own heading" {
-  accounts = settled("""
+  accounts = one_day("""
     9 TAG 1000 SHOES 2 TAG 600 TOYS 400 BOOKS 200 DISCOUNT VOID 7 MUSIC TOTAL
     REFUND 1000 SHOES REFUND 50 OTHER 30 DISCOUNT TOTAL
     """)
@@ -37,18 +37,18 @@ test "each penny that isn't a donor's is under its own heading" {
 }
 
 test "a voided item doesn't make a refund doubtful" {
-  accounts = settled("1 TAG 500 TOYS 2 TAG 500 TOYS CORRECT TOTAL REFUND 500 TOYS TOTAL")
+  accounts = one_day("1 TAG 500 TOYS 2 TAG 500 TOYS CORRECT TOTAL REFUND 500 TOYS TOTAL")
   expect accounts.raised() == [(1, 0)] and accounts.unmatched == []
 }
 
 test "a refund of untagged goods is matched, and comes off what they raised" {
-  accounts = settled("500 TOYS 1 TAG 400 TOYS TOTAL REFUND 500 TOYS TOTAL")
+  accounts = one_day("500 TOYS 1 TAG 400 TOYS TOTAL REFUND 500 TOYS TOTAL")
   expect accounts.raised() == [(1, 4)] and accounts.unmatched == []
   expect accounts.unattributed == Unattributed {}
 }
 
 test "a sale in another shop that day makes a refund doubtful" {
-  accounts = settled("""
+  accounts = one_day("""
     1 TAG 500 TOYS TOTAL REFUND 500 TOYS TOTAL
     DAY 2026-03-02 SHOP 2 TILL 1
     2 TAG 500 TOYS TOTAL
@@ -59,7 +59,7 @@ test "a sale in another shop that day makes a refund doubtful" {
 
 test "a refund isn't settled by an item that may have been sold after the next refund" {
   // The tagged refund may have been for donor 1's second toy, which leaves the first at home.
-  accounts = settled("""
+  accounts = one_day("""
     1 TAG 500 TOYS 2 TAG 500 TOYS TOTAL
     DAY 2026-03-03 SHOP 1 TILL 1
     REFUND 1 TAG 500 TOYS TOTAL
@@ -71,7 +71,7 @@ test "a refund isn't settled by an item that may have been sold after the next r
 }
 
 test "who got a discount's odd penny doesn't decide whose refund it is" {
-  accounts = settled(
+  accounts = one_day(
     each(
       "BUNDLE 1 TAG 167 BOOKS 2 TAG 167 BOOKS 333 BUNDLE TOTAL REFUND 166 BOOKS TOTAL",
       "1 TAG 167 BOOKS 2 TAG 167 BOOKS 1 DISCOUNT TOTAL REFUND 166 BOOKS TOTAL",
@@ -82,14 +82,14 @@ test "who got a discount's odd penny doesn't decide whose refund it is" {
 }
 
 test "an item can come back and be sold again" {
-  accounts = settled("1 TAG 500 TOYS TOTAL REFUND 500 TOYS TOTAL 1 TAG 300 TOYS TOTAL")
+  accounts = one_day("1 TAG 500 TOYS TOTAL REFUND 500 TOYS TOTAL 1 TAG 300 TOYS TOTAL")
   expect accounts.raised() == [(1, 3)]
 }
 
 const basket = "2026-03-02 shop 1 till 1 basket"
 
 test "a receipt settles a doubtful refund, and so an earlier one too" {
-  accounts = settled(
+  accounts = one_day(
     "1 TAG 500 TOYS 2 TAG 500 TOYS TOTAL REFUND 500 TOYS TOTAL REFUND 200 BOOKS TOTAL",
     "{basket} 3 from {basket} 1 item 1",
   )
@@ -97,7 +97,7 @@ test "a receipt settles a doubtful refund, and so an earlier one too" {
 }
 
 test "a mistyped tag costs its donor nothing, once the receipt names the item" {
-  accounts = settled(
+  accounts = one_day(
     "23 TAG 900 SHOES TOTAL 32 TAG 900 SHOES TOTAL REFUND 32 TAG 900 SHOES TOTAL",
     "{basket} 3 from {basket} 1 item 1",
   )
@@ -105,7 +105,7 @@ test "a mistyped tag costs its donor nothing, once the receipt names the item" {
 }
 
 test "a returned bundle is charged to its own donor" {
-  accounts = settled(
+  accounts = one_day(
     """
       BUNDLE 1 TAG 200 BOOKS 1 TAG 200 BOOKS 1 TAG 200 BOOKS 500 BUNDLE TOTAL
       2 TAG 500 BOOKS TOTAL REFUND 500 BOOKS TOTAL
@@ -116,7 +116,7 @@ test "a returned bundle is charged to its own donor" {
 }
 
 test "an odd penny falls on the largest remainder, and then on the basket's earliest item" {
-  accounts = settled(
+  accounts = one_day(
     "1 TAG 100 TOYS 2 TAG 100 TOYS 3 TAG 150 TOYS TOTAL REFUND 2 TOYS TOTAL",
     "{basket} 2 from {basket} 1 item {each("1 2 3", "3 2 1", "2 3 1")}",
   )
@@ -124,7 +124,7 @@ test "an odd penny falls on the largest remainder, and then on the basket's earl
 }
 
 test "an item whose share is nothing has still come back" {
-  accounts = settled(
+  accounts = one_day(
     "1 TAG 500 TOYS 2 TAG 500 TOYS 3 TAG 500 TOYS TOTAL REFUND 1 TOYS TOTAL REFUND 500 TOYS TOTAL",
     "{basket} 2 from {basket} 1 item 1 2",
   )
@@ -134,13 +134,13 @@ test "an item whose share is nothing has still come back" {
 
 test "a refund for several items that aren't in the journals is listed once" {
   accounts =
-    settled("REFUND 500 TOYS TOTAL", "{basket} 1 from 2026-03-01 shop 1 till 1 basket 1 item 1 2")
+    one_day("REFUND 500 TOYS TOTAL", "{basket} 1 from 2026-03-01 shop 1 till 1 basket 1 item 1 2")
   expect accounts.unmatched.map(each => each.mismatch) == [:sale_not_in_journals]
   expect accounts.unattributed == Unattributed { unmatched_refunds: -5 }
 }
 
 test "two like refunds in one basket are told apart" {
-  accounts = settled(
+  accounts = one_day(
     "1 TAG 500 TOYS 2 TAG 500 TOYS 3 TAG 500 TOYS TOTAL REFUND 500 TOYS REFUND 500 TOYS TOTAL",
     "{basket} 2 refund 1 from {basket} 1 item 3",
   )
@@ -149,7 +149,7 @@ test "two like refunds in one basket are told apart" {
 }
 
 test "a receipt for an untagged item comes off untagged goods, as far as it earned" {
-  accounts = settled(
+  accounts = one_day(
     "500 TOYS 1 TAG 500 TOYS 100 DISCOUNT TOTAL REFUND 500 TOYS TOTAL",
     "{basket} 2 from {basket} 1 item 1",
   )
@@ -158,7 +158,7 @@ test "a receipt for an untagged item comes off untagged goods, as far as it earn
 }
 
 test "a refund whose sale isn't in the journals leaves the item that it fits to another" {
-  accounts = settled(
+  accounts = one_day(
     "1 TAG 500 TOYS 1 DISCOUNT TOTAL REFUND 1 TAG 400 TOYS TOTAL REFUND 100 TOYS TOTAL",
     "{basket} 2 from 2026-03-01 shop 1 till 1 basket 1",
   )
@@ -178,7 +178,7 @@ fn day_by_day(first: Str, second: Str, third: Str, lines: Str = "") -> List<Acco
     {third}
     """
   dates = ["2026-03-02", "2026-03-03", "2026-03-04"]
-  dates.map(date => settle_script(keyed, lines, periods.parse(date, date)))
+  dates.map(date => accounts_of(keyed, lines, periods.parse(date, date)))
 }
 
 test "a donor is charged in the sale's period, and each period still adds up" {
@@ -252,7 +252,7 @@ test "a year's letters stay true, if just the next year's goods come back in it"
   year = periods.parse(none, "2027-04-05")
   keyed = "DAY 2026-05-01 SHOP 1 TILL 1\n{visit_keys(first)}\n"
   later = "DAY 2027-11-01 SHOP 1 TILL 1\n{visit_keys(second)}\n"
-  expect settle_script(keyed + later, "", year) == settle_script(keyed, "", year)
+  expect accounts_of(keyed + later, "", year) == accounts_of(keyed, "", year)
 }
 
 fn sale_text(sale: Sale) -> Text {
@@ -265,7 +265,7 @@ fn sale_text(sale: Sale) -> Text {
 // Returns how many refunds were charged to donors.
 fn expect_truth(seed: u64, keeps_receipts: Bool) -> Int {
   truth = trade(seed, keeps_receipts)
-  accounts = settle_script(truth.script, truth.receipts.join("\n"))
+  accounts = accounts_of(truth.script, truth.receipts.join("\n"))
   expect accounts.net_takings.units == truth.days.sum(day => day.takings)
 
   (lines, matched, unmatched) = (truth.lines, truth.matched, truth.unmatched)

@@ -18,8 +18,8 @@ claim before settlement.settle(checked, _) {
 }
 
 // The receipts that it's settled with were checked against those days, if there are any.
-claim before settlement.settle(checked, shown) {
-  any read_receipts(against, _) returned found { against.days == checked.days and found == shown }
+claim before settlement.settle(checked, given) {
+  any read_receipts(against, _) returned found { against.days == checked.days and found == given }
 }
 
 // A period only chooses among what was settled, and it's the one that was asked for.
@@ -141,10 +141,10 @@ fn print(text: Str) {
   }
 }
 
-fn print_accounts(settled: Accounts) {
-  for statement in settled.statements { print("{report.statement(statement, settled.period)}\n") }
-  print("{report.unmatched_refunds(settled.unmatched, settled.period)}\n")
-  print(report.summary(settled))
+fn print_accounts(accounts: Accounts) {
+  for statement in accounts.statements { print("{report.statement(statement, accounts.period)}\n") }
+  print("{report.unmatched_refunds(accounts.unmatched, accounts.period)}\n")
+  print(report.summary(accounts))
 }
 
 fn run(command: Command) {

@@ -120,10 +120,10 @@ pub fn unmatched_refunds(unmatched: [Unmatched], period: Period) -> Text {
   title + unicode.format_table(rows, [:left, :left, :left, :right])
 }
 
-pub fn summary(settled: Accounts) -> Text {
-  rest = settled.unattributed
+pub fn summary(accounts: Accounts) -> Text {
+  rest = accounts.unattributed
   var rows: List<List<Text>> = [
-    ["  Donors", "", "{settled.donors_total()}"],
+    ["  Donors", "", "{accounts.donors_total()}"],
     ["  Unattributed", "", "{rest.total()}"],
     ["    Untagged goods", "{rest.untagged_goods}"],
     ["    Unmatched refunds", "{rest.unmatched_refunds}"],
@@ -139,6 +139,6 @@ pub fn summary(settled: Accounts) -> Text {
     rows.push(["    Refunds for sales before the period", "{rest.refunds_for_earlier_sales}"])
   }
 
-  rows.push(["  Net takings, as the old reader agrees", "", "{settled.net_takings}"])
-  "Summary{settled.period.suffix()}\n" + unicode.format_table(rows, [:left, :right, :right])
+  rows.push(["  Net takings, as the old reader agrees", "", "{accounts.net_takings}"])
+  "Summary{accounts.period.suffix()}\n" + unicode.format_table(rows, [:left, :right, :right])
 }

@@ -8,7 +8,7 @@ import ./account_rules {
 import ./audit { Checked, Trading }
 import ./baskets { Basket, Item }
 import ./discounts
-import ./matching { Mismatch, Outcome, Matcher }
+import ./matching { Matcher, Mismatch, Outcome }
 import ./money { Money }
 import ./period_rules {
   if_in, is_balanced, old_takings_in, paid_for, posted_in, shortfalls_in, taken_for,
@@ -136,26 +136,26 @@ fn Ledger.add_day(edit self, trading: Trading) {
 }
 
 // Settles the refunds whose receipts name items in the journals, and leaves the rest.
-fn Ledger.charge_receipts(edit self, shown: Receipts) {
+fn Ledger.charge_receipts(edit self, receipts: Receipts) {
   proved require @is_fresh()
   claim are_sorted(@sales) and only_have_receipts(@sales)
   claim as_sold(@sales) == as_sold(old @sales)
-  claim follow_receipts(@sales, old @refunds, shown)
-  claim without_receipts(@refunds, shown) == without_receipts(old @refunds, shown)
-  claim from_outside(@refunds, shown) == from_outside(old @refunds, shown)
-  claim every refund in @refunds { shown.origin_of(refund) is not some(:items(_)) }
+  claim follow_receipts(@sales, old @refunds, receipts)
+  claim without_receipts(@refunds, receipts) == without_receipts(old @refunds, receipts)
+  claim from_outside(@refunds, receipts) == from_outside(old @refunds, receipts)
+  claim every refund in @refunds { receipts.origin_of(refund) is not some(:items(_)) }
   claim every period: Period { @balance(period) == (old self).balance(period) }
 
   refunds = replace(edit @refunds, [])
   for at, refund in refunds {
-    invariant without_receipts(@refunds, shown) == without_receipts(refunds[..at], shown)
-    invariant from_outside(@refunds, shown) == from_outside(refunds[..at], shown)
+    invariant without_receipts(@refunds, receipts) == without_receipts(refunds[..at], receipts)
+    invariant from_outside(@refunds, receipts) == from_outside(refunds[..at], receipts)
     invariant every period: Period {
       @balance(period) - refunds[at..].sum(each => paid_for(each, period))
         == (old self).balance(period)
     }
 
-    if shown.origin_of(refund) is some(:items(named)) {
+    if receipts.origin_of(refund) is some(:items(named)) {
       amount = charge_items(edit @sales, refund, named)
       post(edit @shortfalls.excess_refunds, refund.place, amount - refund.goods.price)
     } else {
@@ -181,14 +181,14 @@ fn match_refunds(
   edit matcher: Matcher,
   edit excess_refunds: List<Posting>,
   refunds: [Refund],
-  shown: Receipts,
+  receipts: Receipts,
 ) -> List<Unmatched> {
   proved require matcher.decisions == []
-  proved require every refund in refunds { shown.origin_of(refund) is not some(:items(_)) }
+  proved require every refund in refunds { receipts.origin_of(refund) is not some(:items(_)) }
   claim as_sold(matcher.sales) == as_sold(old matcher.sales)
   claim keeps_receipts(old matcher.sales, matcher.sales)
-  claim matcher.decisions.map(each => each.refund) == without_receipts(refunds, shown)
-  claim listed_as_outside(result) == from_outside(refunds, shown)
+  claim matcher.decisions.map(each => each.refund) == without_receipts(refunds, receipts)
+  claim listed_as_outside(result) == from_outside(refunds, receipts)
   claim listed_otherwise(result) == unmatched_in(matcher.decisions)
   claim have_true_reasons(result, matcher.sales)
   claim every period: Period {
@@ -201,8 +201,9 @@ fn match_refunds(
   var unmatched = List<Unmatched>()
   for at, refund in refunds {
     invariant keeps_receipts(old matcher.sales, matcher.sales)
-    invariant matcher.decisions.map(each => each.refund) == without_receipts(refunds[..at], shown)
-    invariant listed_as_outside(unmatched) == from_outside(refunds[..at], shown)
+    invariant matcher.decisions.map(each => each.refund)
+      == without_receipts(refunds[..at], receipts)
+    invariant listed_as_outside(unmatched) == from_outside(refunds[..at], receipts)
     invariant listed_otherwise(unmatched) == unmatched_in(matcher.decisions)
     invariant have_true_reasons(unmatched, matcher.sales)
     invariant every period: Period {
@@ -212,7 +213,7 @@ fn match_refunds(
           - refunds[..at].sum(each => paid_for(each, period))
     }
 
-    outcome: Outcome = if shown.origin_of(refund) is some(:not_in_journals(_)) {
+    outcome: Outcome = if receipts.origin_of(refund) is some(:not_in_journals(_)) {
       :unmatched(:sale_not_in_journals)
     } else {
       matcher.decide(refund)
@@ -227,7 +228,7 @@ fn match_refunds(
   unmatched
 }
 
-pub fn settle(checked: Checked, shown: Receipts) -> Settled {
+pub fn settle(checked: Checked, receipts: Receipts) -> Settled {
   claim every period: Period { is_balanced(result, period) }
   claim every period: Period {
     posted_in(result.takings, period) == old_takings_in(checked.days, period)
@@ -238,12 +239,12 @@ pub fn settle(checked: Checked, shown: Receipts) -> Settled {
 
   // A refund with a receipt is shared among its items, or listed once if they aren't in the
   // journals.
-  claim follow_receipts(result.sales, all_refunds(checked.days), shown)
-  claim listed_as_outside(result.unmatched) == from_outside(all_refunds(checked.days), shown)
+  claim follow_receipts(result.sales, all_refunds(checked.days), receipts)
+  claim listed_as_outside(result.unmatched) == from_outside(all_refunds(checked.days), receipts)
 
   // Each other refund is either charged to one sale that it fits, or listed once as unmatched.
   claim result.decisions.map(each => each.refund)
-    == without_receipts(all_refunds(checked.days), shown)
+    == without_receipts(all_refunds(checked.days), receipts)
   claim are_on_sales(result.decisions, result.sales)
   claim listed_otherwise(result.unmatched) == unmatched_in(result.decisions)
   claim have_true_reasons(result.unmatched, result.sales)
@@ -268,14 +269,14 @@ pub fn settle(checked: Checked, shown: Receipts) -> Settled {
     ledger.add_day(trading)
   }
 
-  ledger.charge_receipts(shown)
+  ledger.charge_receipts(receipts)
   var matcher = Matcher.new(take ledger.sales)
   unmatched =
-    match_refunds(edit matcher, edit ledger.shortfalls.excess_refunds, ledger.refunds, shown)
+    match_refunds(edit matcher, edit ledger.shortfalls.excess_refunds, ledger.refunds, receipts)
 
   // Caution is only enough if the refunds without receipts were decided in order.
   proof account_rules.refunds_are_in_order(checked.days)
-  proof account_rules.rest_are_in_order(all_refunds(checked.days), shown)
+  proof account_rules.rest_are_in_order(all_refunds(checked.days), receipts)
   proof refund_proof.caution_is_enough(matcher.decisions, matcher.sales)
 
   Settled {

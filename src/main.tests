@@ -105,6 +105,20 @@ test "record says what's wrong with a script, and saves nothing" with scenarios 
   })
 }
 
+test "record takes the last of a repeated --out" with scenarios {
+  with_tool(() => {
+    expect run_command("record march.keys --out first.tj --out last.tj") == CommandResult {}
+    expect read_file_bytes("first.tj") is none and read_file_bytes("last.tj") is not none
+  })
+}
+
+test "record accepts a repeated day, which the other commands refuse" with scenarios {
+  with_journal("DAY 2026-03-02 SHOP 1 TILL 1\n".repeat(2), () => {
+    expect run_command("{each("takings", "baskets", "statements")} shop.tj")
+      == refusal(1, "2026-03-02 shop 1 till 1 is in the journals twice")
+  })
+}
+
 test "whatever fails, a journal is saved whole or not at all" with scenarios {
   with_tool(() => check_all_or_nothing("record march.keys --out march.tj"))
 }

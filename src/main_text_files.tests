@@ -133,6 +133,27 @@ test "scripts can be joined, though one starts with a byte order mark" with scen
   })
 }
 
+test "only receipts may have Unicode spaces, even on a line with nothing else" with scenarios {
+  with_journal(march, () => {
+    spaced = "\u{a0}\u{2003}\n" + march_receipts.utf8_lossy().replace(" ", "\u{a0}")
+    expect run_with_receipts(spaced)
+      == CommandResult { stdout: run_with_receipts(march_receipts).stdout }
+
+    word = each("100\u{a0}books", "\u{a0}")
+    write_file("pasted.keys", "DAY 2026-04-07 SHOP 1 TILL 1\n{word}\n")
+    expect run_command("record pasted.keys --out pasted.tj")
+      == refusal(1, "pasted.keys: line 2: there's no key called {word}")
+  })
+}
+
+test "a script has to be UTF-8, even in a comment" with scenarios {
+  with_tool(() => {
+    pound: List<u8> = [0xa3]
+    write_file("old.keys", concat(["DAY 2026-04-07 SHOP 1 TILL 1 # ", pound, "8\n"]))
+    expect run_command("record old.keys --out j") == refusal(2, "old.keys: it isn't UTF-8 text")
+  })
+}
+
 table Ending | text: Str {
   lf         | "\n"
   cr_lf      | "\r\n"

@@ -30,14 +30,13 @@ pub fn Keystroke.from_code(code: Size) -> Keystroke? {
   :department(try Department.all.get(code - first_department_code))
 }
 
-// Reads words such as "17 TAG 450 BOOKS", in either case. A number is a key for each digit.
-pub fn parse(words: Str) -> List<Keystroke> {
+// Reads lower-case words such as "17", "tag" and "books". A number is a key for each digit.
+pub fn from_words(words: [Str]) -> List<Keystroke> {
   var keys = List<Keystroke>()
-  for word in words.words() {
-    name = word.lower_ascii()
-    if Action.from_name(name) is some(action) {
+  for word in words {
+    if Action.from_name(word) is some(action) {
       keys.push(:action(action))
-    } else if Department.from_name(name) is some(department) {
+    } else if Department.from_name(word) is some(department) {
       keys.push(:department(department))
     } else {
       for byte in word.bytes {
@@ -52,5 +51,7 @@ pub fn parse(words: Str) -> List<Keystroke> {
 
 pub data UnknownKey { word: Text }
 
-expect parse(" 17 TAG\tbooks") == [:digit(1), :digit(7), :action(:tag), :department(:books)]
-expect parse("4.50 BOOKS") fails UnknownKey { word: "4.50" }
+expect from_words(["17", "tag", "books"])
+  == [:digit(1), :digit(7), :action(:tag), :department(:books)]
+
+expect from_words(["4.50", "books"]) fails UnknownKey { word: "4.50" }

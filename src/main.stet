@@ -75,6 +75,7 @@ fn failure(trouble: Trouble, take message: Text) -> Failure {
 }
 
 fn record(script_file: cli.File, journal_file: cli.File) {
+  // Unlike receipts, a script is refused if any of it isn't UTF-8, even a comment.
   text = io.read_text(script_file.path()) catch e { fail failure(:unreadable, e.unquoted()) }
   records = script.parse(text) catch e { fail failure(:bad_input, "{script_file.text()}: {e}") }
 
@@ -168,10 +169,13 @@ fn run(command: Command) {
   }
 }
 
+// A repeated option would replace the first, so `statements` could quietly ignore a shop's receipts
+// or cover the wrong dates. The only other option is record's --out, where the last one counts, and
+// no file can be lost by that. cli has to be told before it reads the command, so this looks ahead.
+fn rejects_repeats() -> Bool { Env.args().first() is some(word) and word == "statements" }
+
 fn main() -> u8 {
-  // A repeated option would otherwise quietly replace the first.
-  reject_repeats = Env.args().first() is some(word) and word == "statements"
-  command = cli.read<Command>("tills", reject_repeats: reject_repeats) catch e {
+  command = cli.read<Command>("tills", reject_repeats: rejects_repeats()) catch e {
     return cli.report(e)
   }
 

@@ -1,5 +1,4 @@
 // Reads the lines of a receipts file, without looking at the journals.
-import unicode
 import ./journal { TillDay }
 import ./sales { NamedItems, Place }
 import ./text_file
@@ -55,16 +54,12 @@ fn parse_line(words: [Str]) -> Line? {
   Line { refunded, refund: refunds.first(), source }
 }
 
-// Leaves out blank lines, and anything after #.
+// Lines may be pasted from other documents, so any Unicode space separates words.
 pub fn parse(text: Str) -> List<Written> {
   var found = List<Written>()
-  for index, whole_line in text_file.lines(text) {
-    lowered = whole_line.cut('#').0.lower_ascii()
-    words = unicode.words(lowered)
-    if not words.is_empty() {
-      found.push(Written { line_number: index + 1, line: parse_line(words) })
-    }
-  }
+  text_file.each_line(text, :unicode, (line_number, words) => {
+    found.push(Written { line_number, line: parse_line(words) })
+  })
 
   found
 }

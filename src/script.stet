@@ -25,29 +25,25 @@ pub NoDays is Shown {
   fn text(self) -> Text { "there's no heading like {example}" }
 }
 
-fn parse_heading(line: Str) -> TillDay? {
-  ["day", date, "shop", shop, "till", till] = line.words().list() else return none
+fn parse_heading(words: [Str]) -> TillDay? {
+  ["day", date, "shop", shop, "till", till] = words else return none
   TillDay.parse(date, shop, till)
 }
 
-// Each heading starts a record, and # starts a comment.
+// Each heading starts a record. Unlike receipts, a script may only have ASCII spaces between words.
 pub fn parse(text: Str) -> List<Record> {
   var records = List<Record>()
-  for index, whole_line in text_file.lines(text) {
-    line_number = index + 1
-    line = whole_line.cut('#').0.lower_ascii()
-    first_word = line.words().first() else continue
-    if first_word == "day" {
-      day = parse_heading(line) else fail BadLine { line_number, problem: :bad_heading }
+  text_file.each_line(text, :ascii, (line_number, words) => {
+    if words[0] == "day" {
+      day = parse_heading(words) else fail BadLine { line_number, problem: :bad_heading }
       records.push(Record { day, keys: [] })
-      continue
+    } else {
+      edit current = records.last() else fail BadLine { line_number, problem: :no_heading }
+      current.keys += keys.from_words(words) catch e {
+        fail BadLine { line_number, problem: :unknown_key(e.word) }
+      }
     }
-
-    edit current = records.last() else fail BadLine { line_number, problem: :no_heading }
-    current.keys += keys.parse(line) catch e {
-      fail BadLine { line_number, problem: :unknown_key(e.word) }
-    }
-  }
+  })
 
   if records.is_empty() { fail NoDays {} }
   records

@@ -9,6 +9,11 @@ test "each heading starts a record" {
   expect records[1].keys == []
 }
 
+test "keys may be in either case, with any ASCII spaces between" {
+  expect parse("DAY 2026-03-02 SHOP 1 TILL 2\n 17 TAG\tbooks")[0].keys
+    == [:digit(1), :digit(7), :action(:tag), :department(:books)]
+}
+
 test "a bad heading is refused" {
   heading = each(
     "DAY 2026-02-29 SHOP 1 TILL 1",

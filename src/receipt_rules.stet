@@ -74,22 +74,15 @@ pub spec fn tie_of(days: [Trading], given: Line?) -> Tie? {
   Tie { refund, origin: try named_origin(days, line, refund) }
 }
 
-pub spec fn items_in(origin: Origin) -> NamedItems? {
+pub spec fn names(origin: Origin, id: ItemId) -> Bool {
   match origin {
-    :items(named) => named
-    :not_in_journals(given) => given
+    :items(named) | :not_in_journals(some(named)) => named.has(id)
+    :not_in_journals(none) => false
   }
 }
 
-pub spec fn names(origin: Origin, id: ItemId) -> Bool {
-  items_in(origin) is some(named) and named.has(id)
-}
-
 pub spec fn overlap(one: Origin, other: Origin) -> Bool {
-  items_in(one) is some(ours)
-    and items_in(other) is some(theirs)
-    and ours.place == theirs.place
-    and any number in ours.numbers { theirs.numbers.has(number) }
+  any id: ItemId { names(one, id) and names(other, id) }
 }
 
 pub spec fn clash(one: Tie, other: Tie) -> Bool {

@@ -93,7 +93,7 @@ fn Book.add(edit self, checked: Checked, written: Written, said: ProofOnly<List<
     @item_lines[id] = written.line_number
   }
 
-  prove every id: ItemId { ids.has(id) == names(tie.origin, id) }
+  prove every earlier in said { not overlap(tie.origin, earlier.origin) }
   @refund_lines[tie.refund] = written.line_number
   @receipts.origins[tie.refund] = tie.origin
 }

@@ -5,7 +5,7 @@ import ./discounts
 import ./journal { TillDay }
 import ./money { Amount, Money }
 import ./receipt_lines { Line, Number }
-import ./receipt_rules { fits_item, may_be_named, named_origin, sole_fit_in, tie_of }
+import ./receipt_rules { fits_item, may_be_named, named_origin, names, sole_fit_in, tie_of }
 import ./sales { ItemId, NamedItems, Place, Refund, fits_goods, refund_at }
 
 // Where a refund's goods were sold. If that day isn't in the journals, the items are only known if
@@ -14,6 +14,8 @@ pub type Origin = items(NamedItems) | not_in_journals(NamedItems?)
 
 // The items that are known to have come back.
 pub fn Origin.item_ids(self) -> List<ItemId> {
+  claim every id: ItemId { result.has(id) == names(self, id) }
+
   match self {
     :items(named) | :not_in_journals(some(named)) => named.ids()
     :not_in_journals(none) => []

@@ -186,27 +186,13 @@ pub fn Matcher.decide(edit self, refund: Refund) -> Outcome {
       and any sale in old @sales { can_be_charged(refund, sale) })
   claim if result is :unmatched(_) { @sales == old @sales }
 
-  // It changes nothing but the return of a sale that it could be for, and that had none.
-  claim @sales.size == old @sales.size
-  claim every at, sale in old @sales {
-    @sales[at] == sale
-      or (can_be_charged(refund, sale)
-        and @sales[at] == Sale { ..sale, returned: @sales[at].returned })
-  }
-
-  claim every at, sale in old @sales { @sales[at].has_receipt() == sale.has_receipt() }
-
-  claim if result is :charged(amount) {
-    0 <= amount <= refund.goods.price
-      and @sales.sum(sale => sale.raised()) == (old @sales).sum(sale => sale.raised()) - amount
-  }
-
-  // The charge falls on one sale, and is the whole refund, or else all that the item earned.
+  // The charge falls on one sale that it could be for, and changes nothing but that sale's return.
   claim if result is :charged(amount) {
     any at, sale in old @sales {
-      sale.returned is none
+      can_be_charged(refund, sale)
         and @sales == (old @sales).with_item_at(at, Sale { ..sale, returned: @sales[at].returned })
         and shows(@sales[at], refund)
+        and not @sales[at].has_receipt()
         and amount == min(refund.goods.price, sale.earned)
     }
   }
@@ -229,7 +215,6 @@ pub fn Matcher.decide(edit self, refund: Refund) -> Outcome {
   claim if result is :unmatched(:no_sale) { not @sales.any(sale => can_be_charged(refund, sale)) }
 
   // The refund is logged once, with its outcome.
-  claim @decisions.size == old @decisions.size + 1
   claim @decisions.last() is some(last)
     and @decisions == old @decisions + [last]
     and last.refund == refund

@@ -3,17 +3,22 @@
 set -eu
 examples=$(dirname "$0")/../examples
 
+# Prints the output that README.md shows, from this title to the end of its summary.
+readme_output() {
+  sed -n "/^    $1\$/,/Net takings/{s/^    //;p;}" "$examples/../README.md"
+}
+
 "$PROGRAM" record "$examples/march.keys" --out march.tj
 "$PROGRAM" statements march.tj > out
 diff "$examples/march.txt" out
+readme_output "Statement for donor 17" | diff - out
 
 "$PROGRAM" statements march.tj --receipts "$examples/march.receipts" > out
 test "$(grep -c 'returned 2026-03-05, by receipt$' out)" = 2
 
-# README.md shows this run.
 "$PROGRAM" record "$examples/years.keys" --out years.tj
 "$PROGRAM" statements years.tj --from 2026-04-06 --to 2027-04-05 > out
-sed -n '/^    Statement for donor/,/Net takings/{s/^    //;p;}' "$examples/../README.md" | diff - out
+readme_output "Statement for donor 17 from 2026-04-06 to 2027-04-05" | diff - out
 
 expect_failure() {
   expected=$1

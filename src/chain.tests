@@ -402,7 +402,7 @@ fn Payback.suits(self, line: Line) -> Bool {
     and not line.is_ruled_out
 }
 
-// Charges a refund as NOTES.md says, by looking at every line. Returns false if it can't.
+// Charges a refund as the rules say, by looking at every line. Returns false if it can't.
 fn charge(edit lines: [Line], edit payback: Payback) -> Bool {
   rivals = List.filled_by(lines.size, at => at).filter(at => payback.suits(lines[at]))
   payback.owners = Set.of(rivals.map(at => lines[at].piece.owner)).keys()

@@ -1,5 +1,5 @@
-// What belongs to a period, as the claims state it. Nothing here runs. It's written from NOTES.md,
-// and calls none of the code for periods. Amounts are in pence.
+// What belongs to a period, as the claims state it. Nothing here runs. It's written from README.md
+// and NOTES.md, and calls none of the code for periods. Amounts are in pence.
 import time
 import ./audit { Trading }
 import ./periods { Period }

@@ -1,5 +1,5 @@
 // The rules for a receipts file, as the claims state them. Nothing here runs. It's written from
-// NOTES.md, and calls none of the code that it checks.
+// README.md and NOTES.md, and calls none of the code that it checks.
 import ./account_rules { refunds_from }
 import ./audit { Trading }
 import ./baskets { Basket }

@@ -1,5 +1,5 @@
-// The rules for refunds, as the claims state them. Nothing here runs. It's written from NOTES.md,
-// and calls none of the code that it checks.
+// The rules for refunds, as the claims state them. Nothing here runs. It's written from README.md
+// and NOTES.md, and calls none of the code that it checks.
 import time
 import ./keypad { Goods }
 import ./matching { Mismatch }

@@ -80,6 +80,7 @@ pub proof fn totals_add_up(parts: [Accounts], whole: Accounts, sales: [Sale], do
   prove every part in parts {
     total_for(part.statements, donor) == raised_for(sales, donor, part.period)
   } by {
+    // This is the same step as for the whole, taken for each part.
     total_is_raised(part, sales, donor)
   }
 

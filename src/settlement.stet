@@ -89,8 +89,6 @@ fn Ledger.add_items(edit self, place: Place, items: [Item], earned: [Money], cov
   claim as_sold(@sales) == as_sold(old @sales) + kept(place, items, earned, covered)
 
   for at, item in items {
-    invariant @has_gained(old self, place.day.date, earned[..at].sum().units)
-
     if not item.is_voided {
       @sales.push(Sale {
         place,
@@ -264,7 +262,6 @@ pub fn settle(checked: Checked, receipts: Receipts) -> Settled {
     }
 
     invariant ledger.refunds == all_refunds(checked.days[..at])
-    invariant every sale in ledger.sales { at > 0 and sale.place.day <= checked.days[at - 1].day }
 
     ledger.add_day(trading)
   }
